@@ -1,0 +1,16 @@
+// The ways in which a run can fail.
+
+pub type Cause = division_by_zero
+
+// An instruction that couldn't be executed. Its position counts from 0.
+pub data Fault { cause: Cause, position: Int }
+
+Fault is Shown {
+  fn text(self) -> Text {
+    deed = match @cause {
+      :division_by_zero => "divided by zero"
+    }
+
+    "the master {deed}, at instruction {@position}"
+  }
+}

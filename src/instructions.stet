@@ -1,0 +1,63 @@
+// The instruction set, in the form that a core executes. src/code.stet says what each one does.
+
+pub const register_count = 32
+
+pub type Register =
+  | r0
+  | r1
+  | r2
+  | r3
+  | r4
+  | r5
+  | r6
+  | r7
+  | r8
+  | r9
+  | r10
+  | r11
+  | r12
+  | r13
+  | r14
+  | r15
+  | r16
+  | r17
+  | r18
+  | r19
+  | r20
+  | r21
+  | r22
+  | r23
+  | r24
+  | r25
+  | r26
+  | r27
+  | r28
+  | r29
+  | r30
+  | r31
+
+pub type Registers = [Int; register_count]
+
+pub type Opcode =
+  | set
+  | add_constant
+  | add
+  | subtract
+  | multiply
+  | divide
+  | remainder
+  | bit_and
+  | bit_or
+  | bit_xor
+  | shift_left
+  | shift_right
+  | end
+
+// Every instruction has the same fields, and ignores those that it doesn't need.
+pub data Instruction {
+  opcode: Opcode,
+  to: Register = :r0,
+  left: Register = :r0,
+  right: Register = :r0,
+  constant: Int = 0,
+}
