@@ -2,7 +2,14 @@
 import ./instructions { Instruction, Register }
 
 // A list of instructions. A register holds a signed 64-bit word, and arithmetic wraps around.
-pub type Code { instructions: List<Instruction> = [] }
+pub type Code {
+  internal instructions: List<Instruction> = [],
+  internal labels: List<Mention> = [],
+  internal jumps: List<Mention> = [],
+}
+
+// A label's name, and the position of an instruction that it marks or that jumps to it.
+pub data Mention { label: Text, position: Int }
 
 pub fn Code.new() -> Code { Code {} }
 
@@ -69,12 +76,39 @@ pub fn Code.shift_right(edit self, to: Register, left: Register, right: Register
   @emit(Instruction { opcode: :shift_right, to, left, right })
 }
 
-fn Code.emit(edit self, instruction: Instruction) { @instructions.push(instruction) }
-
-// Code that's ready to run, as often as you like.
-pub type Program { internal master: List<Instruction> }
-
-// Finishes the master's code, which ends after its last instruction.
-pub fn Program.new(master: Code) -> Program {
-  Program { master: master.instructions + [Instruction { opcode: :end }] }
+// Names the place of the next instruction, for jumps before or after it. It isn't an instruction.
+pub fn Code.label(edit self, label: Str) {
+  @labels.push(Mention { label, position: @instructions.size })
 }
+
+pub fn Code.jump(edit self, label: Str) { @emit_jump(Instruction { opcode: :jump }, label) }
+
+// Jumps if left == right.
+pub fn Code.jump_if_equal(edit self, left: Register, right: Register, label: Str) {
+  @emit_jump(Instruction { opcode: :jump_if_equal, left, right }, label)
+}
+
+// Jumps if left != right.
+pub fn Code.jump_if_not_equal(edit self, left: Register, right: Register, label: Str) {
+  @emit_jump(Instruction { opcode: :jump_if_not_equal, left, right }, label)
+}
+
+// Jumps if left < right.
+pub fn Code.jump_if_less(edit self, left: Register, right: Register, label: Str) {
+  @emit_jump(Instruction { opcode: :jump_if_less, left, right }, label)
+}
+
+// Jumps if left >= right.
+pub fn Code.jump_if_at_least(edit self, left: Register, right: Register, label: Str) {
+  @emit_jump(Instruction { opcode: :jump_if_at_least, left, right }, label)
+}
+
+// Ends the program. All code has one of these added after its last instruction.
+pub fn Code.end(edit self) { @emit(Instruction { opcode: :end }) }
+
+fn Code.emit_jump(edit self, instruction: Instruction, label: Str) {
+  @jumps.push(Mention { label, position: @instructions.size })
+  @emit(instruction)
+}
+
+fn Code.emit(edit self, instruction: Instruction) { @instructions.push(instruction) }

@@ -3,7 +3,7 @@
 pub type Cause = division_by_zero
 
 // An instruction that couldn't be executed. Its position counts from 0.
-pub data Fault { cause: Cause, position: Int }
+pub data Fault { cause: Cause, position: Int, cycle: Int }
 
 Fault is Shown {
   fn text(self) -> Text {
@@ -11,6 +11,15 @@ Fault is Shown {
       :division_by_zero => "divided by zero"
     }
 
-    "the master {deed}, at instruction {@position}"
+    "the master {deed}, at instruction {@position} in cycle {@cycle}"
+  }
+}
+
+// The program needed more cycles than its machine allows.
+pub data OutOfCycles { max_cycles: Int }
+
+OutOfCycles is Shown {
+  fn text(self) -> Text {
+    "the program didn't end within max_cycles, which is {@max_cycles}"
   }
 }

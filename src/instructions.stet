@@ -51,6 +51,11 @@ pub type Opcode =
   | bit_xor
   | shift_left
   | shift_right
+  | jump
+  | jump_if_equal
+  | jump_if_not_equal
+  | jump_if_less
+  | jump_if_at_least
   | end
 
 // Every instruction has the same fields, and ignores those that it doesn't need.
@@ -59,5 +64,6 @@ pub data Instruction {
   to: Register = :r0,
   left: Register = :r0,
   right: Register = :r0,
+  // A value, or the position that a jump goes to.
   constant: Int = 0,
 }

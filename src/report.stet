@@ -2,6 +2,8 @@
 import ./instructions { Register, Registers }
 
 pub type Report {
+  // The time from the master's first instruction to the end of its last.
+  pub cycles: Int,
   // Every instruction that was executed.
   pub work: Int,
   internal registers: Registers,

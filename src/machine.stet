@@ -1,0 +1,11 @@
+// The settings of the simulated processor.
+
+// The clock's range. It leaves room to add a few delays to any time without overflow.
+const clock_range = 1 << 60
+
+pub type Cycles = Int where 1 <= it <= clock_range
+
+pub data Machine {
+  // A run that needs more cycles than this fails. Set it if a program might loop forever.
+  max_cycles: Cycles = clock_range,
+}

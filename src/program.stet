@@ -1,0 +1,37 @@
+// Checks code, and turns its labels into positions.
+import ./code { Code }
+import ./instructions { Instruction }
+
+// Code that's ready to run, as often as you like.
+pub type Program { internal master: List<Instruction> }
+
+pub type BuildError = unknown_label(Text) | repeated_label(Text)
+
+BuildError is Shown {
+  fn text(self) -> Text {
+    match self {
+      :unknown_label(label) => "a jump goes to \"{label}\", and its code has no such label"
+      :repeated_label(label) => "the label \"{label}\" is in the same code twice"
+    }
+  }
+}
+
+pub fn Program.new(master: Code) -> Program fails BuildError {
+  Program { master: assemble(master) }
+}
+
+fn assemble(code: Code) -> List<Instruction> fails BuildError {
+  var positions = Map<Text, Int>()
+  for mention in code.labels {
+    if positions.has(mention.label) { fail :repeated_label(mention.label) }
+    positions[mention.label] = mention.position
+  }
+
+  var assembled = code.instructions + [Instruction { opcode: :end }]
+  for jump in code.jumps {
+    target = positions.get(jump.label) else fail :unknown_label(jump.label)
+    assembled[jump.position].constant = target
+  }
+
+  assembled
+}
