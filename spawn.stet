@@ -21,7 +21,9 @@ pub type Fault = faults.Fault
 pub type Cause = faults.Cause
 pub type OutOfCycles = faults.OutOfCycles
 
-// Runs a program. The master's registers start at zero.
-pub fn run(program: Program, machine: Machine = Machine {}) -> Report fails Fault | OutOfCycles {
-  master.run(program, machine)
+// Runs a program on a memory of words. The master's registers start at zero. If the run fails,
+// memory has the stores that had landed by then.
+pub fn run(program: Program, edit memory: [Int], machine: Machine = Machine {}) -> Report
+    fails Fault | OutOfCycles {
+  master.run(program, edit memory, machine)
 }

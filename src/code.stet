@@ -103,6 +103,28 @@ pub fn Code.jump_if_at_least(edit self, left: Register, right: Register, label: 
   @emit_jump(Instruction { opcode: :jump_if_at_least, left, right }, label)
 }
 
+// to = memory[address + offset]. It first waits for this core's own stores to land.
+pub fn Code.load(edit self, to: Register, address: Register, offset: Int = 0) {
+  @emit(Instruction { opcode: :load, to, left: address, constant: offset })
+}
+
+// memory[address + offset] = from. The core goes on without waiting for the store to land.
+pub fn Code.store(edit self, from: Register, address: Register, offset: Int = 0) {
+  @emit(Instruction { opcode: :store, left: address, right: from, constant: offset })
+}
+
+// Loads memory[address + offset] and adds amount to that word, with nothing in between. So cores
+// that each add 1 all get different answers.
+pub fn Code.fetch_add(
+  edit self,
+  to: Register,
+  amount: Register,
+  address: Register,
+  offset: Int = 0,
+) {
+  @emit(Instruction { opcode: :fetch_add, to, left: address, right: amount, constant: offset })
+}
+
 // Ends the program. All code has one of these added after its last instruction.
 pub fn Code.end(edit self) { @emit(Instruction { opcode: :end }) }
 

@@ -1,6 +1,6 @@
 // The ways in which a run can fail.
 
-pub type Cause = division_by_zero
+pub type Cause = division_by_zero | outside_memory(Int)
 
 // An instruction that couldn't be executed. Its position counts from 0.
 pub data Fault { cause: Cause, position: Int, cycle: Int }
@@ -9,6 +9,7 @@ Fault is Shown {
   fn text(self) -> Text {
     deed = match @cause {
       :division_by_zero => "divided by zero"
+      :outside_memory(address) => "used address {address}, which is outside memory"
     }
 
     "the master {deed}, at instruction {@position} in cycle {@cycle}"

@@ -56,6 +56,9 @@ pub type Opcode =
   | jump_if_not_equal
   | jump_if_less
   | jump_if_at_least
+  | load
+  | store
+  | fetch_add
   | end
 
 // Every instruction has the same fields, and ignores those that it doesn't need.
@@ -64,6 +67,6 @@ pub data Instruction {
   to: Register = :r0,
   left: Register = :r0,
   right: Register = :r0,
-  // A value, or the position that a jump goes to.
+  // A value, an address's offset, or the position that a jump goes to.
   constant: Int = 0,
 }

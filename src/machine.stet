@@ -6,6 +6,8 @@ const clock_range = 1 << 60
 pub type Cycles = Int where 1 <= it <= clock_range
 
 pub data Machine {
+  // How long a load takes, and how long a store takes to land. With 1, nothing ever waits.
+  memory_cycles: Cycles = 1,
   // A run that needs more cycles than this fails. Set it if a program might loop forever.
   max_cycles: Cycles = clock_range,
 }

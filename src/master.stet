@@ -1,21 +1,23 @@
 // The master core, which runs a program from its first instruction to its last.
+import ./bus { Bus }
 import ./core { Core }
-import ./faults { Fault, OutOfCycles }
+import ./faults { Fault }
 import ./machine { Machine }
 import ./program { Program }
 import ./report { Report }
 
-pub fn run(program: Program, machine: Machine) -> Report {
-  var master = Core {}
+pub fn run(program: Program, edit memory: [Int], machine: Machine) -> Report {
+  var master = Core {}, bus = Bus.new(machine)
   loop {
-    stop = master.run(program.master)
-    if master.due >= machine.max_cycles { fail OutOfCycles { max_cycles: machine.max_cycles } }
-    match stop {
+    bus.advance(master.due, edit memory)
+    match master.run(program.master, edit memory, edit bus) {
       :pause => {}
       :end => {
-        return Report { cycles: master.due + 1, work: master.work + 1, registers: master.registers }
+        if master.waits_for_stores(bus.now) { continue }
+        master.step(1)
+        return Report { cycles: master.due, work: master.work, registers: master.registers }
       }
-      :fault(cause) => fail Fault { cause, position: master.position, cycle: master.due }
+      :fault(cause) => fail Fault { cause, position: master.position, cycle: bus.now }
     }
   }
 }

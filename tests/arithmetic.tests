@@ -1,4 +1,5 @@
 import spawn { Code, Fault, Program }
+import ./helpers { run_alone }
 
 const lowest = Int.min_value()
 const highest = Int.max_value()
@@ -21,7 +22,7 @@ fn calculate(left: Int, operator: Str, right: Int) -> Int {
     else => panic("unknown operator")
   }
 
-  spawn.run(Program.new(code)).register(:r31)
+  run_alone(Program.new(code)).register(:r31)
 }
 
 test calculate {
@@ -55,7 +56,7 @@ test "registers start at zero, and every instruction counts as work, including t
   var code = Code.new()
   code.add_constant(:r1, :r0, 5)
   code.move(:r2, :r1)
-  report = spawn.run(Program.new(code))
+  report = run_alone(Program.new(code))
   expect report.register(:r2) == 5 and report.register(:r3) == 0
   expect report.work == 3
 }

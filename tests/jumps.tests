@@ -1,4 +1,5 @@
 import spawn { Code, Machine, OutOfCycles, Program }
+import ./helpers { run_alone }
 
 fn does_jump(left: Int, comparison: Str, right: Int) -> Bool {
   var code = Code.new()
@@ -15,7 +16,7 @@ fn does_jump(left: Int, comparison: Str, right: Int) -> Bool {
   code.end()
   code.label("taken")
   code.set(:r3, 1)
-  spawn.run(Program.new(code)).register(:r3) == 1
+  run_alone(Program.new(code)).register(:r3) == 1
 }
 
 test "each jump makes its own signed comparison" {
@@ -41,21 +42,21 @@ fn triangle(n: Int) -> Program {
 }
 
 test "a loop takes one cycle for each instruction" {
-  report = spawn.run(triangle(1000))
+  report = run_alone(triangle(1000))
   expect report.register(:r2) == 500_500
   expect report.work == 4003 and report.cycles == 4003
 }
 
 test "a run may take max_cycles, and no more" {
-  expect spawn.run(triangle(10), Machine { max_cycles: 43 }).cycles == 43
-  expect spawn.run(triangle(10), Machine { max_cycles: 42 }) fails OutOfCycles { max_cycles: 42 }
+  expect run_alone(triangle(10), Machine { max_cycles: 43 }).cycles == 43
+  expect run_alone(triangle(10), Machine { max_cycles: 42 }) fails OutOfCycles { max_cycles: 42 }
 }
 
 test "max_cycles stops an endless loop" {
   var code = Code.new()
   code.label("forever")
   code.jump("forever")
-  expect spawn.run(Program.new(code), Machine { max_cycles: 5000 }) fails OutOfCycles { .. }
+  expect run_alone(Program.new(code), Machine { max_cycles: 5000 }) fails OutOfCycles { .. }
 }
 
 test "a label has to be placed exactly once" {
