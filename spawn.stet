@@ -16,7 +16,9 @@ pub type Program = programs.Program
 pub type BuildError = programs.BuildError
 pub type Machine = machines.Machine
 pub type Cycles = machines.Cycles
+pub type UnitCount = machines.UnitCount
 pub type Report = report.Report
+pub type ThreadId = faults.ThreadId
 pub type Fault = faults.Fault
 pub type Cause = faults.Cause
 pub type OutOfCycles = faults.OutOfCycles

@@ -31,3 +31,8 @@ pub fn Bus.advance(edit self, cycle: Int, edit memory: [Int]) fails OutOfCycles 
 
   if cycle >= @machine.max_cycles { fail OutOfCycles { max_cycles: @machine.max_cycles } }
 }
+
+// Moves the clock on until every store has landed.
+pub fn Bus.drain(edit self, edit memory: [Int]) fails OutOfCycles {
+  if @stores.last() is some(store) { @advance(store.lands_at, edit memory) }
+}

@@ -1,11 +1,13 @@
 // Builds a program, with one call for each instruction.
 import ./instructions { Instruction, Register }
 
-// A list of instructions. A register holds a signed 64-bit word, and arithmetic wraps around.
+// A list of instructions, for the master or for threads. A register holds a signed 64-bit word, and
+// arithmetic wraps around.
 pub type Code {
   internal instructions: List<Instruction> = [],
   internal labels: List<Mention> = [],
   internal jumps: List<Mention> = [],
+  internal blocks: List<Code> = [],
 }
 
 // A label's name, and the position of an instruction that it marks or that jumps to it.
@@ -125,7 +127,16 @@ pub fn Code.fetch_add(
   @emit(Instruction { opcode: :fetch_add, to, left: address, right: amount, constant: offset })
 }
 
-// Ends the program. All code has one of these added after its last instruction.
+// Runs block once for each number from 0 up to count, and goes on when all of those threads have
+// ended and their stores have landed. Each starts with a private copy of the master's registers,
+// except that the register called number holds its own number. Only the master can spawn.
+pub fn Code.spawn(edit self, number: Register, count: Register, take block: Code) {
+  @emit(Instruction { opcode: :spawn, to: number, left: count, constant: @blocks.size })
+  @blocks.push(block)
+}
+
+// Ends the thread, or in the master's code, the program. All code has one of these added after its
+// last instruction.
 pub fn Code.end(edit self) { @emit(Instruction { opcode: :end }) }
 
 fn Code.emit_jump(edit self, instruction: Instruction, label: Str) {

@@ -22,7 +22,7 @@ pub data Core {
 }
 
 // Why a core stopped. Its position is that of the first instruction that it hasn't executed.
-pub type Stop = pause | end | fault(Cause)
+pub type Stop = pause | spawn | end | fault(Cause)
 
 // Runs a core that's due, as far as it can go without the clock moving.
 pub fn Core.run(edit self, code: [Instruction], edit memory: [Int], edit bus: Bus) -> Stop {
@@ -83,6 +83,7 @@ pub fn Core.run(edit self, code: [Instruction], edit memory: [Int], edit bus: Bu
         @registers[to] = before
         cycles = bus.machine.memory_cycles
       }
+      :spawn => return :spawn
       :end => return :end
     }
 

@@ -1,18 +1,28 @@
 // The ways in which a run can fail.
 
-pub type Cause = division_by_zero | outside_memory(Int)
+pub type Cause = division_by_zero | outside_memory(Int) | negative_count(Int)
 
-// An instruction that couldn't be executed. Its position counts from 0.
-pub data Fault { cause: Cause, position: Int, cycle: Int }
+// Launches count from 0, and so do the threads of each.
+pub data ThreadId { launch: Int, number: Int }
+
+ThreadId is Shown {
+  fn text(self) -> Text { "thread {@number} of launch {@launch}" }
+}
+
+// An instruction that couldn't be executed. Its position counts from 0, in its thread's block, or
+// in the master's code if thread is none.
+pub data Fault { cause: Cause, thread: ThreadId?, position: Int, cycle: Int }
 
 Fault is Shown {
   fn text(self) -> Text {
     deed = match @cause {
       :division_by_zero => "divided by zero"
       :outside_memory(address) => "used address {address}, which is outside memory"
+      :negative_count(count) => "tried to spawn {count} threads"
     }
 
-    "the master {deed}, at instruction {@position} in cycle {@cycle}"
+    culprit = @thread.map(thread => "{thread}") else "the master"
+    "{culprit} {deed}, at instruction {@position} in cycle {@cycle}"
   }
 }
 

@@ -59,6 +59,7 @@ pub type Opcode =
   | load
   | store
   | fetch_add
+  | spawn
   | end
 
 // Every instruction has the same fields, and ignores those that it doesn't need.
@@ -67,6 +68,7 @@ pub data Instruction {
   to: Register = :r0,
   left: Register = :r0,
   right: Register = :r0,
-  // A value, an address's offset, or the position that a jump goes to.
+  // A value, an address's offset, the position that a jump goes to, or the index of a spawn's
+  // block.
   constant: Int = 0,
 }

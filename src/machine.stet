@@ -5,7 +5,11 @@ const clock_range = 1 << 60
 
 pub type Cycles = Int where 1 <= it <= clock_range
 
+pub type UnitCount = Size where it >= 1
+
 pub data Machine {
+  // The execution units that run threads. The master isn't one of them.
+  units: UnitCount = 4,
   // How long a load takes, and how long a store takes to land. With 1, nothing ever waits.
   memory_cycles: Cycles = 1,
   // A run that needs more cycles than this fails. Set it if a program might loop forever.

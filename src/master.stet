@@ -1,23 +1,63 @@
 // The master core, which runs a program from its first instruction to its last.
 import ./bus { Bus }
 import ./core { Core }
-import ./faults { Fault }
+import ./faults { Cause, Fault }
+import ./launch { Broadcast, Unit }
 import ./machine { Machine }
 import ./program { Program }
 import ./report { Report }
 
+type Processor { master: Core = Core {}, units: List<Unit>, bus: Bus, launches: Int = 0 }
+
 pub fn run(program: Program, edit memory: [Int], machine: Machine) -> Report {
-  var master = Core {}, bus = Bus.new(machine)
+  var processor = Processor { units: List.filled(machine.units, Unit.new()), bus: Bus.new(machine) }
+  processor.run(program, edit memory)
+  processor.report()
+}
+
+fn Processor.run(edit self, program: Program, edit memory: [Int]) {
   loop {
-    bus.advance(master.due, edit memory)
-    match master.run(program.master, edit memory, edit bus) {
+    @bus.advance(@master.due, edit memory)
+    match @master.run(program.master, edit memory, edit @bus) {
       :pause => {}
-      :end => {
-        if master.waits_for_stores(bus.now) { continue }
-        master.step(1)
-        return Report { cycles: master.due, work: master.work, registers: master.registers }
-      }
-      :fault(cause) => fail Fault { cause, position: master.position, cycle: bus.now }
+      :spawn => if not @master.waits_for_stores(@bus.now) { @spawn(program, edit memory) }
+      :end => if not @master.waits_for_stores(@bus.now) { break }
+      :fault(cause) => fail @fault(cause)
     }
+  }
+
+  @master.step(1)
+}
+
+fn Processor.spawn(edit self, program: Program, edit memory: [Int]) {
+  instruction = program.master[@master.position]
+  count = @master.registers[Int(instruction.left)]
+  if count < 0 { fail @fault(:negative_count(count)) }
+
+  broadcast = Broadcast {
+    launch: @launches,
+    block: program.blocks[instruction.constant],
+    registers: @master.registers,
+    number_register: instruction.to,
+  }
+
+  @master.step(1)
+  @bus.advance(@master.due, edit memory)
+  launch.run(broadcast, count, edit @units, edit memory, edit @bus)
+  @launches += 1
+  @master.due = @bus.now
+}
+
+fn Processor.fault(self, cause: Cause) -> Fault {
+  Fault { cause, thread: none, position: @master.position, cycle: @bus.now }
+}
+
+fn Processor.report(self) -> Report {
+  Report {
+    cycles: @master.due,
+    work: @master.work + @units.sum(unit => unit.work),
+    launches: @launches,
+    threads: @units.sum(unit => unit.threads),
+    registers: @master.registers,
   }
 }

@@ -3,21 +3,24 @@ import ./code { Code }
 import ./instructions { Instruction }
 
 // Code that's ready to run, as often as you like.
-pub type Program { internal master: List<Instruction> }
+pub type Program { internal master: List<Instruction>, internal blocks: List<List<Instruction>> }
 
-pub type BuildError = unknown_label(Text) | repeated_label(Text)
+pub type BuildError = unknown_label(Text) | repeated_label(Text) | spawn_in_thread
 
 BuildError is Shown {
   fn text(self) -> Text {
     match self {
       :unknown_label(label) => "a jump goes to \"{label}\", and its code has no such label"
       :repeated_label(label) => "the label \"{label}\" is in the same code twice"
+      :spawn_in_thread => "only the master can spawn"
     }
   }
 }
 
+// Each block has labels of its own, so no jump can enter or leave one.
 pub fn Program.new(master: Code) -> Program fails BuildError {
-  Program { master: assemble(master) }
+  if master.blocks.any(block => not block.blocks.is_empty()) { fail :spawn_in_thread }
+  Program { master: assemble(master), blocks: master.blocks.map(block => assemble(block)) }
 }
 
 fn assemble(code: Code) -> List<Instruction> fails BuildError {

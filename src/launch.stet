@@ -1,0 +1,88 @@
+// One spawn instruction, from its broadcast until the master may resume.
+import ./bus { Bus }
+import ./core { Core }
+import ./counter { Counter }
+import ./faults { Fault, ThreadId }
+import ./instructions { Instruction, Register, Registers }
+
+// What the master sends to every unit.
+pub data Broadcast {
+  // Counts the run's launches from 0.
+  launch: Int,
+  block: [Instruction],
+  registers: Registers,
+  number_register: Register,
+}
+
+pub type Unit {
+  core: Core = Core {},
+  // The number of the thread that it's running.
+  thread: Int? = none,
+  // These are totals for the threads that it has finished.
+  pub readonly threads: Int = 0,
+  pub readonly work: Int = 0,
+}
+
+pub fn Unit.new() -> Unit { Unit {} }
+
+// The whole core is replaced, so nothing of the previous thread is left.
+fn Unit.start(edit self, number: Int, broadcast: Broadcast, now: Int) {
+  @core = Core { registers: broadcast.registers, due: now }
+  @core.registers[Int(broadcast.number_register)] = number
+  @thread = number
+}
+
+// Executes a thread's end. Its stores may still be on the bus when the unit starts another.
+fn Unit.finish(edit self) {
+  @core.step(1)
+  @thread = none
+  @threads += 1
+  @work += @core.work
+}
+
+// Runs the threads numbered from 0 up to count. It returns with the clock at the first cycle in
+// which all of them have ended and all of their stores have landed.
+pub fn run(
+  broadcast: Broadcast,
+  count: Int,
+  edit units: [Unit],
+  edit memory: [Int],
+  edit bus: Bus,
+) {
+  var counter = Counter.new(count)
+  loop {
+    // Units take turns in order, and then the clock skips to the next cycle in which one is due.
+    now = bus.now
+    var next_due = Int.max_value()
+    for edit unit in units {
+      if unit.core.due <= now {
+        if unit.thread is none {
+          number = counter.deal() else continue
+          unit.start(number, broadcast, now)
+        }
+
+        unit.take_turn(broadcast, edit memory, edit bus)
+      }
+
+      next_due = min(next_due, unit.core.due)
+    }
+
+    if next_due == Int.max_value() { break }
+    bus.advance(next_due, edit memory)
+  }
+
+  bus.drain(edit memory)
+}
+
+fn Unit.take_turn(edit self, broadcast: Broadcast, edit memory: [Int], edit bus: Bus) {
+  number = @thread else panic("only a unit with a thread takes a turn")
+  match @core.run(broadcast.block, edit memory, edit bus) {
+    :pause => {}
+    :end => @finish()
+    :spawn => panic("Program.new refuses a spawn in a block")
+    :fault(cause) => {
+      thread = ThreadId { launch: broadcast.launch, number }
+      fail Fault { cause, thread, position: @core.position, cycle: bus.now }
+    }
+  }
+}
