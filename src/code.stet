@@ -135,6 +135,13 @@ pub fn Code.spawn(edit self, number: Register, count: Register, take block: Code
   @blocks.push(block)
 }
 
+// Adds a thread to this launch. It gets the next unused number n, and before it can start, item is
+// written to memory[queue + offset + n] for it to load. It also sees all that this thread has
+// stored so far, but none of its registers. Only a thread can add one.
+pub fn Code.add_thread(edit self, item: Register, queue: Register, offset: Int = 0) {
+  @emit(Instruction { opcode: :add_thread, left: queue, right: item, constant: offset })
+}
+
 // Ends the thread, or in the master's code, the program. All code has one of these added after its
 // last instruction.
 pub fn Code.end(edit self) { @emit(Instruction { opcode: :end }) }

@@ -22,7 +22,7 @@ pub data Core {
 }
 
 // Why a core stopped. Its position is that of the first instruction that it hasn't executed.
-pub type Stop = pause | spawn | end | fault(Cause)
+pub type Stop = pause | spawn | add_thread | end | fault(Cause)
 
 // Runs a core that's due, as far as it can go without the clock moving.
 pub fn Core.run(edit self, code: [Instruction], edit memory: [Int], edit bus: Bus) -> Stop {
@@ -84,6 +84,7 @@ pub fn Core.run(edit self, code: [Instruction], edit memory: [Int], edit bus: Bu
         cycles = bus.machine.memory_cycles
       }
       :spawn => return :spawn
+      :add_thread => return if @waits_for_stores(now) { :pause } else { :add_thread }
       :end => return :end
     }
 

@@ -1,6 +1,6 @@
 // The ways in which a run can fail.
 
-pub type Cause = division_by_zero | outside_memory(Int) | negative_count(Int)
+pub type Cause = division_by_zero | outside_memory(Int) | negative_count(Int) | counter_full
 
 // Launches count from 0, and so do the threads of each.
 pub data ThreadId { launch: Int, number: Int }
@@ -19,6 +19,7 @@ Fault is Shown {
       :division_by_zero => "divided by zero"
       :outside_memory(address) => "used address {address}, which is outside memory"
       :negative_count(count) => "tried to spawn {count} threads"
+      :counter_full => "added a thread when no numbers were left"
     }
 
     culprit = @thread.map(thread => "{thread}") else "the master"

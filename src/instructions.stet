@@ -60,6 +60,7 @@ pub type Opcode =
   | store
   | fetch_add
   | spawn
+  | add_thread
   | end
 
 // Every instruction has the same fields, and ignores those that it doesn't need.

@@ -2,7 +2,7 @@
 import ./bus { Bus }
 import ./core { Core }
 import ./counter { Counter }
-import ./faults { Fault, ThreadId }
+import ./faults { Cause, Fault, ThreadId }
 import ./instructions { Instruction, Register, Registers }
 
 // What the master sends to every unit.
@@ -40,8 +40,8 @@ fn Unit.finish(edit self) {
   @work += @core.work
 }
 
-// Runs the threads numbered from 0 up to count. It returns with the clock at the first cycle in
-// which all of them have ended and all of their stores have landed.
+// Runs the threads numbered from 0 up to count, and those that they add. It returns with the clock
+// at the first cycle in which all of them have ended and all of their stores have landed.
 pub fn run(
   broadcast: Broadcast,
   count: Int,
@@ -61,12 +61,13 @@ pub fn run(
           unit.start(number, broadcast, now)
         }
 
-        unit.take_turn(broadcast, edit memory, edit bus)
+        unit.take_turn(broadcast, edit counter, edit memory, edit bus)
       }
 
       next_due = min(next_due, unit.core.due)
     }
 
+    if counter.release_added() { next_due = now + 1 }
     if next_due == Int.max_value() { break }
     bus.advance(next_due, edit memory)
   }
@@ -74,15 +75,30 @@ pub fn run(
   bus.drain(edit memory)
 }
 
-fn Unit.take_turn(edit self, broadcast: Broadcast, edit memory: [Int], edit bus: Bus) {
-  number = @thread else panic("only a unit with a thread takes a turn")
+fn Unit.take_turn(
+  edit self,
+  broadcast: Broadcast,
+  edit counter: Counter,
+  edit memory: [Int],
+  edit bus: Bus,
+) {
   match @core.run(broadcast.block, edit memory, edit bus) {
     :pause => {}
+    :add_thread => {
+      instruction = broadcast.block[@core.position]
+      number = counter.add() else fail @fault(:counter_full, broadcast)
+      address = @core.registers[Int(instruction.left)] +% instruction.constant +% number
+      if not 0 <= address < memory.size { fail @fault(:outside_memory(address), broadcast) }
+      memory[address] = @core.registers[Int(instruction.right)]
+      @core.step(bus.machine.memory_cycles)
+    }
     :end => @finish()
     :spawn => panic("Program.new refuses a spawn in a block")
-    :fault(cause) => {
-      thread = ThreadId { launch: broadcast.launch, number }
-      fail Fault { cause, thread, position: @core.position, cycle: bus.now }
-    }
+    :fault(cause) => fail @fault(cause, broadcast)
   }
+}
+
+fn Unit.fault(self, cause: Cause, broadcast: Broadcast) -> Fault {
+  thread = @thread.map(number => ThreadId { launch: broadcast.launch, number })
+  Fault { cause, thread, position: @core.position, cycle: @core.due }
 }

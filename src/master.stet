@@ -22,6 +22,7 @@ fn Processor.run(edit self, program: Program, edit memory: [Int]) {
       :pause => {}
       :spawn => if not @master.waits_for_stores(@bus.now) { @spawn(program, edit memory) }
       :end => if not @master.waits_for_stores(@bus.now) { break }
+      :add_thread => panic("Program.new refuses an add_thread in the master's code")
       :fault(cause) => fail @fault(cause)
     }
   }

@@ -5,7 +5,11 @@ import ./instructions { Instruction }
 // Code that's ready to run, as often as you like.
 pub type Program { internal master: List<Instruction>, internal blocks: List<List<Instruction>> }
 
-pub type BuildError = unknown_label(Text) | repeated_label(Text) | spawn_in_thread
+pub type BuildError =
+  | unknown_label(Text)
+  | repeated_label(Text)
+  | spawn_in_thread
+  | add_thread_in_master
 
 BuildError is Shown {
   fn text(self) -> Text {
@@ -13,6 +17,7 @@ BuildError is Shown {
       :unknown_label(label) => "a jump goes to \"{label}\", and its code has no such label"
       :repeated_label(label) => "the label \"{label}\" is in the same code twice"
       :spawn_in_thread => "only the master can spawn"
+      :add_thread_in_master => "only a thread can add a thread"
     }
   }
 }
@@ -20,6 +25,7 @@ BuildError is Shown {
 // Each block has labels of its own, so no jump can enter or leave one.
 pub fn Program.new(master: Code) -> Program fails BuildError {
   if master.blocks.any(block => not block.blocks.is_empty()) { fail :spawn_in_thread }
+  if master.instructions.any(each => each.opcode is :add_thread) { fail :add_thread_in_master }
   Program { master: assemble(master), blocks: master.blocks.map(block => assemble(block)) }
 }
 

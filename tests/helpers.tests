@@ -13,3 +13,5 @@ pub fn launching(count: Int, block: Code) -> Code {
   master.spawn(:r1, :r31, block)
   master
 }
+
+pub fn each_machine() -> Machine { Machine { units: each(1, 3, 64), memory_cycles: each(1, 7) } }

@@ -1,7 +1,5 @@
 import spawn { Code, Fault, Machine, OutOfCycles, Program, ThreadId }
-import ./helpers { launching, run_alone }
-
-fn each_machine() -> Machine { Machine { units: each(1, 3, 64), memory_cycles: each(1, 7) } }
+import ./helpers { each_machine, launching, run_alone }
 
 test "every number runs exactly once" {
   count = each(0, 1, 2, 3, 4, 5000)
