@@ -18,6 +18,8 @@ pub type Machine = machines.Machine
 pub type Cycles = machines.Cycles
 pub type UnitCount = machines.UnitCount
 pub type Report = report.Report
+pub type UnitReport = report.UnitReport
+pub type ThreadRun = report.ThreadRun
 pub type ThreadId = faults.ThreadId
 pub type Fault = faults.Fault
 pub type Cause = faults.Cause

@@ -2,8 +2,10 @@
 
 pub type Cause = division_by_zero | outside_memory(Int) | negative_count(Int) | counter_full
 
-// Launches count from 0, and so do the threads of each.
+// Launches count from 0, and so do the threads of each. Threads start in the order of their ids.
 pub data ThreadId { launch: Int, number: Int }
+
+ThreadId is Ordered
 
 ThreadId is Shown {
   fn text(self) -> Text { "thread {@number} of launch {@launch}" }

@@ -4,6 +4,8 @@ import ./core { Core }
 import ./counter { Counter }
 import ./faults { Cause, Fault, ThreadId }
 import ./instructions { Instruction, Register, Registers }
+import ./report { ThreadRun }
+import ./tally { Tally }
 
 // What the master sends to every unit.
 pub data Broadcast {
@@ -15,29 +17,29 @@ pub data Broadcast {
 }
 
 pub type Unit {
+  index: Int,
   core: Core = Core {},
   // The number of the thread that it's running.
   thread: Int? = none,
-  // These are totals for the threads that it has finished.
-  pub readonly threads: Int = 0,
-  pub readonly work: Int = 0,
+  started_at: Int = 0,
 }
 
-pub fn Unit.new() -> Unit { Unit {} }
+pub fn Unit.new(index: Int) -> Unit { Unit { index } }
 
 // The whole core is replaced, so nothing of the previous thread is left.
 fn Unit.start(edit self, number: Int, broadcast: Broadcast, now: Int) {
   @core = Core { registers: broadcast.registers, due: now }
   @core.registers[Int(broadcast.number_register)] = number
   @thread = number
+  @started_at = now
 }
 
 // Executes a thread's end. Its stores may still be on the bus when the unit starts another.
-fn Unit.finish(edit self) {
+fn Unit.finish(edit self, broadcast: Broadcast) -> ThreadRun {
+  id = @thread_id(broadcast)
   @core.step(1)
   @thread = none
-  @threads += 1
-  @work += @core.work
+  ThreadRun { id, unit: @index, start: @started_at, end: @core.due, work: @core.work }
 }
 
 // Runs the threads numbered from 0 up to count, and those that they add. It returns with the clock
@@ -48,6 +50,7 @@ pub fn run(
   edit units: [Unit],
   edit memory: [Int],
   edit bus: Bus,
+  edit tally: Tally,
 ) {
   var counter = Counter.new(count)
   loop {
@@ -61,7 +64,7 @@ pub fn run(
           unit.start(number, broadcast, now)
         }
 
-        unit.take_turn(broadcast, edit counter, edit memory, edit bus)
+        unit.take_turn(broadcast, edit counter, edit memory, edit bus, edit tally)
       }
 
       next_due = min(next_due, unit.core.due)
@@ -81,6 +84,7 @@ fn Unit.take_turn(
   edit counter: Counter,
   edit memory: [Int],
   edit bus: Bus,
+  edit tally: Tally,
 ) {
   match @core.run(broadcast.block, edit memory, edit bus) {
     :pause => {}
@@ -92,13 +96,17 @@ fn Unit.take_turn(
       memory[address] = @core.registers[Int(instruction.right)]
       @core.step(bus.machine.memory_cycles)
     }
-    :end => @finish()
+    :end => tally.record(@finish(broadcast))
     :spawn => panic("Program.new refuses a spawn in a block")
     :fault(cause) => fail @fault(cause, broadcast)
   }
 }
 
 fn Unit.fault(self, cause: Cause, broadcast: Broadcast) -> Fault {
-  thread = @thread.map(number => ThreadId { launch: broadcast.launch, number })
-  Fault { cause, thread, position: @core.position, cycle: @core.due }
+  Fault { cause, thread: @thread_id(broadcast), position: @core.position, cycle: @core.due }
+}
+
+fn Unit.thread_id(self, broadcast: Broadcast) -> ThreadId {
+  number = @thread else panic("an idle unit executes nothing")
+  ThreadId { launch: broadcast.launch, number }
 }

@@ -14,4 +14,6 @@ pub data Machine {
   memory_cycles: Cycles = 1,
   // A run that needs more cycles than this fails. Set it if a program might loop forever.
   max_cycles: Cycles = clock_range,
+  // Whether the report lists every thread, which takes memory for each.
+  keeps_trace: Bool = false,
 }

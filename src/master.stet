@@ -5,12 +5,25 @@ import ./faults { Cause, Fault }
 import ./launch { Broadcast, Unit }
 import ./machine { Machine }
 import ./program { Program }
-import ./report { Report }
+import ./report { Report, UnitReport }
+import ./tally { Tally }
 
-type Processor { master: Core = Core {}, units: List<Unit>, bus: Bus, launches: Int = 0 }
+type Processor {
+  master: Core = Core {},
+  units: List<Unit>,
+  bus: Bus,
+  tally: Tally,
+  launches: Int = 0,
+  launch_cycles: Int = 0,
+}
 
 pub fn run(program: Program, edit memory: [Int], machine: Machine) -> Report {
-  var processor = Processor { units: List.filled(machine.units, Unit.new()), bus: Bus.new(machine) }
+  var processor = Processor {
+    units: List.filled_by(machine.units, index => Unit.new(index)),
+    bus: Bus.new(machine),
+    tally: Tally.new(machine),
+  }
+
   processor.run(program, edit memory)
   processor.report()
 }
@@ -44,8 +57,9 @@ fn Processor.spawn(edit self, program: Program, edit memory: [Int]) {
 
   @master.step(1)
   @bus.advance(@master.due, edit memory)
-  launch.run(broadcast, count, edit @units, edit memory, edit @bus)
+  launch.run(broadcast, count, edit @units, edit memory, edit @bus, edit @tally)
   @launches += 1
+  @launch_cycles += @bus.now - @master.due
   @master.due = @bus.now
 }
 
@@ -54,11 +68,21 @@ fn Processor.fault(self, cause: Cause) -> Fault {
 }
 
 fn Processor.report(self) -> Report {
+  cycles = @master.due
+  units = @tally.units.map(unit => {
+    UnitReport { threads: unit.threads, work: unit.work, busy: unit.busy, idle: cycles - unit.busy }
+  })
+
   Report {
-    cycles: @master.due,
-    work: @master.work + @units.sum(unit => unit.work),
+    cycles,
+    master_cycles: cycles - @launch_cycles,
+    work: @master.work + units.sum(unit => unit.work),
+    master_work: @master.work,
     launches: @launches,
-    threads: @units.sum(unit => unit.threads),
+    threads: units.sum(unit => unit.threads),
+    longest_thread: @tally.longest,
+    units,
+    trace: @tally.trace.sorted_by(run => run.id),
     registers: @master.registers,
   }
 }

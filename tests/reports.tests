@@ -1,0 +1,59 @@
+import spawn { Code, Machine, Program, Report, ThreadId, ThreadRun, UnitReport }
+import ./helpers { launching }
+
+// Runs a thread for each entry, which executes 3 + 2 * entry instructions, or 3 for a zero.
+fn run_loops(passes: [Int], machine: Machine) -> Report {
+  var block = Code.new(), memory = copy passes
+  block.load(:r2, :r1)
+  block.jump_if_equal(:r2, :r0, "done")
+  block.label("again")
+  block.add_constant(:r2, :r2, -1)
+  block.jump_if_less(:r0, :r2, "again")
+  block.label("done")
+  spawn.run(Program.new(launching(passes.size, block)), edit memory, machine)
+}
+
+fn thread(number: Int) -> ThreadId { ThreadId { launch: 0, number } }
+
+test "short threads fill one unit while a long one holds the other" {
+  report = run_loops([0, 5, 0, 1], Machine { units: 2, keeps_trace: true })
+  expect report.trace == [
+    ThreadRun { id: thread(0), unit: 0, start: 2, end: 5, work: 3 },
+    ThreadRun { id: thread(1), unit: 1, start: 2, end: 15, work: 13 },
+    ThreadRun { id: thread(2), unit: 0, start: 5, end: 8, work: 3 },
+    ThreadRun { id: thread(3), unit: 0, start: 8, end: 13, work: 5 },
+  ]
+
+  expect report.longest_thread == report.trace[1]
+  expect "{report}" == """
+    time            16 cycles (3 in the master)
+    work            27 instructions (3 in the master)
+    threads         4 in 1 launch
+    longest thread  13 instructions (thread 1 of launch 0)
+
+    unit  threads  work  busy  idle
+       0        3    11    11     5
+       1        1    13    13     3
+    """
+}
+
+test "a unit is busy while it waits for memory, and a spare one is always idle" {
+  report = run_loops([0], Machine { units: 2, memory_cycles: 10 })
+  expect report.units == [
+    UnitReport { threads: 1, work: 3, busy: 12, idle: 3 },
+    UnitReport { threads: 0, work: 0, busy: 0, idle: 15 },
+  ]
+
+  expect report.trace.is_empty()
+}
+
+test "of threads that tie, the longest is the first" {
+  expect run_loops([1, 4, 4, 2, 4], Machine {}).longest_thread?.id == thread(1)
+}
+
+test "an empty launch takes no time, and has no longest thread" {
+  report = run_loops([], Machine {})
+  expect report.launches == 1 and report.threads == 0 and report.longest_thread is none
+  expect report.cycles == 3 and report.master_cycles == 3
+  expect "{report}".contains("longest thread  none")
+}
