@@ -24,6 +24,18 @@ pub data Core {
 // Why a core stopped. Its position is that of the first instruction that it hasn't executed.
 pub type Stop = pause | spawn | add_thread | end | fault(Cause)
 
+// Makes this a new core with the given registers. Assigning a whole Core would copy them twice,
+// which is much of the cost of a five-instruction thread.
+pub fn Core.reset(edit self, registers: Registers, due: Int) {
+  claim self == Core { registers, due }
+
+  @registers = registers
+  @position = 0
+  @due = due
+  @stores_land_at = 0
+  @work = 0
+}
+
 // Runs a core that's due, as far as it can go without the clock moving.
 pub fn Core.run(edit self, code: [Instruction], edit memory: [Int], edit bus: Bus) -> Stop {
   now = bus.now

@@ -26,9 +26,8 @@ pub type Unit {
 
 pub fn Unit.new(index: Int) -> Unit { Unit { index } }
 
-// The whole core is replaced, so nothing of the previous thread is left.
 fn Unit.start(edit self, number: Int, broadcast: Broadcast, now: Int) {
-  @core = Core { registers: broadcast.registers, due: now }
+  @core.reset(broadcast.registers, now)
   @core.registers[Int(broadcast.number_register)] = number
   @thread = number
   @started_at = now
