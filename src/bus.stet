@@ -11,8 +11,11 @@ pub type Bus {
   // Every store takes equally long, so they land in the order that they were sent.
   stores: Deque<Store> = Deque(),
 }
+  claim if @stores.first() is some(store) { store.lands_at > @now }
 
 pub fn Bus.new(machine: Machine) -> Bus { Bus { machine } }
+
+pub spec fn Bus.is_empty(self) -> Bool { @stores.is_empty() }
 
 // Sends a store on its way, and returns the first cycle in which a load can see it.
 pub fn Bus.send(edit self, address: Int, value: Int) -> Int {
@@ -34,5 +37,7 @@ pub fn Bus.advance(edit self, cycle: Int, edit memory: [Int]) fails OutOfCycles 
 
 // Moves the clock on until every store has landed.
 pub fn Bus.drain(edit self, edit memory: [Int]) fails OutOfCycles {
-  if @stores.last() is some(store) { @advance(store.lands_at, edit memory) }
+  claim if succeeds { @is_empty() and @now >= old @now }
+
+  while @stores.first() is some(store) { @advance(store.lands_at, edit memory) }
 }

@@ -7,8 +7,13 @@ pub type Counter {
   pub readonly ready: Int,
   pub readonly end: Int,
 }
+  claim 0 <= @next <= @ready <= @end
 
-pub fn Counter.new(count: Int) -> Counter { Counter { next: 0, ready: count, end: count } }
+pub fn Counter.new(count: Int) -> Counter {
+  require count >= 0
+
+  Counter { next: 0, ready: count, end: count }
+}
 
 // Hands out the lowest number that's waiting.
 pub fn Counter.deal(edit self) -> Int? {

@@ -26,7 +26,21 @@ pub type Unit {
 
 pub fn Unit.new(index: Int) -> Unit { Unit { index } }
 
+pub spec fn Unit.is_idle(self, now: Int) -> Bool { @thread is none and @core.due <= now }
+
 fn Unit.start(edit self, number: Int, broadcast: Broadcast, now: Int) {
+  // The thread sees its own number and the master's registers, whatever the unit held before.
+  claim every register: Register {
+    @core.registers[Int(register)]
+      == if register == broadcast.number_register {
+        number
+      } else {
+        broadcast.registers[Int(register)]
+      }
+  }
+
+  claim @thread == number and @core.position == 0
+
   @core.reset(broadcast.registers, now)
   @core.registers[Int(broadcast.number_register)] = number
   @thread = number
@@ -41,40 +55,66 @@ fn Unit.finish(edit self, broadcast: Broadcast) -> ThreadRun {
   ThreadRun { id, unit: @index, start: @started_at, end: @core.due, work: @core.work }
 }
 
-// Runs the threads numbered from 0 up to count, and those that they add. It returns with the clock
-// at the first cycle in which all of them have ended and all of their stores have landed.
+// Runs the counter's threads, and those that they add. It returns with the clock at the first cycle
+// in which all of them have ended and all of their stores have landed.
 pub fn run(
   broadcast: Broadcast,
-  count: Int,
+  edit counter: Counter,
   edit units: [Unit],
   edit memory: [Int],
   edit bus: Bus,
   edit tally: Tally,
 ) {
-  var counter = Counter.new(count)
-  loop {
-    // Units take turns in order, and then the clock skips to the next cycle in which one is due.
-    now = bus.now
-    var next_due = Int.max_value()
-    for edit unit in units {
-      if unit.core.due <= now {
-        if unit.thread is none {
-          number = counter.deal() else continue
-          unit.start(number, broadcast, now)
-        }
+  proved require units.size > 0
+  claim if succeeds { counter.next == counter.end and bus.is_empty() }
+  claim if succeeds {
+    every unit in units { unit.is_idle(bus.now) }
+  }
 
-        unit.take_turn(broadcast, edit counter, edit memory, edit bus, edit tally)
-      }
-
-      next_due = min(next_due, unit.core.due)
-    }
-
-    if counter.release_added() { next_due = now + 1 }
-    if next_due == Int.max_value() { break }
-    bus.advance(next_due, edit memory)
+  while run_cycle(broadcast, edit counter, edit units, edit memory, edit bus, edit tally)
+      is some(next) {
+    bus.advance(next, edit memory)
   }
 
   bus.drain(edit memory)
+}
+
+// Gives a turn to each unit that's due, in order. Returns the next cycle in which one will be, or
+// none if no thread is running or waiting.
+fn run_cycle(
+  broadcast: Broadcast,
+  edit counter: Counter,
+  edit units: [Unit],
+  edit memory: [Int],
+  edit bus: Bus,
+  edit tally: Tally,
+) -> Int? {
+  proved require units.size > 0
+  claim if succeeds and result is none {
+    counter.next == counter.end and every unit in units { unit.is_idle(bus.now) }
+  }
+
+  now = bus.now
+  var any_busy = false, next_due = Int.max_value()
+  for at, edit unit in units {
+    invariant bus.now == now
+    invariant any_busy
+      or every i in 0..at { units[i].is_idle(now) and counter.next == counter.ready }
+
+    if unit.core.due <= now {
+      if unit.thread is none {
+        number = counter.deal() else continue
+        unit.start(number, broadcast, now)
+      }
+
+      unit.take_turn(broadcast, edit counter, edit memory, edit bus, edit tally)
+    }
+
+    any_busy = true
+    next_due = min(next_due, unit.core.due)
+  }
+
+  if counter.release_added() { now + 1 } else if any_busy { next_due } else { none }
 }
 
 fn Unit.take_turn(

@@ -1,6 +1,7 @@
 // The master core, which runs a program from its first instruction to its last.
 import ./bus { Bus }
 import ./core { Core }
+import ./counter { Counter }
 import ./faults { Cause, Fault }
 import ./launch { Broadcast, Unit }
 import ./machine { Machine }
@@ -16,6 +17,7 @@ type Processor {
   launches: Int = 0,
   launch_cycles: Int = 0,
 }
+  claim @units.size > 0
 
 pub fn run(program: Program, edit memory: [Int], machine: Machine) -> Report {
   var processor = Processor {
@@ -44,6 +46,13 @@ fn Processor.run(edit self, program: Program, edit memory: [Int]) {
 }
 
 fn Processor.spawn(edit self, program: Program, edit memory: [Int]) {
+  // By the master's next instruction, every thread has ended and no store is still on its way.
+  claim if succeeds {
+    every unit in @units { unit.is_idle(@master.due) }
+  }
+
+  claim if succeeds { @bus.is_empty() and @bus.now <= @master.due }
+
   instruction = program.master[@master.position]
   count = @master.registers[Int(instruction.left)]
   if count < 0 { fail @fault(:negative_count(count)) }
@@ -57,7 +66,8 @@ fn Processor.spawn(edit self, program: Program, edit memory: [Int]) {
 
   @master.step(1)
   @bus.advance(@master.due, edit memory)
-  launch.run(broadcast, count, edit @units, edit memory, edit @bus, edit @tally)
+  var counter = Counter.new(count)
+  launch.run(broadcast, edit counter, edit @units, edit memory, edit @bus, edit @tally)
   @launches += 1
   @launch_cycles += @bus.now - @master.due
   @master.due = @bus.now
