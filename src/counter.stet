@@ -24,6 +24,9 @@ pub fn Counter.deal(edit self) -> Int? {
 
 // Adds a thread, and returns its number, or none if the counter can't go any higher.
 pub fn Counter.add(edit self) -> Int? {
+  claim result == if old @end < Int.max_value() { some(old @end) } else { none }
+  claim @end == old @end + Int(result is not none)
+
   @end = try @end.checked_add(1)
   @end - 1
 }

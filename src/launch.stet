@@ -26,6 +26,7 @@ pub type Unit {
 
 pub fn Unit.new(index: Int) -> Unit { Unit { index } }
 
+pub spec fn Unit.has_thread(self) -> Bool { @thread is not none }
 pub spec fn Unit.is_idle(self, now: Int) -> Bool { @thread is none and @core.due <= now }
 
 fn Unit.start(edit self, number: Int, broadcast: Broadcast, now: Int) {
@@ -65,7 +66,18 @@ pub fn run(
   edit bus: Bus,
   edit tally: Tally,
 ) {
-  proved require units.size > 0
+  proved require units.size > 0 and counter.next == 0
+  proved require every unit in units { not unit.has_thread() }
+
+  // Each of the counter's numbers ran to its end exactly once, and no other thread ran.
+  claim counter.end >= old counter.end
+  claim if succeeds {
+    every id: ThreadId {
+      tally.times_ended(id) - (old tally).times_ended(id)
+        == Int(id.launch == broadcast.launch and 0 <= id.number < counter.end)
+    }
+  }
+
   claim if succeeds { counter.next == counter.end and bus.is_empty() }
   claim if succeeds {
     every unit in units { unit.is_idle(bus.now) }
@@ -73,10 +85,28 @@ pub fn run(
 
   while run_cycle(broadcast, edit counter, edit units, edit memory, edit bus, edit tally)
       is some(next) {
+    invariant every id: ThreadId {
+      surplus(id, broadcast, counter, units, tally) == (old tally).times_ended(id)
+    }
+
     bus.advance(next, edit memory)
   }
 
   bus.drain(edit memory)
+}
+
+// How many times a thread has ended or is now running, less one if its number has been dealt. No
+// step of a launch changes this, so none loses a thread or repeats one.
+spec fn surplus(
+  id: ThreadId,
+  broadcast: Broadcast,
+  counter: Counter,
+  units: [Unit],
+  tally: Tally,
+) -> Int {
+  if id.launch != broadcast.launch { return tally.times_ended(id) }
+  running = units.count(unit => unit.thread == id.number)
+  tally.times_ended(id) + running - Int(0 <= id.number < counter.next)
 }
 
 // Gives a turn to each unit that's due, in order. Returns the next cycle in which one will be, or
@@ -90,6 +120,14 @@ fn run_cycle(
   edit tally: Tally,
 ) -> Int? {
   proved require units.size > 0
+  claim counter.end >= old counter.end
+  claim if succeeds {
+    every id: ThreadId {
+      surplus(id, broadcast, counter, units, tally)
+        == old surplus(id, broadcast, counter, units, tally)
+    }
+  }
+
   claim if succeeds and result is none {
     counter.next == counter.end and every unit in units { unit.is_idle(bus.now) }
   }
@@ -98,6 +136,11 @@ fn run_cycle(
   var any_busy = false, next_due = Int.max_value()
   for at, edit unit in units {
     invariant bus.now == now
+    invariant every id: ThreadId {
+      surplus(id, broadcast, counter, units, tally)
+        == old surplus(id, broadcast, counter, units, tally)
+    }
+
     invariant any_busy
       or every i in 0..at { units[i].is_idle(now) and counter.next == counter.ready }
 

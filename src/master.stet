@@ -2,7 +2,7 @@
 import ./bus { Bus }
 import ./core { Core }
 import ./counter { Counter }
-import ./faults { Cause, Fault }
+import ./faults { Cause, Fault, ThreadId }
 import ./launch { Broadcast, Unit }
 import ./machine { Machine }
 import ./program { Program }
@@ -31,7 +31,11 @@ pub fn run(program: Program, edit memory: [Int], machine: Machine) -> Report {
 }
 
 fn Processor.run(edit self, program: Program, edit memory: [Int]) {
+  proved require every unit in @units { not unit.has_thread() }
+
   loop {
+    invariant every unit in @units { not unit.has_thread() }
+
     @bus.advance(@master.due, edit memory)
     match @master.run(program.master, edit memory, edit @bus) {
       :pause => {}
@@ -46,12 +50,22 @@ fn Processor.run(edit self, program: Program, edit memory: [Int]) {
 }
 
 fn Processor.spawn(edit self, program: Program, edit memory: [Int]) {
+  proved require every unit in @units { not unit.has_thread() }
+
   // By the master's next instruction, every thread has ended and no store is still on its way.
   claim if succeeds {
     every unit in @units { unit.is_idle(@master.due) }
   }
 
   claim if succeeds { @bus.is_empty() and @bus.now <= @master.due }
+
+  // The numbers that the instruction asked for each ran once. launch.run covers added ones too.
+  claim if succeeds {
+    every number in 0..(old @master.registers)[Int(program.master[old @master.position].left)] {
+      id = ThreadId { launch: old @launches, number }
+      @tally.times_ended(id) == (old @tally).times_ended(id) + 1
+    }
+  }
 
   instruction = program.master[@master.position]
   count = @master.registers[Int(instruction.left)]

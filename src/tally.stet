@@ -1,4 +1,5 @@
 // Keeps the totals for a report, as threads end.
+import ./faults { ThreadId }
 import ./machine { Machine }
 import ./report { ThreadRun }
 
@@ -9,7 +10,12 @@ pub type Tally {
   pub readonly units: List<UnitTotals>,
   pub readonly longest: ThreadRun? = none,
   pub readonly trace: List<ThreadRun> = [],
+  // Every thread that has ended, whether or not a trace is kept.
+  ended: ProofOnly<List<ThreadId>> = proof_only([]),
 }
+  claim if @keeps_trace { @ended == @trace.map(run => run.id) }
+
+pub spec fn Tally.times_ended(self, id: ThreadId) -> Int { @ended.count(each => each == id) }
 
 pub fn Tally.new(machine: Machine) -> Tally {
   Tally { keeps_trace: machine.keeps_trace, units: List.filled(machine.units, UnitTotals {}) }
@@ -17,6 +23,11 @@ pub fn Tally.new(machine: Machine) -> Tally {
 
 // Cores run ahead of the clock, so threads aren't recorded in any particular order.
 pub fn Tally.record(edit self, run: ThreadRun) {
+  claim every id: ThreadId {
+    @times_ended(id) == (old self).times_ended(id) + Int(id == run.id)
+  }
+
+  @ended = proof_only(@ended + [run.id])
   edit totals = @units[run.unit]
   totals.threads += 1
   totals.work += run.work
