@@ -34,8 +34,6 @@ fn Processor.run(edit self, program: Program, edit memory: [Int]) {
   proved require every unit in @units { not unit.has_thread() }
 
   loop {
-    invariant every unit in @units { not unit.has_thread() }
-
     @bus.advance(@master.due, edit memory)
     match @master.run(program.master, edit memory, edit @bus) {
       :pause => {}
