@@ -1,0 +1,14 @@
+import spawn { BuildError, Cause, Fault, OutOfCycles }
+
+fn describe(cause: Cause) -> Text { "{Fault { cause, thread: none, position: 2, cycle: 7 }}" }
+
+test describe {
+  :outside_memory(-3) => "the master used address -3, which is outside memory, at instruction 2 in cycle 7"
+  :negative_count(-1) => "the master tried to spawn -1 threads, at instruction 2 in cycle 7"
+}
+
+test "a message names the limit or the label that's at fault" {
+  expect "{OutOfCycles { max_cycles: 9 }}" == "the program didn't end within max_cycles, which is 9"
+  expect "{BuildError.unknown_label("a")}" == `a jump goes to "a", and its code has no such label`
+  expect "{BuildError.repeated_label("a")}" == `the label "a" is in the same code twice`
+}
