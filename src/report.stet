@@ -38,7 +38,7 @@ Report is Shown {
     totals: List<List<Text>> = [
       ["time", "{@cycles.with_noun("cycle")} ({@master_cycles} in the master)"],
       ["work", "{@work.with_noun("instruction")} ({@master_work} in the master)"],
-      ["threads", "{@threads} in {@launches.with_noun("launch", "launches")}"],
+      ["threads", "{@threads.with_commas()} in {@launches.with_noun("launch", "launches")}"],
       ["longest thread", longest else "none"],
     ]
 
