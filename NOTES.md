@@ -20,3 +20,16 @@
    busy or idle.
 7. A mistake in a simulated program is reported with its place, and never crashes the program that
    imported the package.
+
+## Other rules that a user would notice
+- Claiming a number takes no time. A launch's first threads start in the cycle after the `spawn`,
+  and an added thread can start in the cycle after its `add_thread` begins.
+- `load`, `fetch_add` and `add_thread` use memory in their first cycle.
+- If several units store to one word in the same cycle, the highest unit's value stays.
+- A unit starts its next thread without waiting for the previous one's stores.
+- A thread's `end` counts as an instruction, so even an empty block does some work.
+- A count of zero launches nothing. A negative count is a fault, and so is adding a thread when the
+  launch already has 2^63 - 1.
+- Addresses wrap around as other sums do, before they're checked against memory's size.
+- The earliest fault ends the whole run, and the lowest unit's wins a tie. After a failure, memory
+  has only the stores that had landed.
