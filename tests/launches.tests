@@ -80,6 +80,25 @@ test "each thread starts with the master's registers, whatever the previous one 
   }
 }
 
+test "no register leaks to any of hundreds of threads, whether spawned or added" {
+  // Threads below 300 each add one. Each saves all its registers, and then spoils them.
+  var block = Code.new(), master = Code.new(), memory = List.filled(33 * 600, 0)
+  for index, register in spawn.Register.all { block.store(register, :r1, 600 * index) }
+  block.jump_if_at_least(:r1, :r2, "spoil")
+  block.add_thread(:r0, :r0, 32 * 600)
+  block.label("spoil")
+  for register in spawn.Register.all { block.set(register, -1) }
+
+  for index, register in spawn.Register.all { master.set(register, 150 * index) }
+  master.spawn(:r1, :r2, block)
+  machine = Machine { ..each_machine(), keeps_trace: each(false, true) }
+  expect spawn.run(Program.new(master), edit memory, machine).threads == 600
+  for index in 0..32 {
+    expected = List.filled_by(600, number => if index == 1 { number } else { 150 * index })
+    expect memory[600 * index..600 * (index + 1)] == expected
+  }
+}
+
 test "a store can't be seen by another thread until it lands" {
   // In cycle 3, thread 0 stores and thread 1 loads. Thread 1 loads again in cycle 8.
   var block = Code.new(), memory = [0, -1, -1]
