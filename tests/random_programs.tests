@@ -5,28 +5,55 @@ import ./model { Condition, Model, Operator, Step }
 
 test "random programs run exactly as they do on the model" (seed: u32) {
   var rng = random.new(seed)
-  for _ in 0..10 { _ = compare_one(edit rng) }
+  for _ in 0..10 { _ = compare_one(edit rng, :small) }
+}
+
+test "so do programs with hundreds of threads, and with long waits" (seed: u32) {
+  var rng = random.new(seed)
+  for scale in [Scale.many_threads, :long_waits] { _ = compare_one(edit rng, scale) }
 }
 
 // The comparison would show little if nearly every random program crashed at once.
 test "random programs often add threads and end, and fail in both ways too" {
   var rng = random.new(1), endings = Map<Ending, Int>()
-  for _ in 0..300 { endings.increment(compare_one(edit rng)) }
+  for _ in 0..300 { endings.increment(compare_one(edit rng, :small)) }
   for ending in Ending.all { expect (endings.get(ending) else 0) >= 20 }
+}
+
+test "larger random programs often end too, with and without added threads" {
+  scale = each(Scale.many_threads, :long_waits)
+  var rng = random.new(1), endings = Map<Ending, Int>()
+  for _ in 0..100 { endings.increment(compare_one(edit rng, scale)) }
+  for ending in [Ending.ended, :ended_with_added_threads] {
+    expect (endings.get(ending) else 0) >= 10
+  }
 }
 
 type Ending = ended | ended_with_added_threads | faulted | ran_out
 
-fn compare_one(edit rng: Rng) -> Ending {
-  machine = Machine {
-    units: 1 + rng.below(6),
-    memory_cycles: pick(edit rng, [1, 1, 2, 3, 9]),
-    max_cycles: pick(edit rng, [1 + rng.below(60), 400, 400, 1500]),
-    keeps_trace: true,
+// With long_waits, stores and loops both outlast the 1,024 cycles that a core can run ahead.
+table Scale    | max_count: Int | words: Size {
+  small        | 8              | 48
+  many_threads | 300            | 1000
+  long_waits   | 3              | 48
+}
+
+fn random_machine(edit rng: Rng, scale: Scale) -> Machine {
+  (memory_cycles, max_cycles) = match scale {
+    :small => (pick(edit rng, [1, 1, 2, 3, 9]), pick(edit rng, [1 + rng.below(60), 400, 400, 1500]))
+    :many_threads => (pick(edit rng, [1, 1, 2, 3, 9]), 5000)
+    :long_waits => (1000 + rng.below(1000), 20_000)
   }
 
-  steps = random_master(edit rng)
-  var memory = List.filled_by(48, _ => rng.below(6))
+  Machine { units: 1 + rng.below(6), memory_cycles, max_cycles, keeps_trace: rng.below(2) == 0 }
+}
+
+fn compare_one(edit rng: Rng, scale: Scale) -> Ending {
+  machine = random_machine(edit rng, scale)
+  var names = copy Register.all
+  rng.shuffle(edit names)
+  steps = random_master(edit rng, scale).map(step => renamed(step, names))
+  var memory = List.filled_by(scale.words, _ => rng.below(6))
   var model = Model { memory }
   program = Program.new(build(steps))
   model.run(steps, machine) catch expected {
@@ -50,19 +77,22 @@ fn compare_one(edit rng: Rng) -> Ending {
   report = spawn.run(program, edit memory, machine)
   expect memory == model.memory
   expect Register.all.map(register => report.register(register)) == model.registers
-  expect report.trace == model.trace and report.units == model.units
+  expect if machine.keeps_trace { report.trace == model.trace } else { report.trace.is_empty() }
+  expect report.units == model.units
   expect report.cycles == model.cycles and report.master_cycles == model.master_cycles
   expect report.launches == model.launches and report.threads == model.trace.size
   expect report.master_work == model.master_work
   expect report.work == model.master_work + model.trace.sum(run => run.work)
-  longest = model.trace.first_where(run => model.trace.all(other => other.work <= run.work))
+  most_work = model.trace.map(run => run.work).max()
+  longest = model.trace.first_where(run => run.work == most_work)
   expect report.longest_thread == longest
   if model.added_threads > 0 { :ended_with_added_threads } else { :ended }
 }
 
 fn pick<T: Copy + Owned>(edit rng: Rng, choices: [T]) -> T { choices[rng.below(choices.size)] }
 
-// With so few registers and addresses, instructions often use each other's results.
+// With so few registers and addresses, instructions often use each other's results. Each program's
+// registers are then renamed, so that all 32 get used.
 fn source(edit rng: Rng) -> Register { pick(edit rng, [Register.r0, :r1, :r1, :r2, :r3, :r4]) }
 fn target(edit rng: Rng) -> Register { pick(edit rng, [Register.r1, :r2, :r3, :r3, :r4, :r4]) }
 
@@ -75,15 +105,17 @@ fn value(edit rng: Rng) -> Int {
   pick(edit rng, [-1, 63, 64, Int.min_value(), Int.max_value()])
 }
 
-fn random_master(edit rng: Rng) -> List<Step> {
+fn random_master(edit rng: Rng, scale: Scale) -> List<Step> {
   var steps: List<Step> = [:set(:r2, value(edit rng)), :set(:r3, value(edit rng))]
   for _ in 0..=rng.below(3) {
     for _ in 0..rng.below(3) {
       steps.push(random_step(edit rng, steps.size, steps.size + 3))
     }
 
-    steps.push(:set(:r5, if rng.below(40) == 0 { -1 } else { rng.below(9) }))
-    steps.push(:spawn(pick(edit rng, [Register.r1, :r1, :r1, :r5]), :r5, random_block(edit rng)))
+    if scale is :long_waits and rng.below(3) == 0 { add_long_loop(edit rng, edit steps) }
+    steps.push(:set(:r5, if rng.below(40) == 0 { -1 } else { rng.below(scale.max_count + 1) }))
+    number = pick(edit rng, [Register.r1, :r1, :r1, :r5])
+    steps.push(:spawn(number, :r5, random_block(edit rng, scale)))
   }
 
   for _ in 0..rng.below(3) {
@@ -93,11 +125,13 @@ fn random_master(edit rng: Rng) -> List<Step> {
   steps
 }
 
-fn random_block(edit rng: Rng) -> List<Step> {
-  var steps = List<Step>()
-  size = rng.below(9)
+fn random_block(edit rng: Rng, scale: Scale) -> List<Step> {
+  var steps = List<Step>(), size = rng.below(9)
   while steps.size < size {
-    if rng.below(7) == 0 {
+    if scale is :long_waits and rng.below(5) == 0 {
+      add_long_loop(edit rng, edit steps)
+      size += 3
+    } else if rng.below(7) == 0 {
       // Usually just the threads with low numbers add one, so that the launch can end.
       if rng.below(8) > 0 { steps.push(:jump(:at_least, :r1, :r5, steps.size + 2)) }
       steps.push(:add_thread(source(edit rng), base(edit rng), rng.below(3)))
@@ -107,6 +141,13 @@ fn random_block(edit rng: Rng) -> List<Step> {
   }
 
   steps
+}
+
+// Adds three steps that take 1,000 to 1,400 cycles.
+fn add_long_loop(edit rng: Rng, edit steps: List<Step>) {
+  steps.push(:set(:r6, 500 + rng.below(200)))
+  steps.push(:add_constant(:r6, :r6, -1))
+  steps.push(:jump(:less, :r0, :r6, steps.size - 1))
 }
 
 // A jump goes no further than last, and seldom backward.
@@ -126,6 +167,23 @@ fn random_step(edit rng: Rng, position: Int, last: Int) -> Step {
     18..=24 => :store(source(edit rng), base(edit rng), offset)
     25..=28 => :fetch_add(target(edit rng), source(edit rng), base(edit rng), offset)
     else => :end
+  }
+}
+
+fn renamed(step: Step, names: [Register]) -> Step {
+  match step {
+    :set(to, constant) => :set(names[Int(to)], constant)
+    :add_constant(to, from, constant) => :add_constant(names[Int(to)], names[Int(from)], constant)
+    :compute(operator, to, a, b) => :compute(operator, names[Int(to)], names[Int(a)], names[Int(b)])
+    :jump(condition, a, b, to) => :jump(condition, names[Int(a)], names[Int(b)], to)
+    :load(to, address, offset) => :load(names[Int(to)], names[Int(address)], offset)
+    :store(from, address, offset) => :store(names[Int(from)], names[Int(address)], offset)
+    :fetch_add(to, amount, address, offset) =>
+      :fetch_add(names[Int(to)], names[Int(amount)], names[Int(address)], offset)
+    :add_thread(item, queue, offset) => :add_thread(names[Int(item)], names[Int(queue)], offset)
+    :spawn(number, count, block) =>
+      :spawn(names[Int(number)], names[Int(count)], block.map(inner => renamed(inner, names)))
+    :end => :end
   }
 }
 
