@@ -3,31 +3,80 @@
 import ./faults { OutOfCycles }
 import ./machine { Machine }
 
-type Store { address: Int, value: Int, lands_at: Int }
+pub data Store { address: Int, value: Int, lands_at: Int }
 
 pub type Bus {
   pub readonly machine: Machine,
   pub readonly now: Int = 0,
-  // Every store takes equally long, so they land in the order that they were sent.
   stores: Deque<Store> = Deque(),
 }
-  claim if @stores.first() is some(store) { store.lands_at > @now }
+  claim 0 <= @now <= @machine.max_cycles
+  // No store stays on the bus once it's due.
+  claim every store in @stores.items() { @now < store.lands_at <= @now + @machine.memory_cycles }
+  // Every store takes equally long, so they land in the order that they were sent.
+  claim every later in 0..@stores.size {
+    every earlier in 0..later {
+      @stores.items()[earlier].lands_at <= @stores.items()[later].lands_at
+    }
+  }
+  // A store only leaves the bus by the methods that write it to memory.
+  claim every method except [advance, drain] { (old self).in_flight().is_prefix_of(@in_flight()) }
 
 pub fn Bus.new(machine: Machine) -> Bus { Bus { machine } }
 
-pub spec fn Bus.is_empty(self) -> Bool { @stores.is_empty() }
+// The stores that are on their way, oldest first.
+pub spec fn Bus.in_flight(self) -> [Store] { @stores.items() }
 
-// Sends a store on its way, and returns the first cycle in which a load can see it.
-pub fn Bus.send(edit self, address: Int, value: Int) -> Int {
-  lands_at = @now + @machine.memory_cycles
-  @stores.push_back(Store { address, value, lands_at })
-  lands_at
+pub spec fn Bus.is_empty(self) -> Bool { @in_flight().is_empty() }
+
+// What memory holds once these stores have been written to it, in order.
+pub spec fn with_stores(memory: [Int], stores: [Store]) -> [Int] {
+  claim result.size == memory.size
+
+  last = stores.last() else return memory
+  before = with_stores(memory, stores[..stores.size - 1])
+  if 0 <= last.address < memory.size {
+    before.with_item_at(last.address, last.value)
+  } else {
+    before
+  }
+}
+
+// Sends a store on its way, and returns it.
+pub fn Bus.send(edit self, address: Int, value: Int) -> Store {
+  claim result.address == address and result.value == value
+  claim result.lands_at == @now + @machine.memory_cycles
+  claim @in_flight() == (old self).in_flight() + [result]
+
+  store = Store { address, value, lands_at: @now + @machine.memory_cycles }
+  @stores.push_back(store)
+  store
 }
 
 // Moves the clock to the start of a cycle, and lands the stores that are due by then.
 pub fn Bus.advance(edit self, cycle: Int, edit memory: [Int]) fails OutOfCycles {
+  proved require cycle >= @now
+  spec before = (old self).in_flight()
+
+  claim @now == min(cycle, @machine.max_cycles) and fails == (cycle >= @machine.max_cycles)
+
+  // Just the stores that were due have left the bus, and memory has changed by just those.
+  claim @in_flight().size <= before.size
+  claim {
+    landed = before.size - @in_flight().size
+    @in_flight() == before[landed..]
+      and memory == with_stores(old memory, before[..landed])
+      and every store in before[..landed] { store.lands_at <= @now }
+  }
+
   @now = min(cycle, @machine.max_cycles)
   while @stores.first() is some(store) and store.lands_at <= @now {
+    spec landed = before.size - @stores.size
+
+    invariant landed >= 0 and @stores.items() == before[landed..]
+    invariant memory == with_stores(old memory, before[..landed])
+    invariant every earlier in before[..landed] { earlier.lands_at <= @now }
+
     memory[store.address] = store.value
     @stores.pop_front()
   }
@@ -38,6 +87,7 @@ pub fn Bus.advance(edit self, cycle: Int, edit memory: [Int]) fails OutOfCycles 
 // Moves the clock on until every store has landed.
 pub fn Bus.drain(edit self, edit memory: [Int]) fails OutOfCycles {
   claim if succeeds { @is_empty() and @now >= old @now }
+  claim if succeeds { memory == with_stores(old memory, (old self).in_flight()) }
 
-  while @stores.first() is some(store) { @advance(store.lands_at, edit memory) }
+  if @stores.last() is some(store) { @advance(store.lands_at, edit memory) }
 }

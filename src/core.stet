@@ -38,8 +38,13 @@ pub fn Core.reset(edit self, registers: Registers, due: Int) {
 
 // Runs a core that's due, as far as it can go without the clock moving.
 pub fn Core.run(edit self, code: [Instruction], edit memory: [Int], edit bus: Bus) -> Stop {
+  claim @due >= old @due
+  claim if result is :pause { @due > bus.now }
+
   now = bus.now
   loop {
+    invariant @due >= old @due
+
     instruction = code[@position]
     to = Int(instruction.to)
     left = @registers[Int(instruction.left)]
@@ -85,7 +90,7 @@ pub fn Core.run(edit self, code: [Instruction], edit memory: [Int], edit bus: Bu
         if @due > now { return :pause }
         address = left +% instruction.constant
         if not 0 <= address < memory.size { return :fault(:outside_memory(address)) }
-        @stores_land_at = bus.send(address, right)
+        @stores_land_at = bus.send(address, right).lands_at
       }
       :fetch_add => {
         if @waits_for_stores(now) { return :pause }

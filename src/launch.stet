@@ -27,6 +27,10 @@ pub type Unit {
 pub fn Unit.new(index: Int) -> Unit { Unit { index } }
 
 pub spec fn Unit.has_thread(self) -> Bool { @thread is not none }
+
+// Whether the clock has gone past the cycle of its thread's next instruction.
+spec fn Unit.is_overdue(self, now: Int) -> Bool { @has_thread() and @core.due < now }
+
 pub spec fn Unit.is_idle(self, now: Int) -> Bool { @thread is none and @core.due <= now }
 
 fn Unit.start(edit self, number: Int, broadcast: Broadcast, now: Int) {
@@ -85,6 +89,7 @@ pub fn run(
 
   while run_cycle(broadcast, edit counter, edit units, edit memory, edit bus, edit tally)
       is some(next) {
+    invariant every unit in units { not unit.is_overdue(bus.now) }
     invariant every id: ThreadId {
       surplus(id, broadcast, counter, units, tally) == (old tally).times_ended(id)
     }
@@ -120,6 +125,13 @@ fn run_cycle(
   edit tally: Tally,
 ) -> Int? {
   proved require units.size > 0
+  proved require every unit in units { not unit.is_overdue(bus.now) }
+
+  // The clock doesn't go back, or skip a cycle in which a thread is due.
+  claim if succeeds and result is some(next) {
+    next > bus.now and every unit in units { not unit.is_overdue(next) }
+  }
+
   claim counter.end >= old counter.end
   claim if succeeds {
     every id: ThreadId {
@@ -135,7 +147,9 @@ fn run_cycle(
   now = bus.now
   var any_busy = false, next_due = Int.max_value()
   for at, edit unit in units {
-    invariant bus.now == now
+    invariant bus.now == now and next_due > now
+    invariant every i in at..units.size { not units[i].is_overdue(now) }
+    invariant every i in 0..at { not units[i].is_overdue(next_due) }
     invariant every id: ThreadId {
       surplus(id, broadcast, counter, units, tally)
         == old surplus(id, broadcast, counter, units, tally)

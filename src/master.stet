@@ -31,9 +31,12 @@ pub fn run(program: Program, edit memory: [Int], machine: Machine) -> Report {
 }
 
 fn Processor.run(edit self, program: Program, edit memory: [Int]) {
+  proved require @master.due >= @bus.now
   proved require every unit in @units { not unit.has_thread() }
 
   loop {
+    invariant @master.due >= @bus.now
+
     @bus.advance(@master.due, edit memory)
     match @master.run(program.master, edit memory, edit @bus) {
       :pause => {}
@@ -48,6 +51,7 @@ fn Processor.run(edit self, program: Program, edit memory: [Int]) {
 }
 
 fn Processor.spawn(edit self, program: Program, edit memory: [Int]) {
+  proved require @master.due == @bus.now
   proved require every unit in @units { not unit.has_thread() }
 
   // By the master's next instruction, every thread has ended and no store is still on its way.
