@@ -4,11 +4,22 @@ import ./instructions { Instruction, Register }
 // A list of instructions, for the master or for threads. A register holds a signed 64-bit word, and
 // arithmetic wraps around.
 pub type Code {
-  internal instructions: List<Instruction> = [],
-  internal labels: List<Mention> = [],
-  internal jumps: List<Mention> = [],
-  internal blocks: List<Code> = [],
+  internal readonly instructions: List<Instruction> = [],
+  internal readonly labels: List<Mention> = [],
+  internal readonly jumps: List<Mention> = [],
+  internal readonly blocks: List<Code> = [],
 }
+  claim every label in @labels { 0 <= label.position <= @instructions.size }
+  claim every jump in @jumps {
+    0 <= jump.position < @instructions.size and @instructions[jump.position].is_jump()
+  }
+  // Program.new fills in where a jump goes.
+  claim every each in @instructions {
+    if each.is_jump() { each.constant == 0 }
+  }
+  claim every each in @instructions {
+    if each.opcode is :spawn { 0 <= each.constant < @blocks.size }
+  }
 
 // A label's name, and the position of an instruction that it marks or that jumps to it.
 pub data Mention { label: Text, position: Int }
@@ -131,8 +142,8 @@ pub fn Code.fetch_add(
 // ended and their stores have landed. Each starts with a private copy of the master's registers,
 // except that the register called number holds its own number. Only the master can spawn.
 pub fn Code.spawn(edit self, number: Register, count: Register, take block: Code) {
-  @emit(Instruction { opcode: :spawn, to: number, left: count, constant: @blocks.size })
   @blocks.push(block)
+  @emit(Instruction { opcode: :spawn, to: number, left: count, constant: @blocks.size - 1 })
 }
 
 // Adds a thread to this launch. It gets the next unused number n, and before it can start, item is
@@ -147,8 +158,15 @@ pub fn Code.add_thread(edit self, item: Register, queue: Register, offset: Int =
 pub fn Code.end(edit self) { @emit(Instruction { opcode: :end }) }
 
 fn Code.emit_jump(edit self, instruction: Instruction, label: Str) {
-  @jumps.push(Mention { label, position: @instructions.size })
+  proved require instruction.is_jump() and instruction.constant == 0
+
   @emit(instruction)
+  @jumps.push(Mention { label, position: @instructions.size - 1 })
 }
 
-fn Code.emit(edit self, instruction: Instruction) { @instructions.push(instruction) }
+fn Code.emit(edit self, instruction: Instruction) {
+  proved require if instruction.is_jump() { instruction.constant == 0 }
+  proved require if instruction.opcode is :spawn { 0 <= instruction.constant < @blocks.size }
+
+  @instructions.push(instruction)
+}

@@ -73,3 +73,18 @@ pub data Instruction {
   // block.
   constant: Int = 0,
 }
+
+pub spec fn Instruction.is_jump(self) -> Bool {
+  @opcode is :jump | :jump_if_equal | :jump_if_not_equal | :jump_if_less | :jump_if_at_least
+}
+
+// A core can't run off the end of such code, or jump out of it.
+pub spec fn is_closed(code: [Instruction]) -> Bool {
+  code.size > 0 and code[code.size - 1].opcode is :end and every each in code {
+    if each.is_jump() { 0 <= each.constant < code.size }
+  }
+}
+
+pub spec fn is_block(code: [Instruction]) -> Bool {
+  is_closed(code) and every each in code { each.opcode is not :spawn }
+}
