@@ -2,123 +2,185 @@
 //
 // No other core can see a core's registers, so it runs ahead of the clock for as long as it only
 // uses those. It pauses before anything that others could notice, until the clock has caught up.
-import ./bus { Bus }
+import ./bus { Bus, Store }
 import ./faults { Cause }
-import ./instructions { Instruction, Registers, register_count }
+import ./instructions { Instruction, Register, Registers, register_count }
 
 // A core that's this many cycles ahead of the clock pauses at its next jump. Otherwise an endless
 // loop would never give the clock back.
 const max_lead = 1024
 
-pub data Core {
-  registers: Registers = [0; register_count],
-  position: Int = 0,
+pub type Core {
+  pub readonly registers: Registers = [0; register_count],
+  pub readonly position: Int = 0,
   // The cycle in which its next instruction starts.
-  due: Int = 0,
+  pub readonly due: Int = 0,
   // The cycle in which its latest store lands.
   stores_land_at: Int = 0,
   // The instructions that it has executed.
-  work: Int = 0,
+  pub readonly work: Int = 0,
+  // The stores that it has executed, whether or not they've landed.
+  sent: ProofOnly<List<Store>> = proof_only([]),
+}
+  claim every store in @sent { store.lands_at <= @stores_land_at }
+
+pub fn Core.new() -> Core { Core {} }
+
+pub spec fn Core.stores_have_landed(self, bus: Bus) -> Bool {
+  every store in @sent { not bus.in_flight().has(store) }
+}
+
+pub spec fn Core.owns_every_store(self, bus: Bus) -> Bool {
+  every store in bus.in_flight() { @sent.has(store) }
 }
 
 // Why a core stopped. Its position is that of the first instruction that it hasn't executed.
 pub type Stop = pause | spawn | add_thread | end | fault(Cause)
 
-// Makes this a new core with the given registers. Assigning a whole Core would copy them twice,
-// which is much of the cost of a five-instruction thread.
-pub fn Core.reset(edit self, registers: Registers, due: Int) {
-  claim self == Core { registers, due }
+// Makes this a new core with the given registers, and a thread's number in one of them. Assigning a
+// whole Core would copy them twice, which is much of the cost of a five-instruction thread.
+pub fn Core.reset(
+  edit self,
+  registers: Registers,
+  number_register: Register,
+  number: Int,
+  due: Int,
+) {
+  claim self == Core { registers: @registers, due }
+  claim @registers == registers.with_item_at(Int(number_register), number)
 
   @registers = registers
+  @registers[Int(number_register)] = number
   @position = 0
   @due = due
   @stores_land_at = 0
   @work = 0
+  @sent = proof_only([])
 }
 
 // Runs a core that's due, as far as it can go without the clock moving.
 pub fn Core.run(edit self, code: [Instruction], edit memory: [Int], edit bus: Bus) -> Stop {
   claim @due >= old @due
   claim if result is :pause { @due > bus.now }
+  claim if result is :add_thread { @stores_have_landed(bus) }
+  claim if (old self).owns_every_store(old bus) { @owns_every_store(bus) }
 
-  now = bus.now
   loop {
     invariant @due >= old @due
+    invariant if (old self).owns_every_store(old bus) { @owns_every_store(bus) }
 
-    instruction = code[@position]
-    to = Int(instruction.to)
-    left = @registers[Int(instruction.left)]
-    right = @registers[Int(instruction.right)]
-    var jumps = false, cycles = 1
-    match instruction.opcode {
-      :set => @registers[to] = instruction.constant
-      :add_constant => @registers[to] = left +% instruction.constant
-      :add => @registers[to] = left +% right
-      :subtract => @registers[to] = left -% right
-      :multiply => @registers[to] = left *% right
-      :divide => {
-        if right == 0 {
-          return if @due > now { :pause } else { :fault(:division_by_zero) }
-        }
-
-        @registers[to] = if right == -1 { 0 -% left } else { left / right }
-      }
-      :remainder => {
-        if right == 0 {
-          return if @due > now { :pause } else { :fault(:division_by_zero) }
-        }
-
-        @registers[to] = if right == -1 { 0 } else { left % right }
-      }
-      :bit_and => @registers[to] = left & right
-      :bit_or => @registers[to] = left | right
-      :bit_xor => @registers[to] = left ^ right
-      :shift_left => @registers[to] = left <<% (right & 63)
-      :shift_right => @registers[to] = left >> (right & 63)
-      :jump => jumps = true
-      :jump_if_equal => jumps = left == right
-      :jump_if_not_equal => jumps = left != right
-      :jump_if_less => jumps = left < right
-      :jump_if_at_least => jumps = left >= right
-      :load => {
-        if @waits_for_stores(now) { return :pause }
-        address = left +% instruction.constant
-        @registers[to] = memory.get(address) else return :fault(:outside_memory(address))
-        cycles = bus.machine.memory_cycles
-      }
-      :store => {
-        if @due > now { return :pause }
-        address = left +% instruction.constant
-        if not 0 <= address < memory.size { return :fault(:outside_memory(address)) }
-        @stores_land_at = bus.send(address, right).lands_at
-      }
-      :fetch_add => {
-        if @waits_for_stores(now) { return :pause }
-        address = left +% instruction.constant
-        before = memory.get(address) else return :fault(:outside_memory(address))
-        memory[address] = before +% right
-        @registers[to] = before
-        cycles = bus.machine.memory_cycles
-      }
-      :spawn => return :spawn
-      :add_thread => return if @waits_for_stores(now) { :pause } else { :add_thread }
-      :end => return :end
-    }
-
-    @step(cycles)
-    if jumps {
-      @position = instruction.constant
-      if @due - now >= max_lead { return :pause }
-    }
+    if @execute(code, edit memory, edit bus) is some(stop) { return stop }
   }
+}
+
+// Executes the next instruction, or else returns why it didn't.
+inline fn Core.execute(edit self, code: [Instruction], edit memory: [Int], edit bus: Bus) -> Stop? {
+  spec next = code[old @position]
+  spec word = (old @registers)[Int(next.left)] +% next.constant
+  spec operand = (old @registers)[Int(next.right)]
+
+  // A read comes after all of the core's own stores have landed, and gets what memory holds.
+  claim if result is none and next.opcode is :load | :fetch_add {
+    @stores_have_landed(bus) and (old memory).get(word) == @registers[Int(next.to)]
+  }
+
+  // Each store that's executed goes on the bus, and nothing else does.
+  claim if result is none and next.opcode is :store {
+    @sent.last() is some(store)
+      and store.address == word
+      and store.value == operand
+      and @sent == old @sent + [store]
+      and bus.in_flight() == (old bus).in_flight() + [store]
+  } else {
+    @sent == old @sent and bus.in_flight() == (old bus).in_flight()
+  }
+
+  claim if result is none and next.opcode is :fetch_add {
+    memory == (old memory).with_item_at(word, (old memory)[word] +% operand)
+  } else {
+    memory == old memory
+  }
+
+  // A core that has run ahead of the clock doesn't use memory.
+  claim if result is none and next.opcode is :load | :store | :fetch_add { old @due <= bus.now }
+
+  now = bus.now
+  instruction = code[@position]
+  to = Int(instruction.to)
+  left = @registers[Int(instruction.left)]
+  right = @registers[Int(instruction.right)]
+  var jumps = false, cycles = 1
+  match instruction.opcode {
+    :set => @registers[to] = instruction.constant
+    :add_constant => @registers[to] = left +% instruction.constant
+    :add => @registers[to] = left +% right
+    :subtract => @registers[to] = left -% right
+    :multiply => @registers[to] = left *% right
+    :divide => {
+      if right == 0 {
+        return if @due > now { :pause } else { :fault(:division_by_zero) }
+      }
+
+      @registers[to] = if right == -1 { 0 -% left } else { left / right }
+    }
+    :remainder => {
+      if right == 0 {
+        return if @due > now { :pause } else { :fault(:division_by_zero) }
+      }
+
+      @registers[to] = if right == -1 { 0 } else { left % right }
+    }
+    :bit_and => @registers[to] = left & right
+    :bit_or => @registers[to] = left | right
+    :bit_xor => @registers[to] = left ^ right
+    :shift_left => @registers[to] = left <<% (right & 63)
+    :shift_right => @registers[to] = left >> (right & 63)
+    :jump => jumps = true
+    :jump_if_equal => jumps = left == right
+    :jump_if_not_equal => jumps = left != right
+    :jump_if_less => jumps = left < right
+    :jump_if_at_least => jumps = left >= right
+    :load => {
+      if @waits_for_stores(now) { return :pause }
+      address = left +% instruction.constant
+      @registers[to] = memory.get(address) else return :fault(:outside_memory(address))
+      cycles = bus.machine.memory_cycles
+    }
+    :store => {
+      if @due > now { return :pause }
+      address = left +% instruction.constant
+      if not 0 <= address < memory.size { return :fault(:outside_memory(address)) }
+      store = bus.send(address, right)
+      @stores_land_at = max(@stores_land_at, store.lands_at)
+      @sent = proof_only(@sent + [store])
+    }
+    :fetch_add => {
+      if @waits_for_stores(now) { return :pause }
+      address = left +% instruction.constant
+      before = memory.get(address) else return :fault(:outside_memory(address))
+      memory[address] = before +% right
+      @registers[to] = before
+      cycles = bus.machine.memory_cycles
+    }
+    :spawn => return :spawn
+    :add_thread => return if @waits_for_stores(now) { :pause } else { :add_thread }
+    :end => return :end
+  }
+
+  if jumps and @due - now >= max_lead { return :pause }
+  @step(cycles)
+  if jumps { @position = instruction.constant }
+  none
 }
 
 // Holds the next instruction back until the core's own stores have landed. Returns whether that
 // instruction is then due later than now.
 pub fn Core.waits_for_stores(edit self, now: Int) -> Bool {
-  @due = max(@due, @stores_land_at)
+  @wait_until(@stores_land_at)
   @due > now
 }
+
+pub fn Core.wait_until(edit self, cycle: Int) { @due = max(@due, cycle) }
 
 // Moves past an instruction that takes this many cycles.
 pub fn Core.step(edit self, cycles: Int) {

@@ -18,7 +18,7 @@ pub data Broadcast {
 
 pub type Unit {
   index: Int,
-  core: Core = Core {},
+  core: Core = Core.new(),
   // The number of the thread that it's running.
   thread: Int? = none,
   started_at: Int = 0,
@@ -46,8 +46,7 @@ fn Unit.start(edit self, number: Int, broadcast: Broadcast, now: Int) {
 
   claim @thread == number and @core.position == 0
 
-  @core.reset(broadcast.registers, now)
-  @core.registers[Int(broadcast.number_register)] = number
+  @core.reset(broadcast.registers, broadcast.number_register, number, now)
   @thread = number
   @started_at = now
 }
@@ -72,6 +71,9 @@ pub fn run(
 ) {
   proved require units.size > 0 and counter.next == 0
   proved require every unit in units { not unit.has_thread() }
+
+  // No thread can miss a store of the master's.
+  proved require bus.is_empty()
 
   // Each of the counter's numbers ran to its end exactly once, and no other thread ran.
   claim counter.end >= old counter.end
@@ -182,6 +184,9 @@ fn Unit.take_turn(
   edit bus: Bus,
   edit tally: Tally,
 ) {
+  // An added thread can't miss a store of its parent's.
+  claim if counter.end > old counter.end { @core.stores_have_landed(bus) }
+
   match @core.run(broadcast.block, edit memory, edit bus) {
     :pause => {}
     :add_thread => {

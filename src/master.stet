@@ -10,7 +10,7 @@ import ./report { Report, UnitReport }
 import ./tally { Tally }
 
 type Processor {
-  master: Core = Core {},
+  master: Core = Core.new(),
   units: List<Unit>,
   bus: Bus,
   tally: Tally,
@@ -31,11 +31,14 @@ pub fn run(program: Program, edit memory: [Int], machine: Machine) -> Report {
 }
 
 fn Processor.run(edit self, program: Program, edit memory: [Int]) {
-  proved require @master.due >= @bus.now
+  proved require @master.due >= @bus.now and @bus.is_empty()
   proved require every unit in @units { not unit.has_thread() }
 
+  // The program doesn't end while a store is on its way.
+  claim if succeeds { @bus.is_empty() }
+
   loop {
-    invariant @master.due >= @bus.now
+    invariant @master.due >= @bus.now and @master.owns_every_store(@bus)
 
     @bus.advance(@master.due, edit memory)
     match @master.run(program.master, edit memory, edit @bus) {
@@ -51,7 +54,7 @@ fn Processor.run(edit self, program: Program, edit memory: [Int]) {
 }
 
 fn Processor.spawn(edit self, program: Program, edit memory: [Int]) {
-  proved require @master.due == @bus.now
+  proved require @master.due == @bus.now and @bus.is_empty()
   proved require every unit in @units { not unit.has_thread() }
 
   // By the master's next instruction, every thread has ended and no store is still on its way.
@@ -86,7 +89,7 @@ fn Processor.spawn(edit self, program: Program, edit memory: [Int]) {
   launch.run(broadcast, edit counter, edit @units, edit memory, edit @bus, edit @tally)
   @launches += 1
   @launch_cycles += @bus.now - @master.due
-  @master.due = @bus.now
+  @master.wait_until(@bus.now)
 }
 
 fn Processor.fault(self, cause: Cause) -> Fault {
