@@ -4,7 +4,7 @@
 // uses those. It pauses before anything that others could notice, until the clock has caught up.
 import ./bus { Bus, Store }
 import ./faults { Cause }
-import ./instructions { Instruction, Register, Registers, register_count }
+import ./instructions { Instruction, Register, Registers, is_closed, register_count }
 
 // A core that's this many cycles ahead of the clock pauses at its next jump. Otherwise an endless
 // loop would never give the clock back.
@@ -21,7 +21,16 @@ pub type Core {
   pub readonly work: Int = 0,
   // The stores that it has executed, whether or not they've landed.
   sent: ProofOnly<List<Store>> = proof_only([]),
+  // The registers that it was given, and each instruction that it has executed since.
+  pub readonly started_with: ProofOnly<Registers> = proof_only([0; register_count]),
+  pub readonly executed: ProofOnly<List<Instruction>> = proof_only([]),
 }
+  // Only a core's own instructions change its registers.
+  claim every register: Register {
+    @registers[Int(register)] == @started_with[Int(register)]
+      or any instruction in @executed { instruction.writes(register) }
+  }
+  claim @work == @executed.size
   claim every store in @sent { store.lands_at <= @stores_land_at }
 
 pub fn Core.new() -> Core { Core {} }
@@ -46,7 +55,7 @@ pub fn Core.reset(
   number: Int,
   due: Int,
 ) {
-  claim self == Core { registers: @registers, due }
+  claim self == Core { registers: @registers, due, started_with: @registers }
   claim @registers == registers.with_item_at(Int(number_register), number)
 
   @registers = registers
@@ -56,17 +65,29 @@ pub fn Core.reset(
   @stores_land_at = 0
   @work = 0
   @sent = proof_only([])
+  @started_with = proof_only(@registers)
+  @executed = proof_only([])
 }
 
 // Runs a core that's due, as far as it can go without the clock moving.
 pub fn Core.run(edit self, code: [Instruction], edit memory: [Int], edit bus: Bus) -> Stop {
+  proved require is_closed(code) and 0 <= @position < code.size
+
+  claim 0 <= @position < code.size and @started_with == old @started_with
+  claim match result {
+    :spawn => code[@position].opcode is :spawn
+    :add_thread => code[@position].opcode is :add_thread
+    :end => code[@position].opcode is :end
+    :pause | :fault(_) => true
+  }
+
   claim @due >= old @due
   claim if result is :pause { @due > bus.now }
   claim if result is :add_thread { @stores_have_landed(bus) }
   claim if (old self).owns_every_store(old bus) { @owns_every_store(bus) }
 
   loop {
-    invariant @due >= old @due
+    invariant 0 <= @position < code.size and @due >= old @due
     invariant if (old self).owns_every_store(old bus) { @owns_every_store(bus) }
 
     if @execute(code, edit memory, edit bus) is some(stop) { return stop }
@@ -75,9 +96,12 @@ pub fn Core.run(edit self, code: [Instruction], edit memory: [Int], edit bus: Bu
 
 // Executes the next instruction, or else returns why it didn't.
 inline fn Core.execute(edit self, code: [Instruction], edit memory: [Int], edit bus: Bus) -> Stop? {
+  proved require 0 <= @position < code.size
   spec next = code[old @position]
   spec word = (old @registers)[Int(next.left)] +% next.constant
   spec operand = (old @registers)[Int(next.right)]
+
+  claim @executed == if result is none { old @executed + [next] } else { old @executed }
 
   // A read comes after all of the core's own stores have landed, and gets what memory holds.
   claim if result is none and next.opcode is :load | :fetch_add {
@@ -168,8 +192,10 @@ inline fn Core.execute(edit self, code: [Instruction], edit memory: [Int], edit 
   }
 
   if jumps and @due - now >= max_lead { return :pause }
-  @step(cycles)
-  if jumps { @position = instruction.constant }
+  @executed = proof_only(@executed + [instruction])
+  @position = if jumps { instruction.constant } else { @position + 1 }
+  @due += cycles
+  @work += 1
   none
 }
 
@@ -182,8 +208,12 @@ pub fn Core.waits_for_stores(edit self, now: Int) -> Bool {
 
 pub fn Core.wait_until(edit self, cycle: Int) { @due = max(@due, cycle) }
 
-// Moves past an instruction that takes this many cycles.
-pub fn Core.step(edit self, cycles: Int) {
+// Moves past an instruction that the core stopped at, and that its owner has carried out.
+pub fn Core.step(edit self, code: [Instruction], cycles: Int) {
+  proved require 0 <= @position < code.size
+  proved require code[@position].opcode is :spawn | :add_thread | :end
+
+  @executed = proof_only(@executed + [code[@position]])
   @position += 1
   @due += cycles
   @work += 1

@@ -78,6 +78,10 @@ pub spec fn Instruction.is_jump(self) -> Bool {
   @opcode is :jump | :jump_if_equal | :jump_if_not_equal | :jump_if_less | :jump_if_at_least
 }
 
+pub spec fn Instruction.writes(self, register: Register) -> Bool {
+  @to == register and not @is_jump() and @opcode is not :store | :spawn | :add_thread | :end
+}
+
 // A core can't run off the end of such code, or jump out of it.
 pub spec fn is_closed(code: [Instruction]) -> Bool {
   code.size > 0 and code[code.size - 1].opcode is :end and every each in code {

@@ -3,7 +3,7 @@ import ./bus { Bus }
 import ./core { Core }
 import ./counter { Counter }
 import ./faults { Cause, Fault, ThreadId }
-import ./instructions { Instruction, Register, Registers }
+import ./instructions { Instruction, Register, Registers, is_block }
 import ./report { ThreadRun }
 import ./tally { Tally }
 
@@ -14,6 +14,11 @@ pub data Broadcast {
   block: [Instruction],
   registers: Registers,
   number_register: Register,
+}
+
+// The registers that the thread with this number starts with.
+spec fn Broadcast.registers_for(self, number: Int) -> [Int] {
+  @registers.with_item_at(Int(@number_register), number)
 }
 
 pub type Unit {
@@ -27,6 +32,16 @@ pub type Unit {
 pub fn Unit.new(index: Int) -> Unit { Unit { index } }
 
 pub spec fn Unit.has_thread(self) -> Bool { @thread is not none }
+
+// Any thread that it has is somewhere in the block, and started with just what was broadcast.
+spec fn Unit.follows(self, broadcast: Broadcast) -> Bool {
+  if @thread is some(number) {
+    0 <= @core.position < broadcast.block.size
+      and @core.started_with == broadcast.registers_for(number)
+  } else {
+    true
+  }
+}
 
 // Whether the clock has gone past the cycle of its thread's next instruction.
 spec fn Unit.is_overdue(self, now: Int) -> Bool { @has_thread() and @core.due < now }
@@ -53,8 +68,11 @@ fn Unit.start(edit self, number: Int, broadcast: Broadcast, now: Int) {
 
 // Executes a thread's end. Its stores may still be on the bus when the unit starts another.
 fn Unit.finish(edit self, broadcast: Broadcast) -> ThreadRun {
+  proved require @has_thread() and @follows(broadcast)
+  proved require broadcast.block[@core.position].opcode is :end
+
   id = @thread_id(broadcast)
-  @core.step(1)
+  @core.step(broadcast.block, 1)
   @thread = none
   ThreadRun { id, unit: @index, start: @started_at, end: @core.due, work: @core.work }
 }
@@ -69,7 +87,7 @@ pub fn run(
   edit bus: Bus,
   edit tally: Tally,
 ) {
-  proved require units.size > 0 and counter.next == 0
+  proved require units.size > 0 and counter.next == 0 and is_block(broadcast.block)
   proved require every unit in units { not unit.has_thread() }
 
   // No thread can miss a store of the master's.
@@ -91,7 +109,7 @@ pub fn run(
 
   while run_cycle(broadcast, edit counter, edit units, edit memory, edit bus, edit tally)
       is some(next) {
-    invariant every unit in units { not unit.is_overdue(bus.now) }
+    invariant every unit in units { unit.follows(broadcast) and not unit.is_overdue(bus.now) }
     invariant every id: ThreadId {
       surplus(id, broadcast, counter, units, tally) == (old tally).times_ended(id)
     }
@@ -126,8 +144,12 @@ fn run_cycle(
   edit bus: Bus,
   edit tally: Tally,
 ) -> Int? {
-  proved require units.size > 0
-  proved require every unit in units { not unit.is_overdue(bus.now) }
+  proved require units.size > 0 and is_block(broadcast.block)
+  proved require every unit in units { unit.follows(broadcast) and not unit.is_overdue(bus.now) }
+
+  claim if succeeds {
+    every unit in units { unit.follows(broadcast) }
+  }
 
   // The clock doesn't go back, or skip a cycle in which a thread is due.
   claim if succeeds and result is some(next) {
@@ -150,6 +172,7 @@ fn run_cycle(
   var any_busy = false, next_due = Int.max_value()
   for at, edit unit in units {
     invariant bus.now == now and next_due > now
+    invariant every i in 0..units.size { units[i].follows(broadcast) }
     invariant every i in at..units.size { not units[i].is_overdue(now) }
     invariant every i in 0..at { not units[i].is_overdue(next_due) }
     invariant every id: ThreadId {
@@ -184,6 +207,11 @@ fn Unit.take_turn(
   edit bus: Bus,
   edit tally: Tally,
 ) {
+  // At each of its turns, a thread has no register but those that it was sent or wrote itself.
+  proved require @has_thread() and @follows(broadcast) and is_block(broadcast.block)
+  claim @core.started_with == old @core.started_with
+  claim if succeeds { @follows(broadcast) }
+
   // An added thread can't miss a store of its parent's.
   claim if counter.end > old counter.end { @core.stores_have_landed(bus) }
 
@@ -195,7 +223,7 @@ fn Unit.take_turn(
       address = @core.registers[Int(instruction.left)] +% instruction.constant +% number
       if not 0 <= address < memory.size { fail @fault(:outside_memory(address), broadcast) }
       memory[address] = @core.registers[Int(instruction.right)]
-      @core.step(bus.machine.memory_cycles)
+      @core.step(broadcast.block, bus.machine.memory_cycles)
     }
     :end => tally.record(@finish(broadcast))
     :spawn => panic("Program.new refuses a spawn in a block")

@@ -31,13 +31,14 @@ pub fn run(program: Program, edit memory: [Int], machine: Machine) -> Report {
 }
 
 fn Processor.run(edit self, program: Program, edit memory: [Int]) {
-  proved require @master.due >= @bus.now and @bus.is_empty()
+  proved require @master.due >= @bus.now and @bus.is_empty() and @master.position == 0
   proved require every unit in @units { not unit.has_thread() }
 
   // The program doesn't end while a store is on its way.
   claim if succeeds { @bus.is_empty() }
 
   loop {
+    invariant 0 <= @master.position < program.master.size
     invariant @master.due >= @bus.now and @master.owns_every_store(@bus)
 
     @bus.advance(@master.due, edit memory)
@@ -50,12 +51,24 @@ fn Processor.run(edit self, program: Program, edit memory: [Int]) {
     }
   }
 
-  @master.step(1)
+  @master.step(program.master, 1)
 }
 
 fn Processor.spawn(edit self, program: Program, edit memory: [Int]) {
   proved require @master.due == @bus.now and @bus.is_empty()
   proved require every unit in @units { not unit.has_thread() }
+
+  proved require 0 <= @master.position < program.master.size
+  proved require program.master[@master.position].opcode is :spawn
+
+  // The launch gets the master's registers, and the block and count that the instruction names.
+  claim before launch.run(sent, numbers, _, _, _, _) {
+    asked = program.master[old @master.position]
+    sent.registers == old @master.registers
+      and sent.number_register == asked.to
+      and sent.block == program.blocks[asked.constant]
+      and numbers.end == (old @master.registers)[Int(asked.left)]
+  }
 
   // By the master's next instruction, every thread has ended and no store is still on its way.
   claim if succeeds {
@@ -83,7 +96,7 @@ fn Processor.spawn(edit self, program: Program, edit memory: [Int]) {
     number_register: instruction.to,
   }
 
-  @master.step(1)
+  @master.step(program.master, 1)
   @bus.advance(@master.due, edit memory)
   var counter = Counter.new(count)
   launch.run(broadcast, edit counter, edit @units, edit memory, edit @bus, edit @tally)
