@@ -4,7 +4,9 @@
 // uses those. It pauses before anything that others could notice, until the clock has caught up.
 import ./bus { Bus, Store }
 import ./faults { Cause }
-import ./instructions { Instruction, Register, Registers, is_closed, register_count }
+import ./instructions {
+  Instruction, Register, Registers, add_threads_in, is_closed, register_count,
+}
 
 // A core that's this many cycles ahead of the clock pauses at its next jump. Otherwise an endless
 // loop would never give the clock back.
@@ -81,6 +83,9 @@ pub fn Core.run(edit self, code: [Instruction], edit memory: [Int], edit bus: Bu
     :pause | :fault(_) => true
   }
 
+  // It never moves past an add_thread, which only its unit can carry out.
+  claim add_threads_in(@executed) == add_threads_in(old @executed)
+
   claim @due >= old @due
   claim if result is :pause { @due > bus.now }
   claim if result is :add_thread { @stores_have_landed(bus) }
@@ -88,6 +93,7 @@ pub fn Core.run(edit self, code: [Instruction], edit memory: [Int], edit bus: Bu
 
   loop {
     invariant 0 <= @position < code.size and @due >= old @due
+    invariant add_threads_in(@executed) == add_threads_in(old @executed)
     invariant if (old self).owns_every_store(old bus) { @owns_every_store(bus) }
 
     if @execute(code, edit memory, edit bus) is some(stop) { return stop }

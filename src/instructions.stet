@@ -82,6 +82,10 @@ pub spec fn Instruction.writes(self, register: Register) -> Bool {
   @to == register and not @is_jump() and @opcode is not :store | :spawn | :add_thread | :end
 }
 
+pub spec fn add_threads_in(executed: [Instruction]) -> Int {
+  executed.count(instruction => instruction.opcode is :add_thread)
+}
+
 // A core can't run off the end of such code, or jump out of it.
 pub spec fn is_closed(code: [Instruction]) -> Bool {
   code.size > 0 and code[code.size - 1].opcode is :end and every each in code {

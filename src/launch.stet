@@ -3,7 +3,7 @@ import ./bus { Bus }
 import ./core { Core }
 import ./counter { Counter }
 import ./faults { Cause, Fault, ThreadId }
-import ./instructions { Instruction, Register, Registers, is_block }
+import ./instructions { Instruction, Register, Registers, add_threads_in, is_block }
 import ./report { ThreadRun }
 import ./tally { Tally }
 
@@ -102,6 +102,12 @@ pub fn run(
     }
   }
 
+  // Each add_thread that was executed added one number, and nothing else added any.
+  claim if succeeds {
+    counter.end - old counter.end
+      == add_threads_in(tally.executed) - add_threads_in(old tally.executed)
+  }
+
   claim if succeeds { counter.next == counter.end and bus.is_empty() }
   claim if succeeds {
     every unit in units { unit.is_idle(bus.now) }
@@ -109,6 +115,8 @@ pub fn run(
 
   while run_cycle(broadcast, edit counter, edit units, edit memory, edit bus, edit tally)
       is some(next) {
+    invariant counter.end - add_threads_so_far(units, tally)
+      == old counter.end - add_threads_in(old tally.executed)
     invariant every unit in units { unit.follows(broadcast) and not unit.is_overdue(bus.now) }
     invariant every id: ThreadId {
       surplus(id, broadcast, counter, units, tally) == (old tally).times_ended(id)
@@ -132,6 +140,15 @@ spec fn surplus(
   if id.launch != broadcast.launch { return tally.times_ended(id) }
   running = units.count(unit => unit.thread == id.number)
   tally.times_ended(id) + running - Int(0 <= id.number < counter.next)
+}
+
+// The add_thread instructions that have been executed, by threads that have ended or are running.
+spec fn add_threads_so_far(units: [Unit], tally: Tally) -> Int {
+  add_threads_in(tally.executed) + units.sum(unit => unit.add_threads())
+}
+
+spec fn Unit.add_threads(self) -> Int {
+  if @has_thread() { add_threads_in(@core.executed) } else { 0 }
 }
 
 // Gives a turn to each unit that's due, in order. Returns the next cycle in which one will be, or
@@ -164,6 +181,11 @@ fn run_cycle(
     }
   }
 
+  claim if succeeds {
+    counter.end - add_threads_so_far(units, tally)
+      == old counter.end - old add_threads_so_far(units, tally)
+  }
+
   claim if succeeds and result is none {
     counter.next == counter.end and every unit in units { unit.is_idle(bus.now) }
   }
@@ -180,6 +202,8 @@ fn run_cycle(
         == old surplus(id, broadcast, counter, units, tally)
     }
 
+    invariant counter.end - add_threads_so_far(units, tally)
+      == old counter.end - old add_threads_so_far(units, tally)
     invariant any_busy
       or every i in 0..at { units[i].is_idle(now) and counter.next == counter.ready }
 
@@ -212,8 +236,14 @@ fn Unit.take_turn(
   claim @core.started_with == old @core.started_with
   claim if succeeds { @follows(broadcast) }
 
-  // An added thread can't miss a store of its parent's.
+  // An added thread can't miss a store of its parent's, and its item is in the queue.
   claim if counter.end > old counter.end { @core.stores_have_landed(bus) }
+  claim if succeeds and counter.end > old counter.end {
+    @core.executed.last() is some(adding)
+      and adding.opcode is :add_thread
+      and memory.get(@core.registers[Int(adding.left)] +% adding.constant +% old counter.end)
+        == @core.registers[Int(adding.right)]
+  }
 
   match @core.run(broadcast.block, edit memory, edit bus) {
     :pause => {}
@@ -225,7 +255,10 @@ fn Unit.take_turn(
       memory[address] = @core.registers[Int(instruction.right)]
       @core.step(broadcast.block, bus.machine.memory_cycles)
     }
-    :end => tally.record(@finish(broadcast))
+    :end => {
+      ended = @finish(broadcast)
+      tally.record(ended, @core.executed)
+    }
     :spawn => panic("Program.new refuses a spawn in a block")
     :fault(cause) => fail @fault(cause, broadcast)
   }

@@ -1,5 +1,6 @@
 // Keeps the totals for a report, as threads end.
 import ./faults { ThreadId }
+import ./instructions { Instruction }
 import ./machine { Machine }
 import ./report { ThreadRun }
 
@@ -12,6 +13,8 @@ pub type Tally {
   pub readonly trace: List<ThreadRun> = [],
   // Every thread that has ended, whether or not a trace is kept.
   ended: ProofOnly<List<ThreadId>> = proof_only([]),
+  // Every instruction that those threads executed.
+  pub readonly executed: ProofOnly<List<Instruction>> = proof_only([]),
 }
   claim if @keeps_trace { @ended == @trace.map(run => run.id) }
 
@@ -22,12 +25,14 @@ pub fn Tally.new(machine: Machine) -> Tally {
 }
 
 // Cores run ahead of the clock, so threads aren't recorded in any particular order.
-pub fn Tally.record(edit self, run: ThreadRun) {
+pub fn Tally.record(edit self, run: ThreadRun, executed: ProofOnly<List<Instruction>>) {
+  claim @executed == old @executed + executed
   claim every id: ThreadId {
     @times_ended(id) == (old self).times_ended(id) + Int(id == run.id)
   }
 
   @ended = proof_only(@ended + [run.id])
+  @executed = proof_only(@executed + executed)
   edit totals = @units[run.unit]
   totals.threads += 1
   totals.work += run.work
