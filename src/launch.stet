@@ -87,7 +87,8 @@ pub fn run(
   edit bus: Bus,
   edit tally: Tally,
 ) {
-  proved require units.size > 0 and counter.next == 0 and is_block(broadcast.block)
+  proved require units.size > 0 and is_block(broadcast.block)
+  proved require counter.next == 0 and counter.ready == counter.end
   proved require every unit in units { not unit.has_thread() }
 
   // No thread can miss a store of the master's.
@@ -113,8 +114,14 @@ pub fn run(
     every unit in units { unit.is_idle(bus.now) }
   }
 
+  // Until the last thread has ended, the clock only moves to the cycle that run_cycle chose.
+  claim before Bus.advance(_, cycle, _) {
+    last run_cycle returned next and (next is none or next == cycle)
+  }
+
   while run_cycle(broadcast, edit counter, edit units, edit memory, edit bus, edit tally)
       is some(next) {
+    invariant counter.ready == counter.end
     invariant counter.end - add_threads_so_far(units, tally)
       == old counter.end - add_threads_in(old tally.executed)
     invariant every unit in units { unit.follows(broadcast) and not unit.is_overdue(bus.now) }
@@ -168,6 +175,16 @@ fn run_cycle(
     every unit in units { unit.follows(broadcast) }
   }
 
+  // No unit is idle while a number is waiting. If one is left waiting, every unit is taken until
+  // the next turn, and if one has been added, that turn is in the very next cycle.
+  proved require counter.ready == counter.end
+  claim if succeeds and counter.next < old counter.end {
+    result is some(next) and every unit in units { not unit.is_idle(next - 1) }
+  }
+
+  claim if succeeds and counter.end > old counter.end { result == bus.now + 1 }
+  claim if succeeds { counter.ready == counter.end }
+
   // The clock doesn't go back, or skip a cycle in which a thread is due.
   claim if succeeds and result is some(next) {
     next > bus.now and every unit in units { not unit.is_overdue(next) }
@@ -204,6 +221,8 @@ fn run_cycle(
 
     invariant counter.end - add_threads_so_far(units, tally)
       == old counter.end - old add_threads_so_far(units, tally)
+    invariant counter.ready == old counter.end
+    invariant counter.next == counter.ready or every i in 0..at { units[i].core.due >= next_due }
     invariant any_busy
       or every i in 0..at { units[i].is_idle(now) and counter.next == counter.ready }
 
