@@ -29,5 +29,9 @@ pub type OutOfCycles = faults.OutOfCycles
 // memory has the stores that had landed by then.
 pub fn run(program: Program, edit memory: [Int], machine: Machine = Machine {}) -> Report
     fails Fault | OutOfCycles {
+  claim if succeeds { result.adds_up() and result.units.size == machine.units }
+  claim if succeeds { result.cycles <= machine.max_cycles }
+  claim if succeeds and machine.keeps_trace { result.summarizes(result.trace) }
+
   master.run(program, edit memory, machine)
 }

@@ -86,13 +86,14 @@ pub fn Core.run(edit self, code: [Instruction], edit memory: [Int], edit bus: Bu
   // It never moves past an add_thread, which only its unit can carry out.
   claim add_threads_in(@executed) == add_threads_in(old @executed)
 
-  claim @due >= old @due
+  claim @due - old @due >= @work - old @work >= 0
   claim if result is :pause { @due > bus.now }
   claim if result is :add_thread { @stores_have_landed(bus) }
   claim if (old self).owns_every_store(old bus) { @owns_every_store(bus) }
 
   loop {
-    invariant 0 <= @position < code.size and @due >= old @due
+    invariant 0 <= @position < code.size
+    invariant @due - old @due >= @work - old @work >= 0
     invariant add_threads_in(@executed) == add_threads_in(old @executed)
     invariant if (old self).owns_every_store(old bus) { @owns_every_store(bus) }
 

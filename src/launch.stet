@@ -43,6 +43,23 @@ spec fn Unit.follows(self, broadcast: Broadcast) -> Bool {
   }
 }
 
+// Its time up to its next instruction is all accounted for. Each earlier thread is in the tally,
+// and the one that it's running began after those and has taken a cycle or more for each
+// instruction.
+spec fn Unit.is_tallied(self, index: Int, tally: Tally) -> Bool {
+  @index == index
+    and 0 <= index < tally.units.size
+    and if @has_thread() {
+      tally.units[index].free_at <= @started_at <= @core.due - @core.work
+    } else {
+      tally.units[index].free_at == @core.due
+    }
+}
+
+pub spec fn are_tallied(units: [Unit], tally: Tally) -> Bool {
+  units.size == tally.units.size and every index, unit in units { unit.is_tallied(index, tally) }
+}
+
 // Whether the clock has gone past the cycle of its thread's next instruction.
 spec fn Unit.is_overdue(self, now: Int) -> Bool { @has_thread() and @core.due < now }
 
@@ -91,6 +108,9 @@ pub fn run(
   proved require counter.next == 0 and counter.ready == counter.end
   proved require every unit in units { not unit.has_thread() }
 
+  proved require are_tallied(units, tally)
+  claim if succeeds { are_tallied(units, tally) }
+
   // No thread can miss a store of the master's.
   proved require bus.is_empty()
 
@@ -109,7 +129,10 @@ pub fn run(
       == add_threads_in(tally.executed) - add_threads_in(old tally.executed)
   }
 
-  claim if succeeds { counter.next == counter.end and bus.is_empty() }
+  claim if succeeds {
+    counter.next == counter.end and bus.is_empty() and bus.now >= old bus.now
+  }
+
   claim if succeeds {
     every unit in units { unit.is_idle(bus.now) }
   }
@@ -121,7 +144,8 @@ pub fn run(
 
   while run_cycle(broadcast, edit counter, edit units, edit memory, edit bus, edit tally)
       is some(next) {
-    invariant counter.ready == counter.end
+    invariant bus.now >= old bus.now
+    invariant counter.ready == counter.end and are_tallied(units, tally)
     invariant counter.end - add_threads_so_far(units, tally)
       == old counter.end - add_threads_in(old tally.executed)
     invariant every unit in units { unit.follows(broadcast) and not unit.is_overdue(bus.now) }
@@ -175,6 +199,9 @@ fn run_cycle(
     every unit in units { unit.follows(broadcast) }
   }
 
+  proved require are_tallied(units, tally)
+  claim if succeeds { are_tallied(units, tally) }
+
   // No unit is idle while a number is waiting. If one is left waiting, every unit is taken until
   // the next turn, and if one has been added, that turn is in the very next cycle.
   proved require counter.ready == counter.end
@@ -221,7 +248,7 @@ fn run_cycle(
 
     invariant counter.end - add_threads_so_far(units, tally)
       == old counter.end - old add_threads_so_far(units, tally)
-    invariant counter.ready == old counter.end
+    invariant counter.ready == old counter.end and are_tallied(units, tally)
     invariant counter.next == counter.ready or every i in 0..at { units[i].core.due >= next_due }
     invariant any_busy
       or every i in 0..at { units[i].is_idle(now) and counter.next == counter.ready }
@@ -254,6 +281,35 @@ fn Unit.take_turn(
   proved require @has_thread() and @follows(broadcast) and is_block(broadcast.block)
   claim @core.started_with == old @core.started_with
   claim if succeeds { @follows(broadcast) }
+
+  proved require @is_tallied(@index, tally)
+  claim if succeeds { @is_tallied(old @index, tally) }
+  claim tally.units.size == old tally.units.size
+  claim every index, other in tally.units {
+    index == @index or other.free_at == (old tally.units)[index].free_at
+  }
+
+  claim counter.next == old counter.next
+    and counter.ready == old counter.ready
+    and counter.end >= old counter.end
+  claim bus.now == old bus.now
+  claim if succeeds and old @core.due >= bus.now { @core.due > bus.now }
+  claim if succeeds {
+    counter.end - old counter.end
+      == @add_threads()
+        + add_threads_in(tally.executed)
+        - (old self).add_threads()
+        - add_threads_in(old tally.executed)
+  }
+
+  // The thread is either still running, or recorded as ended.
+  claim @thread is none or @thread == old @thread
+  claim if succeeds {
+    every id: ThreadId {
+      tally.times_ended(id) - (old tally).times_ended(id)
+        == Int(not @has_thread() and id.launch == broadcast.launch and old @thread == id.number)
+    }
+  }
 
   // An added thread can't miss a store of its parent's, and its item is in the queue.
   claim if counter.end > old counter.end { @core.stores_have_landed(bus) }

@@ -3,7 +3,7 @@ import ./bus { Bus }
 import ./core { Core }
 import ./counter { Counter }
 import ./faults { Cause, Fault, ThreadId }
-import ./launch { Broadcast, Unit }
+import ./launch { Broadcast, Unit, are_tallied }
 import ./machine { Machine }
 import ./program { Program }
 import ./report { Report, UnitReport }
@@ -19,7 +19,22 @@ type Processor {
 }
   claim @units.size > 0
 
+// What holds whenever the master is running.
+spec fn Processor.is_between_launches(self) -> Bool {
+  are_tallied(@units, @tally)
+    and 0 <= @launches <= @master.work
+    and 0 <= @launch_cycles <= @master.due - @master.work
+    and @bus.now <= @master.due
+    and every unit in @units { unit.is_idle(@bus.now) }
+}
+
 pub fn run(program: Program, edit memory: [Int], machine: Machine) -> Report {
+  claim if succeeds {
+    result.adds_up() and result.units.size == machine.units and result.cycles <= machine.max_cycles
+  }
+
+  claim if succeeds and machine.keeps_trace { result.summarizes(result.trace) }
+
   var processor = Processor {
     units: List.filled_by(machine.units, index => Unit.new(index)),
     bus: Bus.new(machine),
@@ -31,21 +46,25 @@ pub fn run(program: Program, edit memory: [Int], machine: Machine) -> Report {
 }
 
 fn Processor.run(edit self, program: Program, edit memory: [Int]) {
-  proved require @master.due >= @bus.now and @bus.is_empty() and @master.position == 0
-  proved require every unit in @units { not unit.has_thread() }
+  proved require @is_between_launches() and @bus.is_empty() and @master.position == 0
+  claim if succeeds {
+    @is_between_launches()
+      and @launches < @master.work
+      and @bus.now < @master.due <= @bus.machine.max_cycles
+  }
 
   // The program doesn't end while a store is on its way.
   claim if succeeds { @bus.is_empty() }
 
   loop {
     invariant 0 <= @master.position < program.master.size
-    invariant @master.due >= @bus.now and @master.owns_every_store(@bus)
+    invariant @is_between_launches() and @master.owns_every_store(@bus)
 
     @bus.advance(@master.due, edit memory)
     match @master.run(program.master, edit memory, edit @bus) {
       :pause => {}
-      :spawn => if not @master.waits_for_stores(@bus.now) { @spawn(program, edit memory) }
-      :end => if not @master.waits_for_stores(@bus.now) { break }
+      :spawn => if not @master_waits() { @spawn(program, edit memory) }
+      :end => if not @master_waits() { break }
       :add_thread => panic("Program.new refuses an add_thread in the master's code")
       :fault(cause) => fail @fault(cause)
     }
@@ -54,9 +73,19 @@ fn Processor.run(edit self, program: Program, edit memory: [Int]) {
   @master.step(program.master, 1)
 }
 
+// Holds the master back until the clock has caught up with it, and its stores have landed.
+fn Processor.master_waits(edit self) -> Bool {
+  proved require @master.owns_every_store(@bus)
+  claim result or @bus.is_empty()
+
+  prove if @bus.in_flight().first() is some(store) { @bus.in_flight().has(store) }
+  @master.waits_for_stores(@bus.now)
+}
+
 fn Processor.spawn(edit self, program: Program, edit memory: [Int]) {
   proved require @master.due == @bus.now and @bus.is_empty()
-  proved require every unit in @units { not unit.has_thread() }
+  proved require @is_between_launches()
+  claim if succeeds { @is_between_launches() }
 
   proved require 0 <= @master.position < program.master.size
   proved require program.master[@master.position].opcode is :spawn
@@ -110,6 +139,13 @@ fn Processor.fault(self, cause: Cause) -> Fault {
 }
 
 fn Processor.report(self) -> Report {
+  proved require @is_between_launches() and @launches < @master.work and @bus.now < @master.due
+  claim result.adds_up() and result.summarizes(@tally.ended)
+  claim if @tally.keeps_trace { result.summarizes(result.trace) }
+
+  // Each instruction that was executed counts once.
+  claim result.work == @master.executed.size + @tally.executed.size
+
   cycles = @master.due
   units = @tally.units.map(unit => {
     UnitReport { threads: unit.threads, work: unit.work, busy: unit.busy, idle: cycles - unit.busy }

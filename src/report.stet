@@ -29,6 +29,49 @@ pub type Report {
   internal registers: Registers,
 }
 
+// Whether a unit's figures are the totals of the runs that it had.
+pub spec fn are_totals(threads: Int, work: Int, busy: Int, unit: Int, runs: [ThreadRun]) -> Bool {
+  threads == runs.count(run => run.unit == unit)
+    and work == runs.sum(run => if run.unit == unit { run.work } else { 0 })
+    and busy == runs.sum(run => if run.unit == unit { run.end - run.start } else { 0 })
+}
+
+// Whether no run has more work than this one, or as much and an earlier id.
+pub spec fn is_longest(longest: ThreadRun?, runs: [ThreadRun]) -> Bool {
+  best = longest else return runs.is_empty()
+  runs.has(best) and every run in runs {
+    run.work < best.work or (run.work == best.work and best.id <= run.id)
+  }
+}
+
+// Whether no unit ever held two of these threads at once.
+pub spec fn never_overlap(runs: [ThreadRun]) -> Bool {
+  every i, a in runs {
+    every j, b in runs {
+      i == j or a.unit != b.unit or a.end <= b.start or b.end <= a.start
+    }
+  }
+}
+
+// Whether the figures about threads are those of these runs.
+pub spec fn Report.summarizes(self, runs: [ThreadRun]) -> Bool {
+  @threads == runs.size
+    and @work == @master_work + runs.sum(run => run.work)
+    and is_longest(@longest_thread, runs)
+    and never_overlap(runs)
+    and every index, unit in @units { are_totals(unit.threads, unit.work, unit.busy, index, runs) }
+}
+
+// Whether the figures agree with each other, and no core did more than its time allowed.
+pub spec fn Report.adds_up(self) -> Bool {
+  @work == @master_work + @units.sum(unit => unit.work)
+    and @threads == @units.sum(unit => unit.threads)
+    and 0 <= @launches < @master_work <= @master_cycles <= @cycles
+    and every unit in @units {
+      unit.busy + unit.idle == @cycles and 0 <= unit.threads <= unit.work <= unit.busy < @cycles
+    }
+}
+
 // What one of the master's registers held at the end.
 pub fn Report.register(self, register: Register) -> Int { @registers[Int(register)] }
 

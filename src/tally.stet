@@ -2,23 +2,40 @@
 import ./faults { ThreadId }
 import ./instructions { Instruction }
 import ./machine { Machine }
-import ./report { ThreadRun }
+import ./report { ThreadRun, are_totals, is_longest, never_overlap }
 
-pub data UnitTotals { threads: Int = 0, work: Int = 0, busy: Int = 0 }
+pub data UnitTotals {
+  threads: Int = 0,
+  work: Int = 0,
+  busy: Int = 0,
+  // The cycle in which its latest thread ended.
+  free_at: ProofOnly<Int> = proof_only(0),
+}
 
 pub type Tally {
-  keeps_trace: Bool,
+  pub readonly keeps_trace: Bool,
   pub readonly units: List<UnitTotals>,
   pub readonly longest: ThreadRun? = none,
   pub readonly trace: List<ThreadRun> = [],
   // Every thread that has ended, whether or not a trace is kept.
-  ended: ProofOnly<List<ThreadId>> = proof_only([]),
+  pub readonly ended: ProofOnly<List<ThreadRun>> = proof_only([]),
   // Every instruction that those threads executed.
   pub readonly executed: ProofOnly<List<Instruction>> = proof_only([]),
 }
-  claim if @keeps_trace { @ended == @trace.map(run => run.id) }
+  claim if @keeps_trace { @trace == @ended } else { @trace.is_empty() }
+  claim is_longest(@longest, @ended) and never_overlap(@ended)
+  claim every run in @ended {
+    0 <= run.unit < @units.size and run.end <= @units[run.unit].free_at
+  }
+  claim every index, unit in @units {
+    are_totals(unit.threads, unit.work, unit.busy, index, @ended)
+  }
+  claim every unit in @units { 0 <= unit.threads <= unit.work <= unit.busy <= unit.free_at }
+  claim @units.sum(unit => unit.threads) == @ended.size
+  claim @units.sum(unit => unit.work) == @executed.size
+  claim @ended.sum(run => run.work) == @executed.size
 
-pub spec fn Tally.times_ended(self, id: ThreadId) -> Int { @ended.count(each => each == id) }
+pub spec fn Tally.times_ended(self, id: ThreadId) -> Int { @ended.count(run => run.id == id) }
 
 pub fn Tally.new(machine: Machine) -> Tally {
   Tally { keeps_trace: machine.keeps_trace, units: List.filled(machine.units, UnitTotals {}) }
@@ -26,14 +43,23 @@ pub fn Tally.new(machine: Machine) -> Tally {
 
 // Cores run ahead of the clock, so threads aren't recorded in any particular order.
 pub fn Tally.record(edit self, run: ThreadRun, executed: ProofOnly<List<Instruction>>) {
+  proved require 0 <= run.unit < @units.size and @units[run.unit].free_at <= run.start
+  proved require run.work == executed.size and 1 <= run.work <= run.end - run.start
+
   claim @executed == old @executed + executed
   claim every id: ThreadId {
     @times_ended(id) == (old self).times_ended(id) + Int(id == run.id)
   }
 
-  @ended = proof_only(@ended + [run.id])
+  claim @units.size == old @units.size
+  claim every index, unit in @units {
+    unit.free_at == if index == run.unit { run.end } else { (old @units)[index].free_at }
+  }
+
+  @ended = proof_only(@ended + [run])
   @executed = proof_only(@executed + executed)
   edit totals = @units[run.unit]
+  totals.free_at = proof_only(run.end)
   totals.threads += 1
   totals.work += run.work
   totals.busy += run.end - run.start
