@@ -2,6 +2,8 @@
 
 pub module
 
+must only panic explicitly
+
 import ./src/code
 import ./src/faults
 import ./src/instructions
@@ -29,6 +31,10 @@ pub type OutOfCycles = faults.OutOfCycles
 // memory has the stores that had landed by then.
 pub fn run(program: Program, edit memory: [Int], machine: Machine = Machine {}) -> Report
     fails Fault | OutOfCycles {
+  // No program can crash its importer, short of executing 2^63 instructions, or outlast max_cycles.
+  claim never panics except [master.total]
+  claim terminates
+
   claim if succeeds { result.adds_up() and result.units.size == machine.units }
   claim if succeeds { result.cycles <= machine.max_cycles }
   claim if succeeds and machine.keeps_trace { result.summarizes(result.trace) }

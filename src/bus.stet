@@ -29,6 +29,10 @@ pub spec fn Bus.in_flight(self) -> [Store] { @stores.items() }
 
 pub spec fn Bus.is_empty(self) -> Bool { @in_flight().is_empty() }
 
+pub spec fn Bus.fits(self, memory: [Int]) -> Bool {
+  every store in @in_flight() { 0 <= store.address < memory.size }
+}
+
 // What memory holds once these stores have been written to it, in order.
 pub spec fn with_stores(memory: [Int], stores: [Store]) -> [Int] {
   claim result.size == memory.size
@@ -55,9 +59,10 @@ pub fn Bus.send(edit self, address: Int, value: Int) -> Store {
 
 // Moves the clock to the start of a cycle, and lands the stores that are due by then.
 pub fn Bus.advance(edit self, cycle: Int, edit memory: [Int]) fails OutOfCycles {
-  proved require cycle >= @now
+  proved require cycle >= @now and @fits(memory)
   spec before = (old self).in_flight()
 
+  claim @fits(memory)
   claim @now == min(cycle, @machine.max_cycles) and fails == (cycle >= @machine.max_cycles)
 
   // Just the stores that were due have left the bus, and memory has changed by just those.
@@ -86,6 +91,8 @@ pub fn Bus.advance(edit self, cycle: Int, edit memory: [Int]) fails OutOfCycles 
 
 // Moves the clock on until every store has landed.
 pub fn Bus.drain(edit self, edit memory: [Int]) fails OutOfCycles {
+  proved require @fits(memory)
+
   claim if succeeds { @is_empty() and @now >= old @now }
   claim if succeeds { memory == with_stores(old memory, (old self).in_flight()) }
 

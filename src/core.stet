@@ -4,6 +4,7 @@
 // uses those. It pauses before anything that others could notice, until the clock has caught up.
 import ./bus { Bus, Store }
 import ./faults { Cause }
+import ./machine { clock_range }
 import ./instructions {
   Instruction, Register, Registers, add_threads_in, is_closed, register_count,
 }
@@ -33,6 +34,7 @@ pub type Core {
       or any instruction in @executed { instruction.writes(register) }
   }
   claim @work == @executed.size
+  claim 0 <= @work <= @due and @stores_land_at <= 2 * clock_range
   claim every store in @sent { store.lands_at <= @stores_land_at }
 
 pub fn Core.new() -> Core { Core {} }
@@ -57,6 +59,8 @@ pub fn Core.reset(
   number: Int,
   due: Int,
 ) {
+  proved require due >= 0
+
   claim self == Core { registers: @registers, due, started_with: @registers }
   claim @registers == registers.with_item_at(Int(number_register), number)
 
@@ -74,6 +78,9 @@ pub fn Core.reset(
 // Runs a core that's due, as far as it can go without the clock moving.
 pub fn Core.run(edit self, code: [Instruction], edit memory: [Int], edit bus: Bus) -> Stop {
   proved require is_closed(code) and 0 <= @position < code.size
+  proved require @due == bus.now and bus.fits(memory)
+
+  claim bus.fits(memory) and @due <= 3 * clock_range
 
   claim 0 <= @position < code.size and @started_with == old @started_with
   claim match result {
@@ -92,6 +99,8 @@ pub fn Core.run(edit self, code: [Instruction], edit memory: [Int], edit bus: Bu
   claim if (old self).owns_every_store(old bus) { @owns_every_store(bus) }
 
   loop {
+    decreases 3 * clock_range - @due
+    invariant @due <= 2 * clock_range + max_lead + @position and bus.fits(memory)
     invariant 0 <= @position < code.size
     invariant @due - old @due >= @work - old @work >= 0
     invariant add_threads_in(@executed) == add_threads_in(old @executed)
@@ -103,7 +112,7 @@ pub fn Core.run(edit self, code: [Instruction], edit memory: [Int], edit bus: Bu
 
 // Executes the next instruction, or else returns why it didn't.
 inline fn Core.execute(edit self, code: [Instruction], edit memory: [Int], edit bus: Bus) -> Stop? {
-  proved require 0 <= @position < code.size
+  proved require 0 <= @position < code.size and @due <= 3 * clock_range
   spec next = code[old @position]
   spec word = (old @registers)[Int(next.left)] +% next.constant
   spec operand = (old @registers)[Int(next.right)]
@@ -218,6 +227,8 @@ pub fn Core.wait_until(edit self, cycle: Int) { @due = max(@due, cycle) }
 // Moves past an instruction that the core stopped at, and that its owner has carried out.
 pub fn Core.step(edit self, code: [Instruction], cycles: Int) {
   proved require 0 <= @position < code.size
+    and @due <= 3 * clock_range
+    and 1 <= cycles <= clock_range
   proved require code[@position].opcode is :spawn | :add_thread | :end
 
   @executed = proof_only(@executed + [code[@position]])

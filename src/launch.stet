@@ -1,9 +1,13 @@
 // One spawn instruction, from its broadcast until the master may resume.
+
+must not panic
+
 import ./bus { Bus }
 import ./core { Core }
 import ./counter { Counter }
 import ./faults { Cause, Fault, ThreadId }
 import ./instructions { Instruction, Register, Registers, add_threads_in, is_block }
+import ./machine { clock_range }
 import ./report { ThreadRun }
 import ./tally { Tally }
 
@@ -66,6 +70,8 @@ spec fn Unit.is_overdue(self, now: Int) -> Bool { @has_thread() and @core.due < 
 pub spec fn Unit.is_idle(self, now: Int) -> Bool { @thread is none and @core.due <= now }
 
 fn Unit.start(edit self, number: Int, broadcast: Broadcast, now: Int) {
+  proved require now >= 0
+
   // The thread sees its own number and the master's registers, whatever the unit held before.
   claim every register: Register {
     @core.registers[Int(register)]
@@ -85,7 +91,7 @@ fn Unit.start(edit self, number: Int, broadcast: Broadcast, now: Int) {
 
 // Executes a thread's end. Its stores may still be on the bus when the unit starts another.
 fn Unit.finish(edit self, broadcast: Broadcast) -> ThreadRun {
-  proved require @has_thread() and @follows(broadcast)
+  proved require @has_thread() and @follows(broadcast) and @core.due <= 3 * clock_range
   proved require broadcast.block[@core.position].opcode is :end
 
   id = @thread_id(broadcast)
@@ -144,7 +150,8 @@ pub fn run(
 
   while run_cycle(broadcast, edit counter, edit units, edit memory, edit bus, edit tally)
       is some(next) {
-    invariant bus.now >= old bus.now
+    decreases clock_range - bus.now
+    invariant bus.now >= old bus.now and bus.fits(memory)
     invariant counter.ready == counter.end and are_tallied(units, tally)
     invariant counter.end - add_threads_so_far(units, tally)
       == old counter.end - add_threads_in(old tally.executed)
@@ -202,6 +209,9 @@ fn run_cycle(
   proved require are_tallied(units, tally)
   claim if succeeds { are_tallied(units, tally) }
 
+  proved require bus.fits(memory)
+  claim bus.fits(memory)
+
   // No unit is idle while a number is waiting. If one is left waiting, every unit is taken until
   // the next turn, and if one has been added, that turn is in the very next cycle.
   proved require counter.ready == counter.end
@@ -237,7 +247,7 @@ fn run_cycle(
   now = bus.now
   var any_busy = false, next_due = Int.max_value()
   for at, edit unit in units {
-    invariant bus.now == now and next_due > now
+    invariant bus.now == now and next_due > now and bus.fits(memory)
     invariant every i in 0..units.size { units[i].follows(broadcast) }
     invariant every i in at..units.size { not units[i].is_overdue(now) }
     invariant every i in 0..at { not units[i].is_overdue(next_due) }
@@ -293,7 +303,9 @@ fn Unit.take_turn(
     and counter.ready == old counter.ready
     and counter.end >= old counter.end
   claim bus.now == old bus.now
-  claim if succeeds and old @core.due >= bus.now { @core.due > bus.now }
+  proved require @core.due == bus.now and bus.fits(memory)
+  claim bus.fits(memory)
+  claim if succeeds { @core.due > bus.now }
   claim if succeeds {
     counter.end - old counter.end
       == @add_threads()
@@ -334,16 +346,20 @@ fn Unit.take_turn(
       ended = @finish(broadcast)
       tally.record(ended, @core.executed)
     }
-    :spawn => panic("Program.new refuses a spawn in a block")
+    :spawn => never  // Program.new refuses one in a block.
     :fault(cause) => fail @fault(cause, broadcast)
   }
 }
 
 fn Unit.fault(self, cause: Cause, broadcast: Broadcast) -> Fault {
+  proved require @has_thread()
+
   Fault { cause, thread: @thread_id(broadcast), position: @core.position, cycle: @core.due }
 }
 
 fn Unit.thread_id(self, broadcast: Broadcast) -> ThreadId {
-  number = @thread else panic("an idle unit executes nothing")
+  proved require @has_thread()
+
+  number = @thread else never
   ThreadId { launch: broadcast.launch, number }
 }

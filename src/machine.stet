@@ -1,7 +1,7 @@
 // The settings of the simulated processor.
 
 // The clock's range. It leaves room to add a few delays to any time without overflow.
-const clock_range = 1 << 60
+pub const clock_range = 1 << 60
 
 pub type Cycles = Int where 1 <= it <= clock_range
 

@@ -4,7 +4,7 @@ import ./core { Core }
 import ./counter { Counter }
 import ./faults { Cause, Fault, ThreadId }
 import ./launch { Broadcast, Unit, are_tallied }
-import ./machine { Machine }
+import ./machine { Machine, clock_range }
 import ./program { Program }
 import ./report { Report, UnitReport }
 import ./tally { Tally }
@@ -57,6 +57,8 @@ fn Processor.run(edit self, program: Program, edit memory: [Int]) {
   claim if succeeds { @bus.is_empty() }
 
   loop {
+    decreases clock_range - @master.due
+    invariant @bus.fits(memory)
     invariant 0 <= @master.position < program.master.size
     invariant @is_between_launches() and @master.owns_every_store(@bus)
 
@@ -65,7 +67,7 @@ fn Processor.run(edit self, program: Program, edit memory: [Int]) {
       :pause => {}
       :spawn => if not @master_waits() { @spawn(program, edit memory) }
       :end => if not @master_waits() { break }
-      :add_thread => panic("Program.new refuses an add_thread in the master's code")
+      :add_thread => never  // Program.new refuses one in the master's code.
       :fault(cause) => fail @fault(cause)
     }
   }
@@ -85,7 +87,7 @@ fn Processor.master_waits(edit self) -> Bool {
 fn Processor.spawn(edit self, program: Program, edit memory: [Int]) {
   proved require @master.due == @bus.now and @bus.is_empty()
   proved require @is_between_launches()
-  claim if succeeds { @is_between_launches() }
+  claim if succeeds { @is_between_launches() and @master.due > old @master.due }
 
   proved require 0 <= @master.position < program.master.size
   proved require program.master[@master.position].opcode is :spawn
@@ -154,13 +156,25 @@ fn Processor.report(self) -> Report {
   Report {
     cycles,
     master_cycles: cycles - @launch_cycles,
-    work: @master.work + units.sum(unit => unit.work),
+    work: total([@master.work] + units.map(unit => unit.work)),
     master_work: @master.work,
     launches: @launches,
-    threads: units.sum(unit => unit.threads),
+    threads: total(units.map(unit => unit.threads)),
     longest_thread: @tally.longest,
     units,
     trace: @tally.trace.sorted_by(run => run.id),
     registers: @master.registers,
   }
+}
+
+// Each core's counts are limited by the clock, but only the time that a run takes limits their sum.
+fn total(counts: [Int]) -> Int {
+  claim result == counts.sum()
+
+  var sum = 0
+  for count in counts {
+    sum = sum.checked_add(count) else panic("executing 2^63 instructions would take centuries")
+  }
+
+  sum
 }
