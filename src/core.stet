@@ -47,6 +47,19 @@ pub spec fn Core.owns_every_store(self, bus: Bus) -> Bool {
   every store in bus.in_flight() { @sent.has(store) }
 }
 
+// What's wrong with executing this instruction now, if anything. Its owner checks a spawn or an
+// add_thread.
+pub spec fn Core.mistake(self, instruction: Instruction, words: Int) -> Cause? {
+  address = @registers[Int(instruction.left)] +% instruction.constant
+  if instruction.opcode is :divide | :remainder and @registers[Int(instruction.right)] == 0 {
+    some(Cause.division_by_zero)
+  } else if instruction.opcode is :load | :store | :fetch_add and not 0 <= address < words {
+    some(Cause.outside_memory(address))
+  } else {
+    none
+  }
+}
+
 // Why a core stopped. Its position is that of the first instruction that it hasn't executed.
 pub type Stop = pause | spawn | add_thread | end | fault(Cause)
 
@@ -85,16 +98,16 @@ pub fn Core.run(edit self, code: [Instruction], edit memory: [Int], edit bus: Bu
   claim 0 <= @position < code.size and @started_with == old @started_with
   claim match result {
     :spawn => code[@position].opcode is :spawn
-    :add_thread => code[@position].opcode is :add_thread
+    :add_thread => code[@position].opcode is :add_thread and @due == bus.now
     :end => code[@position].opcode is :end
-    :pause | :fault(_) => true
+    :fault(cause) => @mistake(code[@position], memory.size) == cause and @due == bus.now
+    :pause => @due > bus.now
   }
 
   // It never moves past an add_thread, which only its unit can carry out.
   claim add_threads_in(@executed) == add_threads_in(old @executed)
 
   claim @due - old @due >= @work - old @work >= 0
-  claim if result is :pause { @due > bus.now }
   claim if result is :add_thread { @stores_have_landed(bus) }
   claim if (old self).owns_every_store(old bus) { @owns_every_store(bus) }
 
@@ -118,6 +131,9 @@ inline fn Core.execute(edit self, code: [Instruction], edit memory: [Int], edit 
   spec operand = (old @registers)[Int(next.right)]
 
   claim @executed == if result is none { old @executed + [next] } else { old @executed }
+
+  // No mistake is passed over.
+  claim if result is none { (old self).mistake(next, memory.size) is none }
 
   // A read comes after all of the core's own stores have landed, and gets what memory holds.
   claim if result is none and next.opcode is :load | :fetch_add {

@@ -143,6 +143,8 @@ pub fn run(
     every unit in units { unit.is_idle(bus.now) }
   }
 
+  claim if fails Fault(fault) { fault.thread is some(id) and id.launch == broadcast.launch }
+
   // Until the last thread has ended, the clock only moves to the cycle that run_cycle chose.
   claim before Bus.advance(_, cycle, _) {
     last run_cycle returned next and (next is none or next == cycle)
@@ -240,6 +242,8 @@ fn run_cycle(
       == old counter.end - old add_threads_so_far(units, tally)
   }
 
+  claim if fails Fault(fault) { fault.thread is some(id) and id.launch == broadcast.launch }
+
   claim if succeeds and result is none {
     counter.next == counter.end and every unit in units { unit.is_idle(bus.now) }
   }
@@ -332,6 +336,17 @@ fn Unit.take_turn(
         == @core.registers[Int(adding.right)]
   }
 
+  // A fault names the thread, the instruction and the cycle, and is a real mistake of the
+  // program's.
+  claim if fails Fault(fault) {
+    fault.thread is some(id)
+      and id.launch == broadcast.launch
+      and old @thread == id.number
+      and fault.position == @core.position
+      and fault.cycle == bus.now
+      and @is_at_fault(fault.cause, broadcast.block[fault.position], old counter.end, memory.size)
+  }
+
   match @core.run(broadcast.block, edit memory, edit bus) {
     :pause => {}
     :add_thread => {
@@ -349,6 +364,21 @@ fn Unit.take_turn(
     :spawn => never  // Program.new refuses one in a block.
     :fault(cause) => fail @fault(cause, broadcast)
   }
+}
+
+// `number` is the one that an added thread would get.
+spec fn Unit.is_at_fault(
+  self,
+  cause: Cause,
+  instruction: Instruction,
+  number: Int,
+  words: Int,
+) -> Bool {
+  if instruction.opcode is not :add_thread { return @core.mistake(instruction, words) == cause }
+  if number == Int.max_value() { return cause is :counter_full }
+  cause is :outside_memory(address)
+    and address == @core.registers[Int(instruction.left)] +% instruction.constant +% number
+    and not 0 <= address < words
 }
 
 fn Unit.fault(self, cause: Cause, broadcast: Broadcast) -> Fault {

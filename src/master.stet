@@ -53,6 +53,11 @@ fn Processor.run(edit self, program: Program, edit memory: [Int]) {
       and @bus.now < @master.due <= @bus.machine.max_cycles
   }
 
+  // The master's own fault names the instruction and the cycle, and is a real mistake.
+  claim if fails Fault(fault) and fault.thread is none {
+    @reports_mistake(fault, program, memory.size)
+  }
+
   // The program doesn't end while a store is on its way.
   claim if succeeds { @bus.is_empty() }
 
@@ -63,6 +68,7 @@ fn Processor.run(edit self, program: Program, edit memory: [Int]) {
     invariant @is_between_launches() and @master.owns_every_store(@bus)
 
     @bus.advance(@master.due, edit memory)
+    spec now = @bus.now
     match @master.run(program.master, edit memory, edit @bus) {
       :pause => {}
       :spawn => if not @master_waits() { @spawn(program, edit memory) }
@@ -70,6 +76,9 @@ fn Processor.run(edit self, program: Program, edit memory: [Int]) {
       :add_thread => never  // Program.new refuses one in the master's code.
       :fault(cause) => fail @fault(cause)
     }
+
+    // Each pass takes time, and so the run ends.
+    prove now < clock_range and @master.due > now
   }
 
   @master.step(program.master, 1)
@@ -99,6 +108,10 @@ fn Processor.spawn(edit self, program: Program, edit memory: [Int]) {
       and sent.number_register == asked.to
       and sent.block == program.blocks[asked.constant]
       and numbers.end == (old @master.registers)[Int(asked.left)]
+  }
+
+  claim if fails Fault(fault) and fault.thread is none {
+    @reports_mistake(fault, program, memory.size)
   }
 
   // By the master's next instruction, every thread has ended and no store is still on its way.
@@ -134,6 +147,19 @@ fn Processor.spawn(edit self, program: Program, edit memory: [Int]) {
   @launches += 1
   @launch_cycles += @bus.now - @master.due
   @master.wait_until(@bus.now)
+}
+
+spec fn Processor.reports_mistake(self, fault: Fault, program: Program, words: Int) -> Bool {
+  instruction = program.master.get(fault.position) else return false
+  fault.position == @master.position
+    and fault.cycle == @master.due
+    and if instruction.opcode is :spawn {
+      fault.cause is :negative_count(count)
+        and count == @master.registers[Int(instruction.left)]
+        and count < 0
+    } else {
+      @master.mistake(instruction, words) == fault.cause
+    }
 }
 
 fn Processor.fault(self, cause: Cause) -> Fault {

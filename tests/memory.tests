@@ -50,6 +50,22 @@ test "an address outside memory is a fault" {
   expect memory == [0, 0]
 }
 
+test "an address wraps around before it's checked" {
+  var code = Code.new(), memory = [0, 9]
+  code.set(:r1, Int.min_value())
+  code.load(:r2, :r1, Int.min_value() + 1)
+  code.store(:r2, :r1, Int.min_value())
+  code.fetch_add(:r3, :r2, :r1, Int.min_value() + 1)
+  code.load(:r2, :r1, -1)
+  expect spawn.run(Program.new(code), edit memory) fails Fault {
+    cause: :outside_memory(Int.max_value()),
+    position: 4,
+    ..,
+  }
+
+  expect memory == [9, 18]
+}
+
 test "a run that fails leaves only the stores that had landed" {
   var code = Code.new(), memory = [0, 0]
   code.set(:r1, 5)

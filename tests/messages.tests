@@ -5,10 +5,13 @@ fn describe(cause: Cause) -> Text { "{Fault { cause, thread: none, position: 2, 
 test describe {
   :outside_memory(-3) => "the master used address -3, which is outside memory, at instruction 2 in cycle 7"
   :negative_count(-1) => "the master tried to spawn -1 threads, at instruction 2 in cycle 7"
+  :counter_full       => "the master added a thread when no numbers were left, at instruction 2 in cycle 7"
 }
 
 test "a message names the limit or the label that's at fault" {
   expect "{OutOfCycles { max_cycles: 9 }}" == "the program didn't end within max_cycles, which is 9"
   expect "{BuildError.unknown_label("a")}" == `a jump goes to "a", and its code has no such label`
   expect "{BuildError.repeated_label("a")}" == `the label "a" is in the same code twice`
+  expect "{BuildError.spawn_in_thread}" == "only the master can spawn"
+  expect "{BuildError.add_thread_in_master}" == "only a thread can add a thread"
 }
