@@ -4,10 +4,10 @@
 // uses those. It pauses before anything that others could notice, until the clock has caught up.
 import ./bus { Bus, Store }
 import ./faults { Cause }
-import ./machine { clock_range }
 import ./instructions {
   Instruction, Register, Registers, add_threads_in, is_closed, register_count,
 }
+import ./machine { clock_range }
 
 // A core that's this many cycles ahead of the clock pauses at its next jump. Otherwise an endless
 // loop would never give the clock back.
@@ -93,9 +93,8 @@ pub fn Core.run(edit self, code: [Instruction], edit memory: [Int], edit bus: Bu
   proved require is_closed(code) and 0 <= @position < code.size
   proved require @due == bus.now and bus.fits(memory)
 
-  claim bus.fits(memory) and @due <= 3 * clock_range
-
-  claim 0 <= @position < code.size and @started_with == old @started_with
+  // It stops in its code, for the reason that it gives.
+  claim 0 <= @position < code.size
   claim match result {
     :spawn => code[@position].opcode is :spawn
     :add_thread => code[@position].opcode is :add_thread and @due == bus.now
@@ -106,9 +105,12 @@ pub fn Core.run(edit self, code: [Instruction], edit memory: [Int], edit bus: Bu
 
   // It never moves past an add_thread, which only its unit can carry out.
   claim add_threads_in(@executed) == add_threads_in(old @executed)
-
-  claim @due - old @due >= @work - old @work >= 0
   claim if result is :add_thread { @stores_have_landed(bus) }
+
+  // Each instruction takes a cycle or more, and the time stays far from overflow.
+  claim @due - old @due >= @work - old @work >= 0 and @due <= 3 * clock_range
+
+  claim @started_with == old @started_with and bus.fits(memory)
   claim if (old self).owns_every_store(old bus) { @owns_every_store(bus) }
 
   loop {
@@ -243,9 +245,8 @@ pub fn Core.wait_until(edit self, cycle: Int) { @due = max(@due, cycle) }
 // Moves past an instruction that the core stopped at, and that its owner has carried out.
 pub fn Core.step(edit self, code: [Instruction], cycles: Int) {
   proved require 0 <= @position < code.size
-    and @due <= 3 * clock_range
-    and 1 <= cycles <= clock_range
-  proved require code[@position].opcode is :spawn | :add_thread | :end
+    and code[@position].opcode is :spawn | :add_thread | :end
+  proved require @due <= 3 * clock_range and 1 <= cycles <= clock_range
 
   @executed = proof_only(@executed + [code[@position]])
   @position += 1

@@ -47,9 +47,8 @@ spec fn Unit.follows(self, broadcast: Broadcast) -> Bool {
   }
 }
 
-// Its time up to its next instruction is all accounted for. Each earlier thread is in the tally,
-// and the one that it's running began after those and has taken a cycle or more for each
-// instruction.
+// The tally agrees on when its last thread ended. Any that it's running began after that, and has
+// taken a cycle or more for each instruction.
 spec fn Unit.is_tallied(self, index: Int, tally: Tally) -> Bool {
   @index == index
     and 0 <= index < tally.units.size
@@ -112,10 +111,7 @@ pub fn run(
 ) {
   proved require units.size > 0 and is_block(broadcast.block)
   proved require counter.next == 0 and counter.ready == counter.end
-  proved require every unit in units { not unit.has_thread() }
-
-  proved require are_tallied(units, tally)
-  claim if succeeds { are_tallied(units, tally) }
+  proved require are_tallied(units, tally) and every unit in units { not unit.has_thread() }
 
   // No thread can miss a store of the master's.
   proved require bus.is_empty()
@@ -135,14 +131,13 @@ pub fn run(
       == add_threads_in(tally.executed) - add_threads_in(old tally.executed)
   }
 
-  claim if succeeds {
-    counter.next == counter.end and bus.is_empty() and bus.now >= old bus.now
-  }
-
+  // Nothing is left waiting, running or on its way.
+  claim if succeeds { counter.next == counter.end and bus.is_empty() }
   claim if succeeds {
     every unit in units { unit.is_idle(bus.now) }
   }
 
+  claim if succeeds { are_tallied(units, tally) and bus.now >= old bus.now }
   claim if fails Fault(fault) { fault.thread is some(id) and id.launch == broadcast.launch }
 
   // Until the last thread has ended, the clock only moves to the cycle that run_cycle chose.
@@ -203,32 +198,31 @@ fn run_cycle(
 ) -> Int? {
   proved require units.size > 0 and is_block(broadcast.block)
   proved require every unit in units { unit.follows(broadcast) and not unit.is_overdue(bus.now) }
+  proved require are_tallied(units, tally) and bus.fits(memory) and counter.ready == counter.end
 
+  // The next cycle can rely on the same.
   claim if succeeds {
     every unit in units { unit.follows(broadcast) }
   }
 
-  proved require are_tallied(units, tally)
-  claim if succeeds { are_tallied(units, tally) }
-
-  proved require bus.fits(memory)
-  claim bus.fits(memory)
+  claim if succeeds {
+    are_tallied(units, tally) and bus.fits(memory) and counter.ready == counter.end
+  }
 
   // No unit is idle while a number is waiting. If one is left waiting, every unit is taken until
   // the next turn, and if one has been added, that turn is in the very next cycle.
-  proved require counter.ready == counter.end
   claim if succeeds and counter.next < old counter.end {
     result is some(next) and every unit in units { not unit.is_idle(next - 1) }
   }
 
   claim if succeeds and counter.end > old counter.end { result == bus.now + 1 }
-  claim if succeeds { counter.ready == counter.end }
 
   // The clock doesn't go back, or skip a cycle in which a thread is due.
   claim if succeeds and result is some(next) {
     next > bus.now and every unit in units { not unit.is_overdue(next) }
   }
 
+  // No thread is lost or repeated, and the counter keeps step with the add_thread instructions.
   claim counter.end >= old counter.end
   claim if succeeds {
     every id: ThreadId {
@@ -291,25 +285,25 @@ fn Unit.take_turn(
   edit bus: Bus,
   edit tally: Tally,
 ) {
-  // At each of its turns, a thread has no register but those that it was sent or wrote itself.
   proved require @has_thread() and @follows(broadcast) and is_block(broadcast.block)
+  proved require @core.due == bus.now and @is_tallied(@index, tally) and bus.fits(memory)
+
+  // The thread never has a register but those that it was sent or wrote itself.
   claim @core.started_with == old @core.started_with
   claim if succeeds { @follows(broadcast) }
 
-  proved require @is_tallied(@index, tally)
-  claim if succeeds { @is_tallied(old @index, tally) }
+  // The turn takes time, which is tallied for this unit alone.
+  claim if succeeds { @core.due > bus.now and @is_tallied(old @index, tally) }
   claim tally.units.size == old tally.units.size
   claim every index, other in tally.units {
     index == @index or other.free_at == (old tally.units)[index].free_at
   }
 
-  claim counter.next == old counter.next
-    and counter.ready == old counter.ready
-    and counter.end >= old counter.end
-  claim bus.now == old bus.now
-  proved require @core.due == bus.now and bus.fits(memory)
-  claim bus.fits(memory)
-  claim if succeeds { @core.due > bus.now }
+  claim bus.now == old bus.now and bus.fits(memory)
+
+  // The counter only changes by a number for each add_thread that's executed.
+  claim counter.next == old counter.next and counter.ready == old counter.ready
+  claim counter.end >= old counter.end
   claim if succeeds {
     counter.end - old counter.end
       == @add_threads()

@@ -47,6 +47,7 @@ pub fn run(program: Program, edit memory: [Int], machine: Machine) -> Report {
 
 fn Processor.run(edit self, program: Program, edit memory: [Int]) {
   proved require @is_between_launches() and @bus.is_empty() and @master.position == 0
+
   claim if succeeds {
     @is_between_launches()
       and @launches < @master.work
@@ -87,19 +88,20 @@ fn Processor.run(edit self, program: Program, edit memory: [Int]) {
 // Holds the master back until the clock has caught up with it, and its stores have landed.
 fn Processor.master_waits(edit self) -> Bool {
   proved require @master.owns_every_store(@bus)
+
   claim result or @bus.is_empty()
 
+  // Any store on the bus would be the master's, and so would make it wait.
   prove if @bus.in_flight().first() is some(store) { @bus.in_flight().has(store) }
   @master.waits_for_stores(@bus.now)
 }
 
 fn Processor.spawn(edit self, program: Program, edit memory: [Int]) {
   proved require @master.due == @bus.now and @bus.is_empty()
-  proved require @is_between_launches()
-  claim if succeeds { @is_between_launches() and @master.due > old @master.due }
-
-  proved require 0 <= @master.position < program.master.size
+  proved require @is_between_launches() and 0 <= @master.position < program.master.size
   proved require program.master[@master.position].opcode is :spawn
+
+  claim if succeeds { @is_between_launches() and @master.due > old @master.due }
 
   // The launch gets the master's registers, and the block and count that the instruction names.
   claim before launch.run(sent, numbers, _, _, _, _) {
@@ -149,6 +151,7 @@ fn Processor.spawn(edit self, program: Program, edit memory: [Int]) {
   @master.wait_until(@bus.now)
 }
 
+// Whether the master is at the fault's place, and the instruction there has that cause to fail.
 spec fn Processor.reports_mistake(self, fault: Fault, program: Program, words: Int) -> Bool {
   instruction = program.master.get(fault.position) else return false
   fault.position == @master.position
@@ -168,6 +171,7 @@ fn Processor.fault(self, cause: Cause) -> Fault {
 
 fn Processor.report(self) -> Report {
   proved require @is_between_launches() and @launches < @master.work and @bus.now < @master.due
+
   claim result.adds_up() and result.summarizes(@tally.ended)
   claim if @tally.keeps_trace { result.summarizes(result.trace) }
 

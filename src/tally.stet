@@ -23,6 +23,7 @@ pub type Tally {
   pub readonly executed: ProofOnly<List<Instruction>> = proof_only([]),
 }
   claim if @keeps_trace { @trace == @ended } else { @trace.is_empty() }
+  // The totals are those of the threads that have ended.
   claim is_longest(@longest, @ended) and never_overlap(@ended)
   claim every run in @ended {
     0 <= run.unit < @units.size and run.end <= @units[run.unit].free_at
@@ -32,6 +33,7 @@ pub type Tally {
   }
   claim every unit in @units { 0 <= unit.threads <= unit.work <= unit.busy <= unit.free_at }
   claim @units.sum(unit => unit.threads) == @ended.size
+  // Each of their instructions counts once.
   claim @units.sum(unit => unit.work) == @executed.size
   claim @ended.sum(run => run.work) == @executed.size
 
