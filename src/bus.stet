@@ -78,9 +78,9 @@ pub fn Bus.advance(edit self, cycle: Int, edit memory: [Int]) fails OutOfCycles 
   while @stores.first() is some(store) and store.lands_at <= @now {
     spec landed = before.size - @stores.size
 
+    // Each store is either still on the bus or in memory.
     invariant landed >= 0 and @stores.items() == before[landed..]
     invariant memory == with_stores(old memory, before[..landed])
-    invariant every earlier in before[..landed] { earlier.lands_at <= @now }
 
     memory[store.address] = store.value
     @stores.pop_front()

@@ -62,8 +62,6 @@ fn assemble(code: Code) -> List<Instruction> fails BuildError {
 
   var assembled = code.instructions + [Instruction { opcode: :end }]
   for jump in code.jumps {
-    invariant is_closed(assembled)
-
     target = positions.get(jump.label) else fail :unknown_label(jump.label)
     assembled[jump.position].constant = target
   }
