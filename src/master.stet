@@ -103,6 +103,9 @@ fn Processor.spawn(edit self, program: Program, edit memory: [Int]) {
 
   claim if succeeds { @is_between_launches() and @master.due > old @master.due }
 
+  // No two launches share a number.
+  claim if succeeds { @launches == old @launches + 1 }
+
   // The launch gets the master's registers, and the block and count that the instruction names.
   claim before launch.run(sent, numbers, _, _, _, _) {
     asked = program.master[old @master.position]

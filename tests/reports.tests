@@ -51,6 +51,16 @@ test "of threads that tie, the longest is the first" {
   expect run_loops([1, 4, 4, 2, 4], Machine {}).longest_thread?.id == thread(1)
 }
 
+test "each of hundreds of launches is counted, and has ids of its own" {
+  var master = Code.new(), memory = List<Int>()
+  master.set(:r2, 2)
+  for _ in 0..300 { master.spawn(:r1, :r2, Code.new()) }
+  report = spawn.run(Program.new(master), edit memory, Machine { keeps_trace: true })
+  expect report.launches == 300 and report.master_cycles == 302 and report.cycles == 602
+  expect report.trace.map(run => run.id)
+    == List.filled_by(600, n => ThreadId { launch: n / 2, number: n % 2 })
+}
+
 test "an empty launch takes no time, and has no longest thread" {
   report = run_loops([], Machine {})
   expect report.launches == 1 and report.threads == 0 and report.longest_thread is none
