@@ -7,6 +7,8 @@
 - **Is a unit idle while the master runs?** Here it is. The report gives the master's share of the
   cycles too, so that a reader can take it out.
 - **What makes a thread the longest?** Here it's the most instructions, the measure that work has.
+- **Should a run's memory have a limit?** Here it has none but `max_cycles`. So an endless program
+  with a trace or a huge `memory_cycles` can use up its importer's memory, against rule 7.
 
 ## Rules that must always hold
 1. Every thread number in a launch runs exactly once, including those added along the way.

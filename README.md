@@ -80,18 +80,50 @@ execute. The lowest unit always goes first, so a run repeats exactly.
 instruction and cycle, as for a division by zero or an address outside memory.
 
 ## What's proved, and what's tested
-Proved, for every launch that ends without a failure:
-- Each thread number runs to its end exactly once, whether `spawn` asked for it or it was added to
-  the counter later, and no other number runs.
-- When the master resumes, every thread has ended and no store is still on its way.
-- Starting a thread gives it exactly the master's broadcast registers and its own number, whatever
-  its unit held before.
+These are proved for every program and machine. All but the last two are about runs that don't fail.
+- **Exactly once.** Each of a launch's numbers runs to its end exactly once, and no other number
+  runs. The numbers are those that `spawn` asked for, and one more for each `add_thread` that was
+  executed, which also writes its item to the queue.
+- **The master waits.** When it resumes, every thread has ended and no store is still on its way.
+  Nor is one when the program ends.
+- **No leftover registers.** Throughout a thread's life, a register that none of its instructions
+  has written holds what the master had at the `spawn`, or the thread's number.
+- **No missed stores.** An executed `store` is sent on its way, and is written to memory as it
+  lands, in the order sent. A `load` or `fetch_add` gets what memory holds, and comes after the
+  stores of the thread or master that executes it have landed. A launch comes after the master's
+  have, and an `add_thread` after the parent's have.
+- **No needless idling.** No unit is idle while a number is waiting. An added number waits from the
+  cycle after its `add_thread`.
+- **The report adds up.** Work counts each executed instruction once. The thread count, the longest
+  thread and each unit's threads, work and busy time are those of the threads that ran, which are
+  what a trace lists. A unit holds one thread at a time, and its busy and idle cycles add up to the
+  run's.
+- **Faults are real.** A division by zero or a bad address in a `load`, `store` or `fetch_add` is
+  never passed over. A `Fault` is only raised for a real mistake, with its thread, instruction and
+  cycle.
+- **No crashes.** `Program.new` and `run` never panic, and `run` always ends, since the clock keeps
+  moving and stops at `max_cycles`. The one exception is checked at run time: the report's totals
+  would overflow after 2^63 instructions, which would take centuries.
 
-The rest is only tested, by examples and by comparing random programs with a plain cycle-by-cycle
-model. That covers what each instruction does (including what `spawn` broadcasts, that `add_thread`
-adds one number, and that a store writes its word), the timing, the report's figures, that a correct
-program doesn't fail, and that a faulty one fails without a panic. The simulator's own indexes and
-sums are checked at run time where they aren't proved.
+Where the proofs stop:
+- The claims on stores and faults are about single steps: an instruction, a unit's turn or a move
+  of the clock. That nothing else changes memory between those, and that a thread's fault reaches
+  the caller unchanged, is only tested.
+- They don't cover running out of memory. A trace grows with every thread, and each unit can have
+  up to `memory_cycles` stores on their way. So with a trace or a huge `memory_cycles`, set
+  `max_cycles` if a program might loop forever.
+- They don't cover how a report or a failure prints.
+
+The rest is only tested: which instruction each call of `Code` builds, what arithmetic and jumps
+do, where labels lead, which programs `Program.new` refuses, exactly how many cycles things take
+(and so `master_cycles`, and when `OutOfCycles` is due), the order of units and of the trace, and
+which of several faults is reported. Besides examples, random programs are compared with a plain
+cycle-by-cycle model. They use all 32 registers, hundreds of threads, and stores and loops that take
+over a thousand cycles, with and without a trace.
+
+`stet add` still counts one panic, one guard and three loops, because it doesn't use the claims. The
+panic is the overflow above, and the claims rule out the others. Your own `stet prove` or release
+checks the package's proofs against panics again, which takes about ten seconds the first time.
 
 bench/main.stet times it. On one core, a million five-instruction threads take about 30 ms, and
 threads that mostly use registers run at about 500 million instructions a second.
