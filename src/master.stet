@@ -176,6 +176,7 @@ fn Processor.report(self) -> Report {
   proved require @is_between_launches() and @launches < @master.work and @bus.now < @master.due
 
   claim result.adds_up() and result.summarizes(@tally.ended)
+  claim if @tally.keeps_trace { is_permutation(result.trace, @tally.ended) }
   claim if @tally.keeps_trace { result.summarizes(result.trace) }
 
   // Each instruction that was executed counts once.
