@@ -11,6 +11,7 @@ pub type Bus {
   stores: Deque<Store> = Deque(),
 }
   claim 0 <= @now <= @machine.max_cycles
+  claim @stores.size <= @machine.max_pending_stores
   // No store stays on the bus once it's due.
   claim every store in @stores.items() { @now < store.lands_at <= @now + @machine.memory_cycles }
   // Every store takes equally long, so they land in the order that they were sent.

@@ -14,6 +14,7 @@ pub data UnitTotals {
 
 pub type Tally {
   pub readonly keeps_trace: Bool,
+  pub readonly max_traced_threads: Size,
   pub readonly units: List<UnitTotals>,
   pub readonly longest: ThreadRun? = none,
   pub readonly trace: List<ThreadRun> = [],
@@ -23,6 +24,7 @@ pub type Tally {
   pub readonly executed: ProofOnly<List<Instruction>> = proof_only([]),
 }
   claim if @keeps_trace { @trace == @ended } else { @trace.is_empty() }
+  claim @trace.size <= @max_traced_threads
   // The totals are those of the threads that have ended.
   claim is_longest(@longest, @ended) and never_overlap(@ended)
   claim every run in @ended {
@@ -40,7 +42,11 @@ pub type Tally {
 pub spec fn Tally.times_ended(self, id: ThreadId) -> Int { @ended.count(run => run.id == id) }
 
 pub fn Tally.new(machine: Machine) -> Tally {
-  Tally { keeps_trace: machine.keeps_trace, units: List.filled(machine.units, UnitTotals {}) }
+  Tally {
+    keeps_trace: machine.keeps_trace,
+    max_traced_threads: machine.max_traced_threads,
+    units: List.filled(machine.units, UnitTotals {}),
+  }
 }
 
 // Cores run ahead of the clock, so threads aren't recorded in any particular order.
