@@ -7,8 +7,9 @@
 - **Is a unit idle while the master runs?** Here it is. The report gives the master's share of the
   cycles too, so that a reader can take it out.
 - **What makes a thread the longest?** Here it's the most instructions, the measure that work has.
-- **Should a run's memory have a limit?** Here it has none but `max_cycles`. So an endless program
-  with a trace or a huge `memory_cycles` can use up its importer's memory, against rule 7.
+- **How much memory may a run take?** To keep rule 7, it's a fault to trace more than 4,000,000
+  threads, or to have more than 4,000,000 stores on their way. Both are settings. Without such
+  defaults, a runaway program would crash an importer that hadn't set them.
 
 ## Rules that must always hold
 1. Every thread number in a launch runs exactly once, including those added along the way.
@@ -32,6 +33,8 @@
 - A thread's `end` counts as an instruction, so even an empty block does some work.
 - A count of zero launches nothing. A negative count is a fault, and so is adding a thread when the
   launch already has 2^63 - 1.
+- `max_traced_threads` counts the threads of every launch, as they're asked for. So the fault is at
+  the `spawn` or `add_thread` that asks for too many, before any of those runs.
 - Addresses wrap around as other sums do, before they're checked against memory's size.
 - The earliest fault ends the whole run, and the lowest unit's wins a tie. After a failure, memory
   has only the stores that had landed.

@@ -66,6 +66,8 @@ and `offset` are plain numbers, and an offset can be left out.
 | `memory_cycles` | 1 | How long `load`, `fetch_add` and `add_thread` take, and how long a store takes to land |
 | `max_cycles` | 2^60 | A longer run fails. Set it if a program might loop forever |
 | `keeps_trace` | false | Whether the report's `trace` lists each thread's unit, start, end and work |
+| `max_traced_threads` | 4,000,000 | With a trace, asking for more threads in one run is a fault. Each takes 48 bytes |
+| `max_pending_stores` | 4,000,000 | A `store` is a fault if this many are on their way already. Each takes 24 bytes |
 
 Every other instruction takes one cycle. That includes `store`: the core goes on, and nobody sees the
 word until it lands. `load`, `fetch_add`, `add_thread`, `spawn` and the master's `end` first wait for
@@ -77,10 +79,11 @@ execute. The lowest unit always goes first, so a run repeats exactly.
 ## Failures
 `Program.new` fails with a `BuildError` for a missing or repeated label, a `spawn` in a thread or an
 `add_thread` in the master. `run` fails with `OutOfCycles`, or with a `Fault` that names the thread,
-instruction and cycle, as for a division by zero or an address outside memory.
+instruction and cycle, as for a division by zero, an address outside memory, or going past
+`max_traced_threads` or `max_pending_stores`.
 
 ## What's proved, and what's tested
-These are proved for every program and machine. All but the last two are about runs that don't fail.
+These are proved for every program and machine. All but the last three are about runs that don't fail.
 - **Exactly once.** Each of a launch's numbers runs to its end exactly once, and no other number
   runs. The numbers are those that `spawn` asked for, and one more for each `add_thread` that was
   executed, which also writes its item to the queue.
@@ -99,8 +102,9 @@ These are proved for every program and machine. All but the last two are about r
   what a trace lists. A unit holds one thread at a time, and its busy and idle cycles add up to the
   run's.
 - **Faults are real.** A division by zero or a bad address in a `load`, `store` or `fetch_add` is
-  never passed over. A `Fault` is only raised for a real mistake, with its thread, instruction and
-  cycle.
+  never passed over. A `Fault` is only raised for a real mistake or at a limit, with its thread,
+  instruction and cycle.
+- **No runaway growth.** The trace and the stores on their way never go past their limits.
 - **No crashes.** `Program.new` and `run` never panic, and `run` always ends, since the clock keeps
   moving and stops at `max_cycles`. The one exception is checked at run time: the report's totals
   would overflow after 2^63 instructions, which would take centuries.
@@ -109,9 +113,9 @@ Where the proofs stop:
 - The claims on stores and faults are about single steps: an instruction, a unit's turn or a move
   of the clock. That nothing else changes memory between those, and that a thread's fault reaches
   the caller unchanged, is only tested.
-- They don't cover running out of memory. A trace grows with every thread, and each unit can have
-  up to `memory_cycles` stores on their way. So with a trace or a huge `memory_cycles`, set
-  `max_cycles` if a program might loop forever.
+- They assume that there's memory enough for the machine that you ask for: about 400 bytes a unit,
+  and a few hundred megabytes at the default limits. That nothing else grows during a run is only
+  tested.
 - They don't cover how a report or a failure prints.
 
 The rest is only tested: which instruction each call of `Code` builds, what arithmetic and jumps

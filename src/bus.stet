@@ -47,8 +47,16 @@ pub spec fn with_stores(memory: [Int], stores: [Store]) -> [Int] {
   }
 }
 
+pub fn Bus.is_full(self) -> Bool {
+  claim result == (@in_flight().size == @machine.max_pending_stores)
+
+  @stores.size >= @machine.max_pending_stores
+}
+
 // Sends a store on its way, and returns it.
 pub fn Bus.send(edit self, address: Int, value: Int) -> Store {
+  proved require not @is_full()
+
   claim result.address == address and result.value == value
   claim result.lands_at == @now + @machine.memory_cycles
   claim @in_flight() == (old self).in_flight() + [result]

@@ -49,12 +49,14 @@ pub spec fn Core.owns_every_store(self, bus: Bus) -> Bool {
 
 // What's wrong with executing this instruction now, if anything. Its owner checks a spawn or an
 // add_thread.
-pub spec fn Core.mistake(self, instruction: Instruction, words: Int) -> Cause? {
+pub spec fn Core.mistake(self, instruction: Instruction, words: Int, bus: Bus) -> Cause? {
   address = @registers[Int(instruction.left)] +% instruction.constant
   if instruction.opcode is :divide | :remainder and @registers[Int(instruction.right)] == 0 {
     some(Cause.division_by_zero)
   } else if instruction.opcode is :load | :store | :fetch_add and not 0 <= address < words {
     some(Cause.outside_memory(address))
+  } else if instruction.opcode is :store and bus.is_full() {
+    some(Cause.bus_full(bus.machine.max_pending_stores))
   } else {
     none
   }
@@ -99,7 +101,7 @@ pub fn Core.run(edit self, code: [Instruction], edit memory: [Int], edit bus: Bu
     :spawn => code[@position].opcode is :spawn
     :add_thread => code[@position].opcode is :add_thread and @due == bus.now
     :end => code[@position].opcode is :end
-    :fault(cause) => @mistake(code[@position], memory.size) == cause and @due == bus.now
+    :fault(cause) => @mistake(code[@position], memory.size, bus) == cause and @due == bus.now
     :pause => @due > bus.now
   }
 
@@ -135,7 +137,7 @@ inline fn Core.execute(edit self, code: [Instruction], edit memory: [Int], edit 
   claim @executed == if result is none { old @executed + [next] } else { old @executed }
 
   // No mistake is passed over.
-  claim if result is none { (old self).mistake(next, memory.size) is none }
+  claim if result is none { (old self).mistake(next, memory.size, old bus) is none }
 
   // A read comes after all of the core's own stores have landed, and gets what memory holds.
   claim if result is none and next.opcode is :load | :fetch_add {
@@ -208,6 +210,7 @@ inline fn Core.execute(edit self, code: [Instruction], edit memory: [Int], edit 
       if @due > now { return :pause }
       address = left +% instruction.constant
       if not 0 <= address < memory.size { return :fault(:outside_memory(address)) }
+      if bus.is_full() { return :fault(:bus_full(bus.machine.max_pending_stores)) }
       store = bus.send(address, right)
       @stores_land_at = max(@stores_land_at, store.lands_at)
       @sent = proof_only(@sent + [store])

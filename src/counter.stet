@@ -6,13 +6,15 @@ pub type Counter {
   pub readonly next: Int,
   pub readonly ready: Int,
   pub readonly end: Int,
+  // The most threads that the launch may have.
+  pub readonly limit: Int,
 }
-  claim 0 <= @next <= @ready <= @end
+  claim 0 <= @next <= @ready <= @end <= @limit
 
-pub fn Counter.new(count: Int) -> Counter {
-  require count >= 0
+pub fn Counter.new(count: Int, limit: Int) -> Counter {
+  require 0 <= count <= limit
 
-  Counter { next: 0, ready: count, end: count }
+  Counter { next: 0, ready: count, end: count, limit }
 }
 
 // Hands out the lowest number that's waiting.
@@ -24,10 +26,11 @@ pub fn Counter.deal(edit self) -> Int? {
 
 // Adds a thread, and returns its number, or none if the counter can't go any higher.
 pub fn Counter.add(edit self) -> Int? {
-  claim result == if old @end < Int.max_value() { some(old @end) } else { none }
+  claim result == if old @end < @limit { some(old @end) } else { none }
   claim @end == old @end + Int(result is not none)
 
-  @end = try @end.checked_add(1)
+  if @end == @limit { return none }
+  @end += 1
   @end - 1
 }
 

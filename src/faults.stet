@@ -1,6 +1,13 @@
 // The ways in which a run can fail.
 
-pub type Cause = division_by_zero | outside_memory(Int) | negative_count(Int) | counter_full
+pub type Cause =
+  | division_by_zero
+  | outside_memory(Int)
+  | negative_count(Int)
+  | counter_full
+  // These hold the machine's max_traced_threads and max_pending_stores.
+  | trace_full(Int)
+  | bus_full(Int)
 
 // Launches count from 0, and so do the threads of each. Threads start in the order of their ids.
 pub data ThreadId { launch: Int, number: Int }
@@ -22,6 +29,8 @@ Fault is Shown {
       :outside_memory(address) => "used address {address}, which is outside memory"
       :negative_count(count) => "tried to spawn {count} threads"
       :counter_full => "added a thread when no numbers were left"
+      :trace_full(limit) => "went past max_traced_threads, which is {limit}"
+      :bus_full(limit) => "went past max_pending_stores, which is {limit}"
     }
 
     culprit = @thread.map(thread => "{thread}") else "the master"

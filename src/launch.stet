@@ -110,7 +110,9 @@ pub fn run(
   edit tally: Tally,
 ) {
   proved require units.size > 0 and is_block(broadcast.block)
-  proved require counter.next == 0 and counter.ready == counter.end
+  proved require counter.next == 0
+    and counter.ready == counter.end
+    and counter.limit == tally.room()
   proved require are_tallied(units, tally) and every unit in units { not unit.has_thread() }
 
   // No thread can miss a store of the master's.
@@ -150,6 +152,7 @@ pub fn run(
     decreases clock_range - bus.now
     invariant bus.now >= old bus.now and bus.fits(memory)
     invariant counter.ready == counter.end and are_tallied(units, tally)
+    invariant has_room(counter, units, tally)
     invariant counter.end - add_threads_so_far(units, tally)
       == old counter.end - add_threads_in(old tally.executed)
     invariant every unit in units { unit.follows(broadcast) and not unit.is_overdue(bus.now) }
@@ -177,6 +180,12 @@ spec fn surplus(
   tally.times_ended(id) + running - Int(0 <= id.number < counter.next)
 }
 
+// A trace has room for the running threads, and for every number that the counter could still deal.
+spec fn has_room(counter: Counter, units: [Unit], tally: Tally) -> Bool {
+  not tally.keeps_trace
+    or tally.room() == units.count(unit => unit.has_thread()) + counter.limit - counter.next
+}
+
 // The add_thread instructions that have been executed, by threads that have ended or are running.
 spec fn add_threads_so_far(units: [Unit], tally: Tally) -> Int {
   add_threads_in(tally.executed) + units.sum(unit => unit.add_threads())
@@ -199,8 +208,10 @@ fn run_cycle(
   proved require units.size > 0 and is_block(broadcast.block)
   proved require every unit in units { unit.follows(broadcast) and not unit.is_overdue(bus.now) }
   proved require are_tallied(units, tally) and bus.fits(memory) and counter.ready == counter.end
+  proved require has_room(counter, units, tally)
 
   // The next cycle can rely on the same.
+  claim if succeeds { has_room(counter, units, tally) }
   claim if succeeds {
     every unit in units { unit.follows(broadcast) }
   }
@@ -257,6 +268,7 @@ fn run_cycle(
     invariant counter.end - add_threads_so_far(units, tally)
       == old counter.end - old add_threads_so_far(units, tally)
     invariant counter.ready == old counter.end and are_tallied(units, tally)
+    invariant has_room(counter, units, tally)
     invariant counter.next == counter.ready or every i in 0..at { units[i].core.due >= next_due }
     invariant any_busy
       or every i in 0..at { units[i].is_idle(now) and counter.next == counter.ready }
@@ -287,6 +299,7 @@ fn Unit.take_turn(
 ) {
   proved require @has_thread() and @follows(broadcast) and is_block(broadcast.block)
   proved require @core.due == bus.now and @is_tallied(@index, tally) and bus.fits(memory)
+  proved require tally.room() > 0
 
   // The thread never has a register but those that it was sent or wrote itself.
   claim @core.started_with == old @core.started_with
@@ -303,7 +316,7 @@ fn Unit.take_turn(
 
   // The counter only changes by a number for each add_thread that's executed.
   claim counter.next == old counter.next and counter.ready == old counter.ready
-  claim counter.end >= old counter.end
+  claim counter.end >= old counter.end and counter.limit == old counter.limit
   claim if succeeds {
     counter.end - old counter.end
       == @add_threads()
@@ -314,6 +327,10 @@ fn Unit.take_turn(
 
   // The thread is either still running, or recorded as ended.
   claim @thread is none or @thread == old @thread
+  claim if succeeds {
+    tally.ended.size == old tally.ended.size + Int(not @has_thread())
+  }
+
   claim if succeeds {
     every id: ThreadId {
       tally.times_ended(id) - (old tally).times_ended(id)
@@ -338,14 +355,15 @@ fn Unit.take_turn(
       and old @thread == id.number
       and fault.position == @core.position
       and fault.cycle == bus.now
-      and @is_at_fault(fault.cause, broadcast.block[fault.position], old counter.end, memory.size)
+      and fault.cause
+        == @mistake(broadcast.block[fault.position], old counter, memory.size, bus, tally)
   }
 
   match @core.run(broadcast.block, edit memory, edit bus) {
     :pause => {}
     :add_thread => {
       instruction = broadcast.block[@core.position]
-      number = counter.add() else fail @fault(:counter_full, broadcast)
+      number = counter.add() else fail @fault(tally.lack_of_room(), broadcast)
       address = @core.registers[Int(instruction.left)] +% instruction.constant +% number
       if not 0 <= address < memory.size { fail @fault(:outside_memory(address), broadcast) }
       memory[address] = @core.registers[Int(instruction.right)]
@@ -360,19 +378,22 @@ fn Unit.take_turn(
   }
 }
 
-// `number` is the one that an added thread would get.
-spec fn Unit.is_at_fault(
+// What's wrong with its thread executing this instruction now, if anything.
+spec fn Unit.mistake(
   self,
-  cause: Cause,
   instruction: Instruction,
-  number: Int,
+  counter: Counter,
   words: Int,
-) -> Bool {
-  if instruction.opcode is not :add_thread { return @core.mistake(instruction, words) == cause }
-  if number == Int.max_value() { return cause is :counter_full }
-  cause is :outside_memory(address)
-    and address == @core.registers[Int(instruction.left)] +% instruction.constant +% number
-    and not 0 <= address < words
+  bus: Bus,
+  tally: Tally,
+) -> Cause? {
+  if instruction.opcode is not :add_thread { return @core.mistake(instruction, words, bus) }
+  if counter.end == counter.limit {
+    return if tally.keeps_trace { :trace_full(tally.max_traced_threads) } else { :counter_full }
+  }
+
+  address = @core.registers[Int(instruction.left)] +% instruction.constant +% counter.end
+  if 0 <= address < words { none } else { some(Cause.outside_memory(address)) }
 }
 
 fn Unit.fault(self, cause: Cause, broadcast: Broadcast) -> Fault {

@@ -17,7 +17,7 @@ pub data Machine {
   // Whether the report lists every thread, which takes memory for each.
   keeps_trace: Bool = false,
   // These two keep a runaway program from using up its importer's memory. Going past either is a
-  // fault. By default, a trace can take about 200 MB, and the stores on their way about 130 MB.
+  // fault. The defaults allow a few hundred megabytes.
   max_traced_threads: Size = 4_000_000,
   max_pending_stores: Size = 4_000_000,
 }

@@ -34,6 +34,7 @@ pub fn run(program: Program, edit memory: [Int], machine: Machine) -> Report {
   }
 
   claim if succeeds and machine.keeps_trace { result.summarizes(result.trace) }
+  claim if succeeds { result.trace.size <= machine.max_traced_threads }
 
   var processor = Processor {
     units: List.filled_by(machine.units, index => Unit.new(index)),
@@ -113,6 +114,7 @@ fn Processor.spawn(edit self, program: Program, edit memory: [Int]) {
       and sent.number_register == asked.to
       and sent.block == program.blocks[asked.constant]
       and numbers.end == (old @master.registers)[Int(asked.left)]
+      and numbers.limit == (old @tally).room()
   }
 
   claim if fails Fault(fault) and fault.thread is none {
@@ -137,6 +139,7 @@ fn Processor.spawn(edit self, program: Program, edit memory: [Int]) {
   instruction = program.master[@master.position]
   count = @master.registers[Int(instruction.left)]
   if count < 0 { fail @fault(:negative_count(count)) }
+  if count > @tally.room() { fail @fault(@tally.lack_of_room()) }
 
   broadcast = Broadcast {
     launch: @launches,
@@ -147,7 +150,7 @@ fn Processor.spawn(edit self, program: Program, edit memory: [Int]) {
 
   @master.step(program.master, 1)
   @bus.advance(@master.due, edit memory)
-  var counter = Counter.new(count)
+  var counter = Counter.new(count, @tally.room())
   launch.run(broadcast, edit counter, edit @units, edit memory, edit @bus, edit @tally)
   @launches += 1
   @launch_cycles += @bus.now - @master.due
@@ -160,11 +163,14 @@ spec fn Processor.reports_mistake(self, fault: Fault, program: Program, words: I
   fault.position == @master.position
     and fault.cycle == @master.due
     and if instruction.opcode is :spawn {
-      fault.cause is :negative_count(count)
-        and count == @master.registers[Int(instruction.left)]
-        and count < 0
+      count = @master.registers[Int(instruction.left)]
+      if count < 0 {
+        fault.cause == :negative_count(count)
+      } else {
+        count > @tally.room() and fault.cause == :trace_full(@tally.max_traced_threads)
+      }
     } else {
-      @master.mistake(instruction, words) == fault.cause
+      @master.mistake(instruction, words, @bus) == fault.cause
     }
 }
 

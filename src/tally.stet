@@ -1,5 +1,5 @@
 // Keeps the totals for a report, as threads end.
-import ./faults { ThreadId }
+import ./faults { Cause, ThreadId }
 import ./instructions { Instruction }
 import ./machine { Machine }
 import ./report { ThreadRun, are_totals, is_longest, never_overlap }
@@ -49,10 +49,23 @@ pub fn Tally.new(machine: Machine) -> Tally {
   }
 }
 
+// The most threads that the next launch may have.
+pub fn Tally.room(self) -> Int {
+  claim result == if @keeps_trace { @max_traced_threads - @ended.size } else { Int.max_value() }
+
+  if @keeps_trace { @max_traced_threads - @trace.size } else { Int.max_value() }
+}
+
+// What's wrong with asking for more threads than there's room for.
+pub fn Tally.lack_of_room(self) -> Cause {
+  if @keeps_trace { :trace_full(@max_traced_threads) } else { :counter_full }
+}
+
 // Cores run ahead of the clock, so threads aren't recorded in any particular order.
 pub fn Tally.record(edit self, run: ThreadRun, executed: ProofOnly<List<Instruction>>) {
   proved require 0 <= run.unit < @units.size and @units[run.unit].free_at <= run.start
   proved require run.work == executed.size and 1 <= run.work <= run.end - run.start
+  proved require @room() > 0
 
   claim @executed == old @executed + executed
   claim every id: ThreadId {

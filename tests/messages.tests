@@ -6,6 +6,8 @@ test describe {
   :outside_memory(-3) => "the master used address -3, which is outside memory, at instruction 2 in cycle 7"
   :negative_count(-1) => "the master tried to spawn -1 threads, at instruction 2 in cycle 7"
   :counter_full       => "the master added a thread when no numbers were left, at instruction 2 in cycle 7"
+  :trace_full(9)      => "the master went past max_traced_threads, which is 9, at instruction 2 in cycle 7"
+  :bus_full(9)        => "the master went past max_pending_stores, which is 9, at instruction 2 in cycle 7"
 }
 
 test "a message names the limit or the label that's at fault" {

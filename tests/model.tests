@@ -44,7 +44,19 @@ pub data Model {
   registers: List<Int> = [],
 }
 
-type State { machine: Machine, flights: List<Flight> = [], launch: Launch? = none }
+type State {
+  machine: Machine,
+  flights: List<Flight> = [],
+  launch: Launch? = none,
+  // The threads that have been asked for, in all launches.
+  threads: Int = 0,
+}
+
+fn State.ask_for_threads(edit self, count: Int) fails Cause {
+  @threads += count
+  limit = @machine.max_traced_threads
+  if @machine.keeps_trace and @threads > limit { fail :trace_full(limit) }
+}
 
 pub fn Model.run(edit self, steps: [Step], machine: Machine) {
   var state = State { machine }
@@ -131,17 +143,23 @@ fn Model.execute(edit self, edit context: Context, step: Step, edit state: State
       context.position = to
     }
     :load(to, base, offset) => r[Int(to)] = @memory[@address(r[Int(base)], offset)]
-    :store(from, base, offset) => state.flights.push(Flight {
-      sender: context.id,
-      address: @address(r[Int(base)], offset),
-      value: r[Int(from)],
-      cycles_left: state.machine.memory_cycles,
-    })
+    :store(from, base, offset) => {
+      address = @address(r[Int(base)], offset)
+      limit = state.machine.max_pending_stores
+      if state.flights.size == limit { fail :bus_full(limit) }
+      state.flights.push(Flight {
+        sender: context.id,
+        address,
+        value: r[Int(from)],
+        cycles_left: state.machine.memory_cycles,
+      })
+    }
     :fetch_add(to, amount, base, offset) => {
       at = @address(r[Int(base)], offset)
       (r[Int(to)], @memory[at]) = (@memory[at], compute(:plus, @memory[at], r[Int(amount)]))
     }
     :add_thread(item, queue, offset) => {
+      state.ask_for_threads(1)
       edit launch = state.launch else panic("only threads add threads")
       at = @address(r[Int(queue)], offset + launch.size)
       @memory[at] = r[Int(item)]
@@ -152,6 +170,7 @@ fn Model.execute(edit self, edit context: Context, step: Step, edit state: State
     :spawn(number, count, block) => {
       size = r[Int(count)]
       if size < 0 { fail :negative_count(size) }
+      state.ask_for_threads(size)
       state.launch = Launch { block, number, unclaimed: List.filled_by(size, n => n), size }
       @launches += 1
     }

@@ -13,6 +13,11 @@ test "so do programs with hundreds of threads, and with long waits" (seed: u32) 
   for scale in [Scale.many_threads, :long_waits] { _ = compare_one(edit rng, scale) }
 }
 
+test "so do programs on machines with little room for a trace or for stores" (seed: u32) {
+  var rng = random.new(seed)
+  for _ in 0..10 { _ = compare_one(edit rng, :cramped) }
+}
+
 // The comparison would show little if nearly every random program crashed at once.
 test "random programs often add threads and end, and fail in both ways too" {
   var rng = random.new(1), endings = Map<Ending, Int>()
@@ -36,16 +41,26 @@ table Scale    | max_count: Int | words: Size {
   small        | 8              | 48
   many_threads | 300            | 1000
   long_waits   | 3              | 48
+  cramped      | 8              | 48
 }
 
 fn random_machine(edit rng: Rng, scale: Scale) -> Machine {
   (memory_cycles, max_cycles) = match scale {
-    :small => (pick(edit rng, [1, 1, 2, 3, 9]), pick(edit rng, [1 + rng.below(60), 400, 400, 1500]))
+    :small | :cramped =>
+      (pick(edit rng, [1, 1, 2, 3, 9]), pick(edit rng, [1 + rng.below(60), 400, 400, 1500]))
     :many_threads => (pick(edit rng, [1, 1, 2, 3, 9]), 5000)
     :long_waits => (1000 + rng.below(1000), 20_000)
   }
 
-  Machine { units: 1 + rng.below(6), memory_cycles, max_cycles, keeps_trace: rng.below(2) == 0 }
+  machine = Machine {
+    units: 1 + rng.below(6),
+    memory_cycles,
+    max_cycles,
+    keeps_trace: rng.below(2) == 0,
+  }
+
+  if scale is not :cramped { return machine }
+  Machine { ..machine, max_traced_threads: rng.below(16), max_pending_stores: rng.below(8) }
 }
 
 fn compare_one(edit rng: Rng, scale: Scale) -> Ending {

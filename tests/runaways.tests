@@ -1,5 +1,5 @@
 // A program that never ends has to fail before it uses up its importer's memory.
-import spawn { Code, Fault, Machine, Program }
+import spawn { Code, Fault, Machine, Program, ThreadId }
 import tasks
 import ./helpers { launching, run_alone }
 
@@ -25,4 +25,52 @@ test "storing forever to a very slow memory is a fault, and not a crash" {
     var memory = [0]
     spawn.run(program, edit memory, Machine { memory_cycles: 1 << 40 })
   }) fails Fault { thread: none, position: 0, .. }
+}
+
+test "a trace can fill up exactly, counting every launch and added thread" {
+  // Each launch has two threads, and its thread 1 adds a third.
+  var block = Code.new(), master = Code.new(), memory = [0, 0, 0]
+  block.jump_if_not_equal(:r1, :r3, "done")
+  block.add_thread(:r0, :r0)
+  block.label("done")
+  master.set(:r2, 2)
+  master.set(:r3, 1)
+  for _ in 0..2 { master.spawn(:r1, :r2, block) }
+  program = Program.new(master)
+
+  expect spawn.run(program, edit memory, tracing(6)).trace.size == 6
+  adder = ThreadId { launch: 1, number: 1 }
+  expect spawn.run(program, edit memory, tracing(5)) fails Fault {
+    cause: :trace_full(5),
+    thread: some(adder),
+    position: 1,
+    ..,
+  }
+
+  expect spawn.run(program, edit memory, tracing(4)) fails Fault {
+    cause: :trace_full(4),
+    thread: none,
+    position: 3,
+    ..,
+  }
+
+  expect spawn.run(program, edit memory, Machine { max_traced_threads: 0 }).threads == 6
+}
+
+fn tracing(max_traced_threads: Size) -> Machine {
+  Machine { keeps_trace: true, max_traced_threads }
+}
+
+test "only the stores that haven't landed count toward their limit" {
+  var code = Code.new(), memory = [0]
+  for _ in 0..100 { code.store(:r0, :r0) }
+  program = Program.new(code)
+  machine = Machine { memory_cycles: 10, max_pending_stores: 10 }
+  expect spawn.run(program, edit memory, machine) succeeds
+  expect spawn.run(program, edit memory, Machine { ..machine, max_pending_stores: 9 }) fails Fault {
+    cause: :bus_full(9),
+    position: 9,
+    cycle: 9,
+    ..,
+  }
 }
