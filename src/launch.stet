@@ -81,7 +81,7 @@ fn Unit.start(edit self, number: Int, broadcast: Broadcast, now: Int) {
       }
   }
 
-  claim @thread == number and @core.position == 0
+  claim @thread == number and @core.position == 0 and @started_at == now
 
   @core.reset(broadcast.registers, broadcast.number_register, number, now)
   @thread = number
@@ -228,6 +228,9 @@ fn run_cycle(
 
   claim if succeeds and counter.end > old counter.end { result == bus.now + 1 }
 
+  // A thread's start is the cycle in which its number is dealt.
+  claim before Unit.start(_, _, _, cycle) { cycle == old bus.now }
+
   // The clock doesn't go back, or skip a cycle in which a thread is due.
   claim if succeeds and result is some(next) {
     next > bus.now and every unit in units { not unit.is_overdue(next) }
@@ -304,6 +307,15 @@ fn Unit.take_turn(
   // The thread never has a register but those that it was sent or wrote itself.
   claim @core.started_with == old @core.started_with
   claim if succeeds { @follows(broadcast) }
+
+  // The unit is counted as busy from the thread's start to its end, and no longer.
+  claim @started_at == old @started_at
+  claim if succeeds and not @has_thread() {
+    tally.ended.last() is some(run)
+      and run.unit == @index
+      and run.start == @started_at
+      and run.end == @core.due
+  }
 
   // The turn takes time, which is tallied for this unit alone.
   claim if succeeds { @core.due > bus.now and @is_tallied(old @index, tally) }

@@ -117,6 +117,9 @@ fn Processor.spawn(edit self, program: Program, edit memory: [Int]) {
       and numbers.limit == (old @tally).room()
   }
 
+  // No unit is kept idle at the start: numbers are dealt from the cycle after the spawn.
+  claim before launch.run(_, _, _, _, clock, _) { clock.now == old @master.due + 1 }
+
   claim if fails Fault(fault) and fault.thread is none {
     @reports_mistake(fault, program, memory.size)
   }
