@@ -5,7 +5,7 @@
 import ./bus { Bus, Store }
 import ./faults { Cause }
 import ./instructions {
-  Instruction, Register, Registers, add_threads_in, is_closed, register_count,
+  Instruction, Register, Registers, add_threads_in, is_closed, register_count, spawns_in,
 }
 import ./machine { clock_range }
 
@@ -105,7 +105,8 @@ pub fn Core.run(edit self, code: [Instruction], edit memory: [Int], edit bus: Bu
     :pause => @due > bus.now
   }
 
-  // It never moves past an add_thread, which only its unit can carry out.
+  // It never moves past a spawn or an add_thread, which only its owner can carry out.
+  claim spawns_in(@executed) == spawns_in(old @executed)
   claim add_threads_in(@executed) == add_threads_in(old @executed)
   claim if result is :add_thread { @stores_have_landed(bus) }
 
@@ -120,6 +121,7 @@ pub fn Core.run(edit self, code: [Instruction], edit memory: [Int], edit bus: Bu
     invariant @due <= 2 * clock_range + max_lead + @position and bus.fits(memory)
     invariant 0 <= @position < code.size
     invariant @due - old @due >= @work - old @work >= 0
+    invariant spawns_in(@executed) == spawns_in(old @executed)
     invariant add_threads_in(@executed) == add_threads_in(old @executed)
     invariant if (old self).owns_every_store(old bus) { @owns_every_store(bus) }
 
@@ -135,6 +137,13 @@ inline fn Core.execute(edit self, code: [Instruction], edit memory: [Int], edit 
   spec operand = (old @registers)[Int(next.right)]
 
   claim @executed == if result is none { old @executed + [next] } else { old @executed }
+
+  // No instruction is skipped, except by a jump to its own target.
+  claim if result is none {
+    @position == old @position + 1 or (next.is_jump() and @position == next.constant)
+  } else {
+    @position == old @position
+  }
 
   // No mistake is passed over.
   claim if result is none { (old self).mistake(next, memory.size, old bus) is none }

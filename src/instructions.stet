@@ -86,6 +86,10 @@ pub spec fn add_threads_in(executed: [Instruction]) -> Int {
   executed.count(instruction => instruction.opcode is :add_thread)
 }
 
+pub spec fn spawns_in(executed: [Instruction]) -> Int {
+  executed.count(instruction => instruction.opcode is :spawn)
+}
+
 // A core can't run off the end of such code, or jump out of it.
 pub spec fn is_closed(code: [Instruction]) -> Bool {
   code.size > 0 and code[code.size - 1].opcode is :end and every each in code {

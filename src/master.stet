@@ -3,6 +3,7 @@ import ./bus { Bus }
 import ./core { Core }
 import ./counter { Counter }
 import ./faults { Cause, Fault, ThreadId }
+import ./instructions { spawns_in }
 import ./launch { Broadcast, Unit, are_tallied }
 import ./machine { Machine, clock_range }
 import ./program { Program }
@@ -23,6 +24,7 @@ type Processor {
 spec fn Processor.is_between_launches(self) -> Bool {
   are_tallied(@units, @tally)
     and 0 <= @launches <= @master.work
+    and @launches == spawns_in(@master.executed)
     and 0 <= @launch_cycles <= @master.due - @master.work
     and @bus.now <= @master.due
     and every unit in @units { unit.is_idle(@bus.now) }
@@ -188,7 +190,8 @@ fn Processor.report(self) -> Report {
   claim if @tally.keeps_trace { is_permutation(result.trace, @tally.ended) }
   claim if @tally.keeps_trace { result.summarizes(result.trace) }
 
-  // Each instruction that was executed counts once.
+  // Each instruction that was executed counts once, and each spawn made a launch.
+  claim result.launches == spawns_in(@master.executed)
   claim result.work == @master.executed.size + @tally.executed.size
 
   cycles = @master.due
