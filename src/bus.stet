@@ -30,6 +30,8 @@ pub spec fn Bus.in_flight(self) -> [Store] { @stores.items() }
 
 pub spec fn Bus.is_empty(self) -> Bool { @in_flight().is_empty() }
 
+pub spec fn Bus.is_out_of_cycles(self) -> Bool { @now == @machine.max_cycles }
+
 pub spec fn Bus.fits(self, memory: [Int]) -> Bool {
   every store in @in_flight() { 0 <= store.address < memory.size }
 }
@@ -102,7 +104,7 @@ pub fn Bus.advance(edit self, cycle: Int, edit memory: [Int]) fails OutOfCycles 
 pub fn Bus.drain(edit self, edit memory: [Int]) fails OutOfCycles {
   proved require @fits(memory)
 
-  claim if succeeds { @is_empty() and @now >= old @now }
+  claim if succeeds { @is_empty() and @now >= old @now } else { @is_out_of_cycles() }
   claim if succeeds { memory == with_stores(old memory, (old self).in_flight()) }
 
   if @stores.last() is some(store) { @advance(store.lands_at, edit memory) }

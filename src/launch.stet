@@ -5,7 +5,7 @@ must not panic
 import ./bus { Bus }
 import ./core { Core }
 import ./counter { Counter }
-import ./faults { Cause, Fault, ThreadId }
+import ./faults { Cause, Fault, OutOfCycles, ThreadId }
 import ./instructions { Instruction, Register, Registers, add_threads_in, is_block }
 import ./machine { clock_range }
 import ./report { ThreadRun }
@@ -141,6 +141,7 @@ pub fn run(
 
   claim if succeeds { are_tallied(units, tally) and bus.now >= old bus.now }
   claim if fails Fault(fault) { fault.thread is some(id) and id.launch == broadcast.launch }
+  claim if fails OutOfCycles(_) { bus.is_out_of_cycles() }
 
   // Until the last thread has ended, the clock only moves to the cycle that run_cycle chose.
   claim before Bus.advance(_, cycle, _) {

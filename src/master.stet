@@ -2,7 +2,7 @@
 import ./bus { Bus }
 import ./core { Core }
 import ./counter { Counter }
-import ./faults { Cause, Fault, ThreadId }
+import ./faults { Cause, Fault, OutOfCycles, ThreadId }
 import ./instructions { spawns_in }
 import ./launch { Broadcast, Unit, are_tallied }
 import ./machine { Machine, clock_range }
@@ -61,6 +61,9 @@ fn Processor.run(edit self, program: Program, edit memory: [Int]) {
   claim if fails Fault(fault) and fault.thread is none {
     @reports_mistake(fault, program, memory.size)
   }
+
+  // The run only gives up when the clock has reached max_cycles.
+  claim if fails OutOfCycles(_) { @bus.is_out_of_cycles() }
 
   // The program doesn't end while a store is on its way.
   claim if succeeds { @bus.is_empty() }
@@ -125,6 +128,8 @@ fn Processor.spawn(edit self, program: Program, edit memory: [Int]) {
   claim if fails Fault(fault) and fault.thread is none {
     @reports_mistake(fault, program, memory.size)
   }
+
+  claim if fails OutOfCycles(_) { @bus.is_out_of_cycles() }
 
   // By the master's next instruction, every thread has ended and no store is still on its way.
   claim if succeeds {
