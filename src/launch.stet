@@ -141,6 +141,7 @@ pub fn run(
 
   claim if succeeds { are_tallied(units, tally) and bus.now >= old bus.now }
   claim if fails Fault(fault) { fault.thread is some(id) and id.launch == broadcast.launch }
+  claim if fails Fault(fault) { Unit.take_turn failed fault } else { Unit.take_turn never failed _ }
   claim if fails OutOfCycles(_) { bus.is_out_of_cycles() }
 
   // Until the last thread has ended, the clock only moves to the cycle that run_cycle chose.
@@ -252,6 +253,7 @@ fn run_cycle(
   }
 
   claim if fails Fault(fault) { fault.thread is some(id) and id.launch == broadcast.launch }
+  claim if fails Fault(fault) { Unit.take_turn failed fault } else { Unit.take_turn never failed _ }
 
   claim if succeeds and result is none {
     counter.next == counter.end and every unit in units { unit.is_idle(bus.now) }

@@ -38,6 +38,10 @@ pub fn run(program: Program, edit memory: [Int], machine: Machine) -> Report {
   claim if succeeds and machine.keeps_trace { result.summarizes(result.trace) }
   claim if succeeds { result.trace.size <= machine.max_traced_threads }
 
+  // A fault reaches the caller just as it was found.
+  claim if fails Fault(fault) { Processor.run failed Fault(fault) }
+  claim if succeeds { Processor.run never failed _ }
+
   var processor = Processor {
     units: List.filled_by(machine.units, index => Unit.new(index)),
     bus: Bus.new(machine),
@@ -60,6 +64,13 @@ fn Processor.run(edit self, program: Program, edit memory: [Int]) {
   // The master's own fault names the instruction and the cycle, and is a real mistake.
   claim if fails Fault(fault) and fault.thread is none {
     @reports_mistake(fault, program, memory.size)
+  }
+
+  // A thread's fault is passed on unchanged, and none is made up or dropped.
+  claim if fails Fault(fault) and fault.thread is not none {
+    Unit.take_turn failed fault
+  } else {
+    Unit.take_turn never failed _
   }
 
   // The run only gives up when the clock has reached max_cycles.
@@ -127,6 +138,12 @@ fn Processor.spawn(edit self, program: Program, edit memory: [Int]) {
 
   claim if fails Fault(fault) and fault.thread is none {
     @reports_mistake(fault, program, memory.size)
+  }
+
+  claim if fails Fault(fault) and fault.thread is not none {
+    Unit.take_turn failed fault
+  } else {
+    Unit.take_turn never failed _
   }
 
   claim if fails OutOfCycles(_) { @bus.is_out_of_cycles() }
