@@ -9,6 +9,8 @@ pub type Bus {
   pub readonly machine: Machine,
   pub readonly now: Int = 0,
   stores: Deque<Store> = Deque(),
+  // Memory, as this bus last left it.
+  contents: ProofOnly<List<Int>>,
 }
   claim 0 <= @now <= @machine.max_cycles
   claim @stores.size <= @machine.max_pending_stores
@@ -23,7 +25,9 @@ pub type Bus {
   // A store only leaves the bus by the methods that write it to memory.
   claim every method except [advance, drain] { (old self).in_flight().is_prefix_of(@in_flight()) }
 
-pub fn Bus.new(machine: Machine) -> Bus { Bus { machine } }
+pub fn Bus.new(machine: Machine, memory: [Int]) -> Bus {
+  Bus { machine, contents: proof_only(memory) }
+}
 
 // The stores that are on their way, oldest first.
 pub spec fn Bus.in_flight(self) -> [Store] { @stores.items() }
@@ -32,8 +36,9 @@ pub spec fn Bus.is_empty(self) -> Bool { @in_flight().is_empty() }
 
 pub spec fn Bus.is_out_of_cycles(self) -> Bool { @now == @machine.max_cycles }
 
-pub spec fn Bus.fits(self, memory: [Int]) -> Bool {
-  every store in @in_flight() { 0 <= store.address < memory.size }
+// Nothing but the bus has changed memory, and each store on its way has a word to land in.
+pub spec fn Bus.agrees_with(self, memory: [Int]) -> Bool {
+  memory == @contents and every store in @in_flight() { 0 <= store.address < memory.size }
 }
 
 // What memory holds once these stores have been written to it, in order.
@@ -68,12 +73,20 @@ pub fn Bus.send(edit self, address: Int, value: Int) -> Store {
   store
 }
 
+// Writes a word at once, as fetch_add and add_thread do.
+pub fn Bus.write(edit self, address: Int, value: Int, edit memory: [Int]) {
+  proved require 0 <= address < memory.size and @agrees_with(memory)
+
+  memory[address] = value
+  @contents = proof_only(memory)
+}
+
 // Moves the clock to the start of a cycle, and lands the stores that are due by then.
 pub fn Bus.advance(edit self, cycle: Int, edit memory: [Int]) fails OutOfCycles {
-  proved require cycle >= @now and @fits(memory)
+  proved require cycle >= @now and @agrees_with(memory)
   spec before = (old self).in_flight()
 
-  claim @fits(memory)
+  claim @agrees_with(memory)
   claim @now == min(cycle, @machine.max_cycles) and fails == (cycle >= @machine.max_cycles)
 
   // Just the stores that were due have left the bus, and memory has changed by just those.
@@ -97,13 +110,15 @@ pub fn Bus.advance(edit self, cycle: Int, edit memory: [Int]) fails OutOfCycles 
     @stores.pop_front()
   }
 
+  @contents = proof_only(memory)
   if cycle >= @machine.max_cycles { fail OutOfCycles { max_cycles: @machine.max_cycles } }
 }
 
 // Moves the clock on until every store has landed.
 pub fn Bus.drain(edit self, edit memory: [Int]) fails OutOfCycles {
-  proved require @fits(memory)
+  proved require @agrees_with(memory)
 
+  claim @agrees_with(memory)
   claim if succeeds { @is_empty() and @now >= old @now } else { @is_out_of_cycles() }
   claim if succeeds { memory == with_stores(old memory, (old self).in_flight()) }
 

@@ -93,7 +93,7 @@ pub fn Core.reset(
 // Runs a core that's due, as far as it can go without the clock moving.
 pub fn Core.run(edit self, code: [Instruction], edit memory: [Int], edit bus: Bus) -> Stop {
   proved require is_closed(code) and 0 <= @position < code.size
-  proved require @due == bus.now and bus.fits(memory)
+  proved require @due == bus.now and bus.agrees_with(memory)
 
   // It stops in its code, for the reason that it gives.
   claim 0 <= @position < code.size
@@ -113,12 +113,12 @@ pub fn Core.run(edit self, code: [Instruction], edit memory: [Int], edit bus: Bu
   // Each instruction takes a cycle or more, and the time stays far from overflow.
   claim @due - old @due >= @work - old @work >= 0 and @due <= 3 * clock_range
 
-  claim @started_with == old @started_with and bus.fits(memory)
+  claim @started_with == old @started_with and bus.agrees_with(memory)
   claim if (old self).owns_every_store(old bus) { @owns_every_store(bus) }
 
   loop {
     decreases 3 * clock_range - @due
-    invariant @due <= 2 * clock_range + max_lead + @position and bus.fits(memory)
+    invariant @due <= 2 * clock_range + max_lead + @position and bus.agrees_with(memory)
     invariant 0 <= @position < code.size
     invariant @due - old @due >= @work - old @work >= 0
     invariant spawns_in(@executed) == spawns_in(old @executed)
@@ -132,6 +132,7 @@ pub fn Core.run(edit self, code: [Instruction], edit memory: [Int], edit bus: Bu
 // Executes the next instruction, or else returns why it didn't.
 inline fn Core.execute(edit self, code: [Instruction], edit memory: [Int], edit bus: Bus) -> Stop? {
   proved require 0 <= @position < code.size and @due <= 3 * clock_range
+  proved require bus.agrees_with(memory)
   spec next = code[old @position]
   spec word = (old @registers)[Int(next.left)] +% next.constant
   spec operand = (old @registers)[Int(next.right)]
@@ -228,7 +229,7 @@ inline fn Core.execute(edit self, code: [Instruction], edit memory: [Int], edit 
       if @waits_for_stores(now) { return :pause }
       address = left +% instruction.constant
       before = memory.get(address) else return :fault(:outside_memory(address))
-      memory[address] = before +% right
+      bus.write(address, before +% right, edit memory)
       @registers[to] = before
       cycles = bus.machine.memory_cycles
     }

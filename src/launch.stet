@@ -116,7 +116,9 @@ pub fn run(
   proved require are_tallied(units, tally) and every unit in units { not unit.has_thread() }
 
   // No thread can miss a store of the master's.
-  proved require bus.is_empty()
+  proved require bus.is_empty() and bus.agrees_with(memory)
+
+  claim bus.agrees_with(memory)
 
   // Each of the counter's numbers ran to its end exactly once, and no other thread ran.
   claim counter.end >= old counter.end
@@ -152,7 +154,7 @@ pub fn run(
   while run_cycle(broadcast, edit counter, edit units, edit memory, edit bus, edit tally)
       is some(next) {
     decreases clock_range - bus.now
-    invariant bus.now >= old bus.now and bus.fits(memory)
+    invariant bus.now >= old bus.now and bus.agrees_with(memory)
     invariant counter.ready == counter.end and are_tallied(units, tally)
     invariant has_room(counter, units, tally)
     invariant counter.end - add_threads_so_far(units, tally)
@@ -209,7 +211,9 @@ fn run_cycle(
 ) -> Int? {
   proved require units.size > 0 and is_block(broadcast.block)
   proved require every unit in units { unit.follows(broadcast) and not unit.is_overdue(bus.now) }
-  proved require are_tallied(units, tally) and bus.fits(memory) and counter.ready == counter.end
+  proved require are_tallied(units, tally)
+    and bus.agrees_with(memory)
+    and counter.ready == counter.end
   proved require has_room(counter, units, tally)
 
   // The next cycle can rely on the same.
@@ -218,9 +222,8 @@ fn run_cycle(
     every unit in units { unit.follows(broadcast) }
   }
 
-  claim if succeeds {
-    are_tallied(units, tally) and bus.fits(memory) and counter.ready == counter.end
-  }
+  claim if succeeds { are_tallied(units, tally) and counter.ready == counter.end }
+  claim bus.agrees_with(memory)
 
   // No unit is idle while a number is waiting. If one is left waiting, every unit is taken until
   // the next turn, and if one has been added, that turn is in the very next cycle.
@@ -262,7 +265,7 @@ fn run_cycle(
   now = bus.now
   var any_busy = false, next_due = Int.max_value()
   for at, edit unit in units {
-    invariant bus.now == now and next_due > now and bus.fits(memory)
+    invariant bus.now == now and next_due > now and bus.agrees_with(memory)
     invariant every i in 0..units.size { units[i].follows(broadcast) }
     invariant every i in at..units.size { not units[i].is_overdue(now) }
     invariant every i in 0..at { not units[i].is_overdue(next_due) }
@@ -304,7 +307,7 @@ fn Unit.take_turn(
   edit tally: Tally,
 ) {
   proved require @has_thread() and @follows(broadcast) and is_block(broadcast.block)
-  proved require @core.due == bus.now and @is_tallied(@index, tally) and bus.fits(memory)
+  proved require @core.due == bus.now and @is_tallied(@index, tally) and bus.agrees_with(memory)
   proved require tally.room() > 0
 
   // The thread never has a register but those that it was sent or wrote itself.
@@ -327,7 +330,7 @@ fn Unit.take_turn(
     index == @index or other.free_at == (old tally.units)[index].free_at
   }
 
-  claim bus.now == old bus.now and bus.fits(memory)
+  claim bus.now == old bus.now and bus.agrees_with(memory)
 
   // The counter only changes by a number for each add_thread that's executed.
   claim counter.next == old counter.next and counter.ready == old counter.ready
@@ -376,14 +379,7 @@ fn Unit.take_turn(
 
   match @core.run(broadcast.block, edit memory, edit bus) {
     :pause => {}
-    :add_thread => {
-      instruction = broadcast.block[@core.position]
-      number = counter.add() else fail @fault(tally.lack_of_room(), broadcast)
-      address = @core.registers[Int(instruction.left)] +% instruction.constant +% number
-      if not 0 <= address < memory.size { fail @fault(:outside_memory(address), broadcast) }
-      memory[address] = @core.registers[Int(instruction.right)]
-      @core.step(broadcast.block, bus.machine.memory_cycles)
-    }
+    :add_thread => @add_thread(broadcast, edit counter, edit memory, edit bus, tally)
     :end => {
       ended = @finish(broadcast)
       tally.record(ended, @core.executed)
@@ -391,6 +387,39 @@ fn Unit.take_turn(
     :spawn => never  // Program.new refuses one in a block.
     :fault(cause) => fail @fault(cause, broadcast)
   }
+}
+
+// Executes the add_thread that its thread has stopped at.
+fn Unit.add_thread(
+  edit self,
+  broadcast: Broadcast,
+  edit counter: Counter,
+  edit memory: [Int],
+  edit bus: Bus,
+  tally: Tally,
+) {
+  proved require @has_thread() and @follows(broadcast) and @core.due == bus.now
+  proved require broadcast.block[@core.position].opcode is :add_thread and bus.agrees_with(memory)
+  spec adding = broadcast.block[old @core.position]
+  spec registers = old @core.registers
+
+  // The item is all that it writes.
+  claim memory
+    == if succeeds {
+      (old memory).with_item_at(
+        registers[Int(adding.left)] +% adding.constant +% old counter.end,
+        registers[Int(adding.right)],
+      )
+    } else {
+      old memory
+    }
+
+  instruction = broadcast.block[@core.position]
+  number = counter.add() else fail @fault(tally.lack_of_room(), broadcast)
+  address = @core.registers[Int(instruction.left)] +% instruction.constant +% number
+  if not 0 <= address < memory.size { fail @fault(:outside_memory(address), broadcast) }
+  bus.write(address, @core.registers[Int(instruction.right)], edit memory)
+  @core.step(broadcast.block, bus.machine.memory_cycles)
 }
 
 // What's wrong with its thread executing this instruction now, if anything.

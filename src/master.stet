@@ -44,7 +44,7 @@ pub fn run(program: Program, edit memory: [Int], machine: Machine) -> Report {
 
   var processor = Processor {
     units: List.filled_by(machine.units, index => Unit.new(index)),
-    bus: Bus.new(machine),
+    bus: Bus.new(machine, memory),
     tally: Tally.new(machine),
   }
 
@@ -54,6 +54,7 @@ pub fn run(program: Program, edit memory: [Int], machine: Machine) -> Report {
 
 fn Processor.run(edit self, program: Program, edit memory: [Int]) {
   proved require @is_between_launches() and @bus.is_empty() and @master.position == 0
+  proved require @bus.agrees_with(memory)
 
   claim if succeeds {
     @is_between_launches()
@@ -76,12 +77,18 @@ fn Processor.run(edit self, program: Program, edit memory: [Int]) {
   // The run only gives up when the clock has reached max_cycles.
   claim if fails OutOfCycles(_) { @bus.is_out_of_cycles() }
 
+  // Memory only changes through the bus, and only an instruction can write to that.
+  claim @bus.agrees_with(memory)
+  claim never uses Bus.new
+  claim never uses Bus.send except [Core.execute]
+  claim never uses Bus.write except [Core.execute, Unit.add_thread]
+
   // The program doesn't end while a store is on its way.
   claim if succeeds { @bus.is_empty() }
 
   loop {
     decreases clock_range - @master.due
-    invariant @bus.fits(memory)
+    invariant @bus.agrees_with(memory)
     invariant 0 <= @master.position < program.master.size
     invariant @is_between_launches() and @master.owns_every_store(@bus)
 
@@ -114,11 +121,13 @@ fn Processor.master_waits(edit self) -> Bool {
 }
 
 fn Processor.spawn(edit self, program: Program, edit memory: [Int]) {
-  proved require @master.due == @bus.now and @bus.is_empty()
+  proved require @master.due == @bus.now and @bus.is_empty() and @bus.agrees_with(memory)
   proved require @is_between_launches() and 0 <= @master.position < program.master.size
   proved require program.master[@master.position].opcode is :spawn
 
   claim if succeeds { @is_between_launches() and @master.due > old @master.due }
+
+  claim @bus.agrees_with(memory)
 
   // No two launches share a number.
   claim if succeeds { @launches == old @launches + 1 }
