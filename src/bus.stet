@@ -102,8 +102,10 @@ pub fn Bus.advance(edit self, cycle: Int, edit memory: [Int]) fails OutOfCycles 
   while @stores.first() is some(store) and store.lands_at <= @now {
     spec landed = before.size - @stores.size
 
-    // Each store is either still on the bus or in memory.
+    // The stores that haven't landed are still on the bus.
     invariant landed >= 0 and @stores.items() == before[landed..]
+
+    // The others are in memory.
     invariant memory == with_stores(old memory, before[..landed])
 
     memory[store.address] = store.value

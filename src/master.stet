@@ -126,6 +126,7 @@ fn Processor.spawn(edit self, program: Program, edit memory: [Int]) {
   proved require program.master[@master.position].opcode is :spawn
 
   claim if succeeds { @is_between_launches() and @master.due > old @master.due }
+  claim if succeeds { @master.position == old @master.position + 1 }
 
   claim @bus.agrees_with(memory)
 
