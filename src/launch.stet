@@ -282,6 +282,9 @@ fn run_cycle(
     invariant any_busy
       or every i in 0..at { units[i].is_idle(now) and counter.next == counter.ready }
 
+    // Without this step, the proof takes several times as long.
+    prove if unit.has_thread() or counter.next < counter.limit { tally.room() > 0 }
+
     if unit.core.due <= now {
       if unit.thread is none {
         number = counter.deal() else continue
