@@ -10,6 +10,9 @@
 - **How much memory may a run take?** To keep rule 7, it's a fault to trace more than 4,000,000
   threads, or to have more than 4,000,000 stores on their way. Both are settings. Without such
   defaults, a runaway program would crash an importer that hadn't set them.
+- **Does every mistake need a place?** Rule 7 says so, but only a `Fault` has one. A `BuildError`
+  names at most a label, and not its block or instruction, and `OutOfCycles` doesn't say which
+  thread was still running. Adding places would change both of those public types.
 
 ## Rules that must always hold
 1. Every thread number in a launch runs exactly once, including those added along the way.

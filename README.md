@@ -83,10 +83,12 @@ instruction and cycle, as for a division by zero, an address outside memory, or 
 `max_traced_threads` or `max_pending_stores`.
 
 ## What's proved, and what's tested
-These are proved for every program and machine. All but the last three are about runs that don't fail.
-- **Exactly once.** Each of a launch's numbers runs to its end exactly once, and no other number
-  runs. The numbers are those that `spawn` asked for, and one more for each `add_thread` that was
-  executed, which also writes its item to the queue.
+These are proved for every program and machine. All but the last three are about runs that don't
+fail.
+- **Exactly once.** Each `spawn` that's executed makes a launch. Each of its numbers runs to its end
+  exactly once, and no other number runs. The numbers are those that `spawn` asked for, and one more
+  for each `add_thread` that was executed, which also writes its item to the queue. Only a jump
+  skips an instruction.
 - **The master waits.** When it resumes, every thread has ended and no store is still on its way.
   Nor is one when the program ends.
 - **No leftover registers.** Throughout a thread's life, a register that none of its instructions
@@ -94,25 +96,26 @@ These are proved for every program and machine. All but the last three are about
 - **No missed stores.** An executed `store` is sent on its way, and is written to memory as it
   lands, in the order sent. A `load` or `fetch_add` gets what memory holds, and comes after the
   stores of the thread or master that executes it have landed. A launch comes after the master's
-  have, and an `add_thread` after the parent's have.
-- **No needless idling.** No unit is idle while a number is waiting. An added number waits from the
-  cycle after its `add_thread`.
+  have, and an `add_thread` after the parent's have. Nothing changes memory but a store, a
+  `fetch_add` or an `add_thread`.
+- **No needless idling.** No unit is idle while a number is waiting. A number waits from the cycle
+  after its `spawn` or `add_thread`.
 - **The report adds up.** Work counts each executed instruction once. The thread count, the longest
   thread and each unit's threads, work and busy time are those of the threads that ran, which are
-  what a trace lists. A unit holds one thread at a time, and its busy and idle cycles add up to the
-  run's.
+  what a trace lists. A unit holds one thread at a time, from the cycle in which it claims the
+  number until the thread's `end` is done. Its busy and idle cycles add up to the run's.
 - **Faults are real.** A division by zero or a bad address in a `load`, `store` or `fetch_add` is
   never passed over. A `Fault` is only raised for a real mistake or at a limit, with its thread,
-  instruction and cycle.
+  instruction and cycle, and it reaches the caller unchanged. `OutOfCycles` is only raised when the
+  clock has reached `max_cycles`.
 - **No runaway growth.** The trace and the stores on their way never go past their limits.
 - **No crashes.** `Program.new` and `run` never panic, and `run` always ends, since the clock keeps
   moving and stops at `max_cycles`. The one exception is checked at run time: the report's totals
   would overflow after 2^63 instructions, which would take centuries.
 
 Where the proofs stop:
-- The claims on stores and faults are about single steps: an instruction, a unit's turn or a move
-  of the clock. That nothing else changes memory between those, and that a thread's fault reaches
-  the caller unchanged, is only tested.
+- What an instruction does is proved one step at a time. No claim says what a whole program
+  computes.
 - They assume that there's memory enough for the machine that you ask for: about 400 bytes a unit,
   and a few hundred megabytes at the default limits. That nothing else grows during a run is only
   tested.
@@ -127,7 +130,9 @@ over a thousand cycles, with and without a trace.
 
 `stet add` still counts one panic, one guard and three loops, because it doesn't use the claims. The
 panic is the overflow above, and the claims rule out the others. Your own `stet prove` or release
-checks the package's proofs against panics again, which takes about ten seconds the first time.
+checks the package's proofs against panics again, which takes about 30 seconds the first time.
 
 bench/main.stet times it. On one core, a million five-instruction threads take about 30 ms, and
-threads that mostly use registers run at about 500 million instructions a second.
+threads that mostly use registers run at about 500 million instructions a second. It's made for a
+few units. Each cycle in which one has something to do visits them all, so thousands of idle ones
+slow it down.
