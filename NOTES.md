@@ -1,18 +1,7 @@
 # Notes
 
 ## Open questions about the spec
-- **How does an added thread learn what to work on?** The spec doesn't say. If its parent stored
-  the item after adding it, the thread could start first and read nothing. So the instruction that
-  adds a thread also writes one word to a queue in memory, at the new thread's number.
-- **Is a unit idle while the master runs?** Here it is. The report gives the master's share of the
-  cycles too, so that a reader can take it out.
-- **What makes a thread the longest?** Here it's the most instructions, the measure that work has.
-- **How much memory may a run take?** To keep rule 7, it's a fault to trace more than 4,000,000
-  threads, or to have more than 4,000,000 stores on their way. Both are settings. Without such
-  defaults, a runaway program would crash an importer that hadn't set them.
-- **Does every mistake need a place?** Rule 7 says so, but only a `Fault` has one. A `BuildError`
-  names at most a label, and not its block or instruction, and `OutOfCycles` doesn't say which
-  thread was still running. Adding places would change both of those public types.
+None.
 
 ## Rules that must always hold
 1. Every thread number in a launch runs exactly once, including those added along the way.
@@ -28,6 +17,9 @@
    imported the package.
 
 ## Other rules that a user would notice
+- A unit is idle while the master runs. The report gives the master's share of the cycles too, so
+  that a reader can take it out.
+- The longest thread is the one with the most instructions, or the first to start if several tie.
 - Claiming a number takes no time. A launch's first threads start in the cycle after the `spawn`,
   and an added thread can start in the cycle after its `add_thread` begins.
 - `load`, `fetch_add` and `add_thread` use memory in their first cycle.
