@@ -33,3 +33,6 @@ None.
 - Addresses wrap around as other sums do, before they're checked against memory's size.
 - The earliest fault ends the whole run, and the lowest unit's wins a tie. After a failure, memory
   has only the stores that had landed.
+- Of several mistakes in a program's code, `Program.new` reports a `spawn` in a block, then an
+  `add_thread` in the master, then the master's labels, and then each block's in turn. In one code, a
+  repeated label comes before a missing one. Of two that are alike, it reports the first.
