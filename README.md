@@ -77,10 +77,17 @@ In each cycle, the stores that are due land, then idle units claim numbers, and 
 execute. The lowest unit always goes first, so a run repeats exactly.
 
 ## Failures
-`Program.new` fails with a `BuildError` for a missing or repeated label, a `spawn` in a thread or an
-`add_thread` in the master. `run` fails with `OutOfCycles`, or with a `Fault` that names the thread,
-instruction and cycle, as for a division by zero, an address outside memory, or going past
-`max_traced_threads` or `max_pending_stores`.
+Every failure gives its place, in its message and in its fields. An instruction's `position` counts
+from 0 in its own code, and labels don't count.
+
+`Program.new` fails with a `BuildError`, whose `mistake` is a missing or repeated label, a `spawn` in
+a thread or an `add_thread` in the master. Its `position` is that of the jump, the misplaced
+instruction, or the one that the label marks the second time. Its `spawn_position` says which block
+that's in, by the position of the block's `spawn` in the master, and is none for the master's code.
+
+`run` fails with `OutOfCycles`, or with a `Fault` that names the thread, instruction and cycle, as
+for a division by zero, an address outside memory, or going past `max_traced_threads` or
+`max_pending_stores`.
 
 ## What's proved, and what's tested
 These are proved for every program and machine. All but the last three are about runs that don't

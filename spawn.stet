@@ -16,6 +16,7 @@ pub type Register = instructions.Register
 pub type Code = code.Code
 pub type Program = programs.Program
 pub type BuildError = programs.BuildError
+pub type Mistake = programs.Mistake
 pub type Machine = machines.Machine
 pub type Cycles = machines.Cycles
 pub type UnitCount = machines.UnitCount

@@ -7,7 +7,7 @@ pub type Code {
   internal readonly instructions: List<Instruction> = [],
   internal readonly labels: List<Mention> = [],
   internal readonly jumps: List<Mention> = [],
-  internal readonly blocks: List<Code> = [],
+  internal readonly blocks: List<Block> = [],
 }
   claim every label in @labels { 0 <= label.position <= @instructions.size }
   claim every jump in @jumps {
@@ -20,9 +20,17 @@ pub type Code {
   claim every each in @instructions {
     if each.opcode is :spawn { 0 <= each.constant < @blocks.size }
   }
+  claim every index, block in @blocks {
+    @instructions.get(block.spawn_position) is some(each)
+      and each.opcode is :spawn
+      and each.constant == index
+  }
 
 // A label's name, and the position of an instruction that it marks or that jumps to it.
 pub data Mention { label: Text, position: Int }
+
+// The code for a launch's threads, and the position of the instruction that spawns them.
+pub data Block { code: Code, spawn_position: Int }
 
 pub fn Code.new() -> Code { Code {} }
 
@@ -142,8 +150,14 @@ pub fn Code.fetch_add(
 // ended and their stores have landed. Each starts with a private copy of the master's registers,
 // except that the register called number holds its own number. Only the master can spawn.
 pub fn Code.spawn(edit self, number: Register, count: Register, take block: Code) {
-  @blocks.push(block)
-  @emit(Instruction { opcode: :spawn, to: number, left: count, constant: @blocks.size - 1 })
+  @instructions.push(Instruction {
+    opcode: :spawn,
+    to: number,
+    left: count,
+    constant: @blocks.size,
+  })
+
+  @blocks.push(Block { code: block, spawn_position: @instructions.size - 1 })
 }
 
 // Adds a thread to this launch. It gets the next unused number n, and before it can start, item is
@@ -166,7 +180,7 @@ fn Code.emit_jump(edit self, instruction: Instruction, label: Str) {
 
 fn Code.emit(edit self, instruction: Instruction) {
   proved require if instruction.is_jump() { instruction.constant == 0 }
-  proved require if instruction.opcode is :spawn { 0 <= instruction.constant < @blocks.size }
+  proved require instruction.opcode is not :spawn
 
   @instructions.push(instruction)
 }

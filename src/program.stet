@@ -13,20 +13,28 @@ pub type Program {
     if each.opcode is :spawn { 0 <= each.constant < @blocks.size }
   }
 
-pub type BuildError =
+pub type Mistake =
   | unknown_label(Text)
   | repeated_label(Text)
   | spawn_in_thread
   | add_thread_in_master
 
+// A mistake in a program's code. Its position counts from 0, in the block that the master spawns at
+// spawn_position, or in the master's code if that's none. A repeated label is at the instruction
+// that it marks the second time.
+pub data BuildError { mistake: Mistake, spawn_position: Int?, position: Int }
+
 BuildError is Shown {
   fn text(self) -> Text {
-    match self {
+    problem = match @mistake {
       :unknown_label(label) => "a jump goes to \"{label}\", and its code has no such label"
       :repeated_label(label) => "the label \"{label}\" is in the same code twice"
       :spawn_in_thread => "only the master can spawn"
       :add_thread_in_master => "only a thread can add a thread"
     }
+
+    owner = @spawn_position.map(at => "the block that instruction {at} spawns") else "the master"
+    "{problem}, at instruction {@position} of {owner}"
   }
 }
 
@@ -34,12 +42,23 @@ BuildError is Shown {
 pub fn Program.new(master: Code) -> Program fails BuildError {
   claim never panics
 
-  if master.blocks.any(block => not block.blocks.is_empty()) { fail :spawn_in_thread }
-  if master.instructions.any(each => each.opcode is :add_thread) { fail :add_thread_in_master }
-  Program { master: assemble(master), blocks: master.blocks.map(block => assemble(block)) }
+  for block in master.blocks {
+    if block.code.instructions.find_where(each => each.opcode is :spawn) is some(position) {
+      fail BuildError { mistake: :spawn_in_thread, spawn_position: block.spawn_position, position }
+    }
+  }
+
+  if master.instructions.find_where(each => each.opcode is :add_thread) is some(position) {
+    fail BuildError { mistake: :add_thread_in_master, spawn_position: none, position }
+  }
+
+  Program {
+    master: assemble(master, none),
+    blocks: master.blocks.map(block => assemble(block.code, block.spawn_position)),
+  }
 }
 
-fn assemble(code: Code) -> List<Instruction> fails BuildError {
+fn assemble(code: Code, spawn_position: Int?) -> List<Instruction> fails BuildError {
   claim if succeeds {
     is_closed(result) and result.size == code.instructions.size + 1
   }
@@ -56,13 +75,25 @@ fn assemble(code: Code) -> List<Instruction> fails BuildError {
   for mention in code.labels {
     invariant every _, position in positions { 0 <= position <= code.instructions.size }
 
-    if positions.has(mention.label) { fail :repeated_label(mention.label) }
+    if positions.has(mention.label) {
+      fail BuildError {
+        mistake: :repeated_label(mention.label),
+        spawn_position,
+        position: mention.position,
+      }
+    }
+
     positions[mention.label] = mention.position
   }
 
   var assembled = code.instructions + [Instruction { opcode: :end }]
   for jump in code.jumps {
-    target = positions.get(jump.label) else fail :unknown_label(jump.label)
+    target = positions.get(jump.label) else fail BuildError {
+      mistake: :unknown_label(jump.label),
+      spawn_position,
+      position: jump.position,
+    }
+
     assembled[jump.position].constant = target
   }
 

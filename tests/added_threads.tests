@@ -1,4 +1,4 @@
-import spawn { Code, Fault, Machine, Program }
+import spawn { BuildError, Code, Fault, Machine, Program }
 import ./helpers { each_machine, launching }
 
 // Each thread counts its own run, at size + its number. Then it loads a height from the queue at 0,
@@ -82,5 +82,9 @@ test "the counter doesn't wrap around" {
 test "the master can't add a thread" {
   var master = Code.new()
   master.add_thread(:r0, :r0)
-  expect Program.new(master) fails :add_thread_in_master
+  expect Program.new(master) fails BuildError {
+    mistake: :add_thread_in_master,
+    spawn_position: none,
+    position: 0,
+  }
 }

@@ -1,4 +1,4 @@
-import spawn { Code, Machine, OutOfCycles, Program }
+import spawn { BuildError, Code, Machine, OutOfCycles, Program }
 import ./helpers { run_alone }
 
 fn does_jump(left: Int, comparison: Str, right: Int) -> Bool {
@@ -62,9 +62,18 @@ test "max_cycles stops an endless loop" {
 test "a label has to be placed exactly once" {
   var code = Code.new()
   code.jump("there")
-  expect Program.new(code) fails :unknown_label("there")
+  expect Program.new(code) fails BuildError {
+    mistake: :unknown_label("there"),
+    spawn_position: none,
+    position: 0,
+  }
+
   code.label("there")
   expect Program.new(code) succeeds
   code.label("there")
-  expect Program.new(code) fails :repeated_label("there")
+  expect Program.new(code) fails BuildError {
+    mistake: :repeated_label("there"),
+    spawn_position: none,
+    position: 1,
+  }
 }

@@ -1,4 +1,4 @@
-import spawn { Code, Fault, Machine, OutOfCycles, Program, ThreadId }
+import spawn { BuildError, Code, Fault, Machine, OutOfCycles, Program, ThreadId }
 import ./helpers { each_machine, launching, run_alone }
 
 test "every number runs exactly once" {
@@ -136,11 +136,19 @@ test "a count can't be negative, and a huge one takes no memory" {
 }
 
 test "a thread can't spawn, or jump out of its block" {
-  expect Program.new(launching(1, launching(1, Code.new()))) fails :spawn_in_thread
+  expect Program.new(launching(1, launching(1, Code.new()))) fails BuildError {
+    mistake: :spawn_in_thread,
+    spawn_position: some(1),
+    position: 1,
+  }
 
   var block = Code.new()
   block.jump("outside")
   var master = launching(1, block)
   master.label("outside")
-  expect Program.new(master) fails :unknown_label("outside")
+  expect Program.new(master) fails BuildError {
+    mistake: :unknown_label("outside"),
+    spawn_position: some(1),
+    position: 0,
+  }
 }

@@ -1,4 +1,4 @@
-import spawn { BuildError, Cause, Fault, OutOfCycles }
+import spawn { BuildError, Cause, Fault, Mistake, OutOfCycles }
 
 fn describe(cause: Cause) -> Text { "{Fault { cause, thread: none, position: 2, cycle: 7 }}" }
 
@@ -10,10 +10,17 @@ test describe {
   :bus_full(9)        => "the master went past max_pending_stores, which is 9, at instruction 2 in cycle 7"
 }
 
-test "a message names the limit or the label that's at fault" {
+fn describe_mistake(mistake: Mistake) -> Text {
+  "{BuildError { mistake, spawn_position: none, position: 2 }}"
+}
+
+test describe_mistake {
+  :unknown_label("a")   => `a jump goes to "a", and its code has no such label, at instruction 2 of the master`
+  :repeated_label("a")  => `the label "a" is in the same code twice, at instruction 2 of the master`
+  :spawn_in_thread      => "only the master can spawn, at instruction 2 of the master"
+  :add_thread_in_master => "only a thread can add a thread, at instruction 2 of the master"
+}
+
+test "a message names the limit that's at fault" {
   expect "{OutOfCycles { max_cycles: 9 }}" == "the program didn't end within max_cycles, which is 9"
-  expect "{BuildError.unknown_label("a")}" == `a jump goes to "a", and its code has no such label`
-  expect "{BuildError.repeated_label("a")}" == `the label "a" is in the same code twice`
-  expect "{BuildError.spawn_in_thread}" == "only the master can spawn"
-  expect "{BuildError.add_thread_in_master}" == "only a thread can add a thread"
 }
