@@ -1,5 +1,5 @@
 // Checks code, and turns its labels into positions.
-import ./code { Code }
+import ./code { Code, Mention }
 import ./instructions { Instruction, is_block, is_closed }
 
 // Code that's ready to run, as often as you like.
@@ -38,9 +38,35 @@ BuildError is Shown {
   }
 }
 
+// Whether this code has that mistake at that position.
+spec fn BuildError.is_in(self, code: Code) -> Bool {
+  opcode = code.instructions.get(@position)?.opcode
+  match @mistake {
+    :unknown_label(label) => code.jumps.has(Mention { label, position: @position })
+      and every mention in code.labels { mention.label != label }
+    :repeated_label(label) => any at, mention in code.labels {
+      mention == Mention { label, position: @position }
+        and any earlier in 0..at { code.labels[earlier].label == label }
+    }
+    :spawn_in_thread => @spawn_position is not none and opcode is some(:spawn)
+    :add_thread_in_master => @spawn_position is none and opcode is some(:add_thread)
+  }
+}
+
 // Each block has labels of its own, so no jump can enter or leave one.
 pub fn Program.new(master: Code) -> Program fails BuildError {
   claim never panics
+
+  // A refusal names the master or one of its blocks, and that mistake is at that place in it.
+  claim if fails BuildError(error) {
+    if error.spawn_position is some(at) {
+      master.instructions.get(at) is some(spawn)
+        and spawn.opcode is :spawn
+        and error.is_in(master.blocks[spawn.constant].code)
+    } else {
+      error.is_in(master)
+    }
+  }
 
   for block in master.blocks {
     if block.code.instructions.find_where(each => each.opcode is :spawn) is some(position) {
@@ -71,8 +97,14 @@ fn assemble(code: Code, spawn_position: Int?) -> List<Instruction> fails BuildEr
     }
   }
 
+  claim if fails BuildError(error) { error.spawn_position == spawn_position and error.is_in(code) }
+
   var positions = Map<Text, Int>()
-  for mention in code.labels {
+  for at, mention in code.labels {
+    invariant every label: Text {
+      positions.has(label) == any earlier in 0..at { code.labels[earlier].label == label }
+    }
+
     invariant every _, position in positions { 0 <= position <= code.instructions.size }
 
     if positions.has(mention.label) {
