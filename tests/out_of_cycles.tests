@@ -1,0 +1,75 @@
+// A run that reaches max_cycles has to say where it had got to.
+import spawn { Code, Machine, OutOfCycles, Program }
+
+// What the failure's message says after the limit, which has to be the same with a trace.
+fn place(master: Code, machine: Machine) -> Text {
+  var memory = [0]
+  either = Machine { ..machine, keeps_trace: each(false, true) }
+  _ = spawn.run(Program.new(master), edit memory, either) catch OutOfCycles(stop) {
+    start = "the program didn't end within max_cycles, which is {machine.max_cycles}: "
+    return "{stop}".strip_prefix(start) else "{stop}"
+  }
+
+  "ended"
+}
+
+fn spawning(count: Int, block: Code) -> Code {
+  var master = Code.new()
+  master.set(:r2, count)
+  master.spawn(:r1, :r2, block)
+  master
+}
+
+test "the one thread of a thousand that's stuck is named" {
+  var block = Code.new(), master = Code.new()
+  block.set(:r4, 1)
+  block.label("a")
+  block.add(:r5, :r5, :r4)
+  block.jump_if_equal(:r1, :r3, "a")
+  master.set(:r2, 1000)
+  master.set(:r3, 637)
+  master.spawn(:r1, :r2, block)
+  (max_cycles, position) = each((10_000, 1), (10_001, 2))
+  expect place(master, Machine { max_cycles })
+    == "thread 637 of launch 0 was at instruction {position}"
+}
+
+// The threads run in cycles 2 to 6 and 7 to 11.
+fn two_short_threads(max_cycles: Int) -> Text {
+  var block = Code.new()
+  for _ in 0..4 { block.set(:r3, 1) }
+  place(spawning(2, block), Machine { units: 1, max_cycles })
+}
+
+test two_short_threads {
+  1  => "the master was at instruction 1"
+  2  => "thread 0 of launch 0 was at instruction 0"
+  4  => "thread 0 of launch 0 was at instruction 2"
+  6  => "thread 0 of launch 0 was at instruction 4"
+  7  => "thread 1 of launch 0 was at instruction 0"
+  12 => "the master was at instruction 2"
+  13 => "ended"
+}
+
+test "the master is named when only a store is left of its launch" {
+  var block = Code.new()
+  block.store(:r1, :r0)
+  expect place(spawning(1, block), Machine { memory_cycles: 50, max_cycles: 20 })
+    == "the master was at instruction 2"
+}
+
+// The store is in cycle 2, so the load begins in cycle 52. The end is in cycle 102.
+fn store_and_load(max_cycles: Int) -> Text {
+  var block = Code.new()
+  block.store(:r1, :r0)
+  block.load(:r3, :r0)
+  place(spawning(1, block), Machine { memory_cycles: 50, max_cycles })
+}
+
+test store_and_load {
+  3   => "thread 0 of launch 0 was at instruction 1"
+  52  => "thread 0 of launch 0 was at instruction 1"
+  53  => "thread 0 of launch 0 was at instruction 2"
+  102 => "thread 0 of launch 0 was at instruction 2"
+  103 => "the master was at instruction 2"
+}
