@@ -31,6 +31,9 @@ None.
 - `max_traced_threads` counts the threads of every launch, as they're asked for. So the fault is at
   the `spawn` or `add_thread` that asks for too many, before any of those runs.
 - Addresses wrap around as other sums do, before they're checked against memory's size.
+- `OutOfCycles` gives the place after exactly `max_cycles` cycles. A launch is current from the cycle
+  after its `spawn`. A `load` that's waiting for memory has begun, so the place is the instruction
+  after it, but one that's waiting for earlier stores hasn't.
 - The earliest fault ends the whole run, and the lowest unit's wins a tie. After a failure, memory
   has only the stores that had landed.
 - Of several mistakes in a program's code, `Program.new` reports a `spawn` in a block, then an

@@ -1,6 +1,6 @@
 // A slow, plain processor, written from the rules and sharing no code with the real one. It visits
 // every unit in every cycle, and never runs ahead.
-import spawn { Cause, Fault, Machine, OutOfCycles, Register, ThreadId, ThreadRun, UnitReport }
+import spawn { Cause, Fault, Machine, Register, ThreadId, ThreadRun, UnitReport }
 
 pub type Operator = plus | minus | times | over | modulo | both | either | differ | up | down
 pub type Condition = always | equal | not_equal | less | at_least
@@ -44,6 +44,8 @@ pub data Model {
   registers: List<Int> = [],
 }
 
+pub data Stopped { max_cycles: Int, thread: ThreadId?, position: Int }
+
 type State {
   machine: Machine,
   flights: List<Flight> = [],
@@ -64,7 +66,7 @@ pub fn Model.run(edit self, steps: [Step], machine: Machine) {
   var threads = List<Context?>.filled(machine.units, none)
   @units = List.filled(machine.units, UnitReport { threads: 0, work: 0, busy: 0, idle: 0 })
   while not master.has_ended {
-    if @cycles == machine.max_cycles { fail OutOfCycles { max_cycles: @cycles } }
+    if @cycles == machine.max_cycles { fail @out_of_cycles(master, threads, state) }
     if edit state.launch is some(launch) {
       for edit thread in threads {
         if thread is none and not launch.unclaimed.is_empty() {
@@ -100,6 +102,24 @@ pub fn Model.run(edit self, steps: [Step], machine: Machine) {
   @master_work = master.work
   @registers = master.registers
   @trace.sort_by(run => (run.start, run.unit))
+}
+
+// Names the lowest thread that hasn't ended, whether or not it has started, or else the master.
+fn Model.out_of_cycles(self, master: Context, threads: [Context?], state: State) -> Stopped {
+  var unfinished = List<(Int, Int)>()
+  for thread in threads {
+    if thread is some(running) and running.id is some(id) { unfinished.push((id.number, running.position)) }
+  }
+
+  if state.launch is some(launch) {
+    for number in launch.unclaimed { unfinished.push((number, 0)) }
+  }
+
+  (number, position) = unfinished.min_by(place => place.0) else {
+    return Stopped { max_cycles: @cycles, thread: none, position: master.position }
+  }
+
+  Stopped { max_cycles: @cycles, thread: ThreadId { launch: @launches - 1, number }, position }
 }
 
 fn Model.tick_unit(edit self, unit: Int, edit slot: Context?, block: [Step], edit state: State) {

@@ -1,7 +1,7 @@
 // Runs random programs on the processor and on the model, and compares all that they report.
 import random { Rng }
 import spawn { Code, Fault, Machine, OutOfCycles, Program, Register }
-import ./model { Condition, Model, Operator, Step }
+import ./model { Condition, Model, Operator, Step, Stopped }
 
 test "random programs run exactly as they do on the model" (seed: u32) {
   var rng = random.new(seed)
@@ -16,6 +16,22 @@ test "so do programs with hundreds of threads, and with long waits" (seed: u32) 
 test "so do programs on machines with little room for a trace or for stores" (seed: u32) {
   var rng = random.new(seed)
   for _ in 0..10 { _ = compare_one(edit rng, :cramped) }
+}
+
+test "a program that's stopped in any of its first cycles is where the model is" (seed: u32) {
+  var rng = random.new(seed)
+  trial = random_trial(edit rng, :small)
+  for max_cycles in 1..=100 {
+    if compare(trial.stopped_at(max_cycles)) is not :ran_out { break }
+  }
+}
+
+test "so is a larger one that's stopped anywhere" (seed: u32) {
+  var rng = random.new(seed)
+  for (scale, cycles) in [(Scale.many_threads, 300), (:long_waits, 5000)] {
+    trial = random_trial(edit rng, scale)
+    for _ in 0..3 { _ = compare(trial.stopped_at(1 + rng.below(cycles))) }
+  }
 }
 
 // The comparison would show little if nearly every random program crashed at once.
@@ -63,12 +79,25 @@ fn random_machine(edit rng: Rng, scale: Scale) -> Machine {
   Machine { ..machine, max_traced_threads: rng.below(16), max_pending_stores: rng.below(8) }
 }
 
-fn compare_one(edit rng: Rng, scale: Scale) -> Ending {
+type Trial { steps: List<Step>, memory: List<Int>, machine: Machine }
+
+fn Trial.stopped_at(self, max_cycles: Int) -> Trial {
+  Trial { ..self, machine: Machine { ..@machine, max_cycles } }
+}
+
+fn random_trial(edit rng: Rng, scale: Scale) -> Trial {
   machine = random_machine(edit rng, scale)
   var names = copy Register.all
   rng.shuffle(edit names)
   steps = random_master(edit rng, scale).map(step => renamed(step, names))
-  var memory = List.filled_by(scale.words, _ => rng.below(6))
+  Trial { steps, memory: List.filled_by(scale.words, _ => rng.below(6)), machine }
+}
+
+fn compare_one(edit rng: Rng, scale: Scale) -> Ending { compare(random_trial(edit rng, scale)) }
+
+fn compare(trial: Trial) -> Ending {
+  Trial { steps, machine, .. } = trial
+  var memory = copy trial.memory
   var model = Model { memory }
   program = Program.new(build(steps))
   model.run(steps, machine) catch expected {
@@ -82,7 +111,15 @@ fn compare_one(edit rng: Rng, scale: Scale) -> Ending {
           cycle,
         }
       }
-      OutOfCycles(_) => expect spawn.run(program, edit memory, machine) fails OutOfCycles { .. }
+      Stopped(stop) => {
+        var message = ""
+        _ = spawn.run(program, edit memory, machine) catch OutOfCycles(found) {
+          message = "{found}"
+        }
+
+        culprit = stop.thread.map(thread => "{thread}") else "the master"
+        expect message.ends_with("{stop.max_cycles}: {culprit} was at instruction {stop.position}")
+      }
     }
 
     expect memory == model.memory
