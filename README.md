@@ -85,9 +85,12 @@ a thread or an `add_thread` in the master. Its `position` is that of the jump, t
 instruction, or the one that the label marks the second time. Its `spawn_position` says which block
 that's in, by the position of the block's `spawn` in the master, and is none for the master's code.
 
-`run` fails with `OutOfCycles`, or with a `Fault` that names the thread, instruction and cycle, as
-for a division by zero, an address outside memory, or going past `max_traced_threads` or
-`max_pending_stores`.
+`run` fails with a `Fault` that names the thread, instruction and cycle, as for a division by zero,
+an address outside memory, or going past `max_traced_threads` or `max_pending_stores`. Or it fails
+with `OutOfCycles`, which says how things stood after exactly `max_cycles` cycles. Its `thread` is
+the lowest-numbered one of the current launch that hadn't ended, started or not, and is none for the
+master if there was no such thread. Its `position` is that of the next instruction that this thread
+or master would have begun.
 
 ## What's proved, and what's tested
 These are proved for every program and machine. All but the last three are about runs that don't

@@ -1,9 +1,12 @@
 // The path from the cores to memory, and the clock that they share. A store stays on the bus, where
 // no load can see it, until it lands.
-import ./faults { OutOfCycles }
 import ./machine { Machine }
 
 pub data Store { address: Int, value: Int, lands_at: Int }
+
+// The clock has reached max_cycles. The launch or the master turns this into an OutOfCycles, which
+// has a place.
+pub data TimeUp {}
 
 pub type Bus {
   pub readonly machine: Machine,
@@ -82,7 +85,7 @@ pub fn Bus.write(edit self, address: Int, value: Int, edit memory: [Int]) {
 }
 
 // Moves the clock to the start of a cycle, and lands the stores that are due by then.
-pub fn Bus.advance(edit self, cycle: Int, edit memory: [Int]) fails OutOfCycles {
+pub fn Bus.advance(edit self, cycle: Int, edit memory: [Int]) fails TimeUp {
   proved require cycle >= @now and @agrees_with(memory)
   spec before = (old self).in_flight()
 
@@ -113,11 +116,11 @@ pub fn Bus.advance(edit self, cycle: Int, edit memory: [Int]) fails OutOfCycles 
   }
 
   @contents = proof_only(memory)
-  if cycle >= @machine.max_cycles { fail OutOfCycles { max_cycles: @machine.max_cycles } }
+  if cycle >= @machine.max_cycles { fail TimeUp {} }
 }
 
 // Moves the clock on until every store has landed.
-pub fn Bus.drain(edit self, edit memory: [Int]) fails OutOfCycles {
+pub fn Bus.drain(edit self, edit memory: [Int]) fails TimeUp {
   proved require @agrees_with(memory)
 
   claim @agrees_with(memory)

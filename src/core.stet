@@ -1,7 +1,8 @@
 // Executes instructions.
 //
 // No other core can see a core's registers, so it runs ahead of the clock for as long as it only
-// uses those. It pauses before anything that others could notice, until the clock has caught up.
+// uses those. It pauses before anything that others could notice, until the clock has caught up. It
+// never runs past max_cycles, so a run that fails there finds each core where it really was.
 import ./bus { Bus, Store }
 import ./faults { Cause }
 import ./instructions {
@@ -93,7 +94,36 @@ pub fn Core.reset(
 // Runs a core that's due, as far as it can go without the clock moving.
 pub fn Core.run(edit self, code: [Instruction], edit memory: [Int], edit bus: Bus) -> Stop {
   proved require is_closed(code) and 0 <= @position < code.size
-  proved require @due == bus.now and bus.agrees_with(memory)
+  proved require @due == bus.now < bus.machine.max_cycles and bus.agrees_with(memory)
+
+  // Testing the limit at each instruction slows a loop by a quarter. So most turns use a copy of
+  // the loop that's compiled without that test.
+  if @could_reach_limit(code, bus) {
+    @run_ahead(code, edit memory, edit bus, tests_limit: true)
+  } else {
+    @run_ahead(code, edit memory, edit bus, tests_limit: false)
+  }
+}
+
+// Whether this turn might last until max_cycles. At most, a turn has max_lead cycles of loops or
+// begins with a wait for memory, and then goes straight through the code.
+fn Core.could_reach_limit(self, code: [Instruction], bus: Bus) -> Bool {
+  proved require 0 <= @position < code.size
+
+  spare = bus.machine.max_cycles - bus.now - code.size
+  spare <= max_lead
+    or (spare <= bus.machine.memory_cycles and code[@position].opcode is :load | :fetch_add)
+}
+
+inline fn Core.run_ahead(
+  edit self,
+  code: [Instruction],
+  edit memory: [Int],
+  edit bus: Bus,
+  tests_limit: Bool,
+) -> Stop {
+  proved require is_closed(code) and 0 <= @position < code.size
+  proved require @due == bus.now < bus.machine.max_cycles and bus.agrees_with(memory)
 
   // It stops in its code, for the reason that it gives.
   claim 0 <= @position < code.size
@@ -125,6 +155,7 @@ pub fn Core.run(edit self, code: [Instruction], edit memory: [Int], edit bus: Bu
     invariant add_threads_in(@executed) == add_threads_in(old @executed)
     invariant if (old self).owns_every_store(old bus) { @owns_every_store(bus) }
 
+    if tests_limit and @due >= bus.machine.max_cycles { return :pause }
     if @execute(code, edit memory, edit bus) is some(stop) { return stop }
   }
 }

@@ -33,16 +33,20 @@ Fault is Shown {
       :bus_full(limit) => "went past max_pending_stores, which is {limit}"
     }
 
-    culprit = @thread.map(thread => "{thread}") else "the master"
-    "{culprit} {deed}, at instruction {@position} in cycle {@cycle}"
+    "{culprit(@thread)} {deed}, at instruction {@position} in cycle {@cycle}"
   }
 }
 
-// The program needed more cycles than its machine allows.
-pub data OutOfCycles { max_cycles: Int }
+// The program needed more cycles than its machine allows. After exactly that many, thread was the
+// lowest of the current launch that hadn't ended, or none for the master if there was no such
+// thread. The position is that of the next instruction that it would have begun.
+pub data OutOfCycles { max_cycles: Int, thread: ThreadId?, position: Int }
 
 OutOfCycles is Shown {
   fn text(self) -> Text {
-    "the program didn't end within max_cycles, which is {@max_cycles}"
+    place = "{culprit(@thread)} was at instruction {@position}"
+    "the program didn't end within max_cycles, which is {@max_cycles}: {place}"
   }
 }
+
+fn culprit(thread: ThreadId?) -> Text { thread.map(id => "{id}") else "the master" }

@@ -2,7 +2,7 @@
 
 must not panic
 
-import ./bus { Bus }
+import ./bus { Bus, TimeUp }
 import ./core { Core }
 import ./counter { Counter }
 import ./faults { Cause, Fault, OutOfCycles, ThreadId }
@@ -99,8 +99,8 @@ fn Unit.finish(edit self, broadcast: Broadcast) -> ThreadRun {
   ThreadRun { id, unit: @index, start: @started_at, end: @core.due, work: @core.work }
 }
 
-// Runs the counter's threads, and those that they add. It returns with the clock at the first cycle
-// in which all of them have ended and all of their stores have landed.
+// Runs the counter's threads, and those that they add, from the next cycle on. It returns with the
+// clock at the first cycle in which all of them have ended and all of their stores have landed.
 pub fn run(
   broadcast: Broadcast,
   edit counter: Counter,
@@ -141,33 +141,55 @@ pub fn run(
     every unit in units { unit.is_idle(bus.now) }
   }
 
-  claim if succeeds { are_tallied(units, tally) and bus.now >= old bus.now }
+  claim if succeeds { are_tallied(units, tally) and bus.now > old bus.now }
   claim if fails Fault(fault) { fault.thread is some(id) and id.launch == broadcast.launch }
   claim if fails Fault(fault) { Unit.take_turn failed fault } else { Unit.take_turn never failed _ }
-  claim if fails OutOfCycles(_) { bus.is_out_of_cycles() }
+  claim if fails OutOfCycles(_) or fails TimeUp(_) { bus.is_out_of_cycles() }
 
-  // Until the last thread has ended, the clock only moves to the cycle that run_cycle chose.
+  // Numbers are dealt from the very next cycle. From then until the last thread has ended, the
+  // clock only moves to the cycle that run_cycle chose.
   claim before Bus.advance(_, cycle, _) {
-    last run_cycle returned next and (next is none or next == cycle)
+    (run_cycle never called and cycle == old bus.now + 1)
+      or (last run_cycle returned chosen and (chosen is none or chosen == cycle))
   }
 
-  while run_cycle(broadcast, edit counter, edit units, edit memory, edit bus, edit tally)
-      is some(next) {
+  var next = bus.now + 1
+  loop {
     decreases clock_range - bus.now
-    invariant bus.now >= old bus.now and bus.agrees_with(memory)
+    invariant next > bus.now >= old bus.now and bus.agrees_with(memory)
     invariant counter.ready == counter.end and are_tallied(units, tally)
     invariant has_room(counter, units, tally)
     invariant counter.end - add_threads_so_far(units, tally)
       == old counter.end - add_threads_in(old tally.executed)
-    invariant every unit in units { unit.follows(broadcast) and not unit.is_overdue(bus.now) }
+    invariant every unit in units { unit.follows(broadcast) and not unit.is_overdue(next) }
     invariant every id: ThreadId {
       surplus(id, broadcast, counter, units, tally) == (old tally).times_ended(id)
     }
 
-    bus.advance(next, edit memory)
+    bus.advance(next, edit memory) catch time_up {
+      (number, position) = first_unfinished(counter, units) else fail time_up
+      thread = ThreadId { launch: broadcast.launch, number }
+      fail OutOfCycles { max_cycles: bus.machine.max_cycles, thread, position }
+    }
+
+    next =
+      run_cycle(broadcast, edit counter, edit units, edit memory, edit bus, edit tally) else break
   }
 
   bus.drain(edit memory)
+}
+
+// The number of the lowest thread that hasn't ended, and the position of its next instruction.
+// Numbers are dealt in order, so any that's running is lower than any that's waiting.
+fn first_unfinished(counter: Counter, units: [Unit]) -> (Int, Int)? {
+  var number = counter.next, position = 0
+  for unit in units {
+    if unit.thread is some(running) and running < number {
+      (number, position) = (running, unit.core.position)
+    }
+  }
+
+  if number < counter.end { (number, position) } else { none }
 }
 
 // How many times a thread has ended or is now running, less one if its number has been dealt. No
@@ -214,7 +236,7 @@ fn run_cycle(
   proved require are_tallied(units, tally)
     and bus.agrees_with(memory)
     and counter.ready == counter.end
-  proved require has_room(counter, units, tally)
+  proved require has_room(counter, units, tally) and bus.now < bus.machine.max_cycles
 
   // The next cycle can rely on the same.
   claim if succeeds { has_room(counter, units, tally) }
@@ -311,7 +333,7 @@ fn Unit.take_turn(
 ) {
   proved require @has_thread() and @follows(broadcast) and is_block(broadcast.block)
   proved require @core.due == bus.now and @is_tallied(@index, tally) and bus.agrees_with(memory)
-  proved require tally.room() > 0
+  proved require tally.room() > 0 and bus.now < bus.machine.max_cycles
 
   // The thread never has a register but those that it was sent or wrote itself.
   claim @core.started_with == old @core.started_with

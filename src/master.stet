@@ -1,5 +1,5 @@
 // The master core, which runs a program from its first instruction to its last.
-import ./bus { Bus }
+import ./bus { Bus, TimeUp }
 import ./core { Core }
 import ./counter { Counter }
 import ./faults { Cause, Fault, OutOfCycles, ThreadId }
@@ -48,7 +48,11 @@ pub fn run(program: Program, edit memory: [Int], machine: Machine) -> Report {
     tally: Tally.new(machine),
   }
 
-  processor.run(program, edit memory)
+  processor.run(program, edit memory) catch TimeUp(_) {
+    position = processor.master.position
+    fail OutOfCycles { max_cycles: machine.max_cycles, thread: none, position }
+  }
+
   processor.report()
 }
 
@@ -75,7 +79,7 @@ fn Processor.run(edit self, program: Program, edit memory: [Int]) {
   }
 
   // The run only gives up when the clock has reached max_cycles.
-  claim if fails OutOfCycles(_) { @bus.is_out_of_cycles() }
+  claim if fails OutOfCycles(_) or fails TimeUp(_) { @bus.is_out_of_cycles() }
 
   // Memory only changes through the bus, and only an instruction can write to that.
   claim @bus.agrees_with(memory)
@@ -143,8 +147,8 @@ fn Processor.spawn(edit self, program: Program, edit memory: [Int]) {
       and numbers.limit == (old @tally).room()
   }
 
-  // No unit is kept idle at the start: numbers are dealt from the cycle after the spawn.
-  claim before launch.run(_, _, _, _, clock, _) { clock.now == old @master.due + 1 }
+  // No unit is kept idle at the start: the launch gets the clock in the spawn's own cycle.
+  claim before launch.run(_, _, _, _, clock, _) { clock.now == old @master.due }
 
   claim if fails Fault(fault) and fault.thread is none {
     @reports_mistake(fault, program, memory.size)
@@ -156,7 +160,7 @@ fn Processor.spawn(edit self, program: Program, edit memory: [Int]) {
     Unit.take_turn never failed _
   }
 
-  claim if fails OutOfCycles(_) { @bus.is_out_of_cycles() }
+  claim if fails OutOfCycles(_) or fails TimeUp(_) { @bus.is_out_of_cycles() }
 
   // By the master's next instruction, every thread has ended and no store is still on its way.
   claim if succeeds {
@@ -186,7 +190,6 @@ fn Processor.spawn(edit self, program: Program, edit memory: [Int]) {
   }
 
   @master.step(program.master, 1)
-  @bus.advance(@master.due, edit memory)
   var counter = Counter.new(count, @tally.room())
   launch.run(broadcast, edit counter, edit @units, edit memory, edit @bus, edit @tally)
   @launches += 1

@@ -49,7 +49,11 @@ test "a loop takes one cycle for each instruction" {
 
 test "a run may take max_cycles, and no more" {
   expect run_alone(triangle(10), Machine { max_cycles: 43 }).cycles == 43
-  expect run_alone(triangle(10), Machine { max_cycles: 42 }) fails OutOfCycles { max_cycles: 42 }
+  expect run_alone(triangle(10), Machine { max_cycles: 42 }) fails OutOfCycles {
+    max_cycles: 42,
+    thread: none,
+    position: 5,
+  }
 }
 
 test "max_cycles stops an endless loop" {

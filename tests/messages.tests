@@ -21,6 +21,7 @@ test describe_mistake {
   :add_thread_in_master => "only a thread can add a thread, at instruction 2 of the master"
 }
 
-test "a message names the limit that's at fault" {
-  expect "{OutOfCycles { max_cycles: 9 }}" == "the program didn't end within max_cycles, which is 9"
+test "a message names the limit and the place" {
+  expect "{OutOfCycles { max_cycles: 9, thread: none, position: 2 }}"
+    == "the program didn't end within max_cycles, which is 9: the master was at instruction 2"
 }

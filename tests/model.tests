@@ -1,6 +1,6 @@
 // A slow, plain processor, written from the rules and sharing no code with the real one. It visits
 // every unit in every cycle, and never runs ahead.
-import spawn { Cause, Fault, Machine, Register, ThreadId, ThreadRun, UnitReport }
+import spawn { Cause, Fault, Machine, OutOfCycles, Register, ThreadId, ThreadRun, UnitReport }
 
 pub type Operator = plus | minus | times | over | modulo | both | either | differ | up | down
 pub type Condition = always | equal | not_equal | less | at_least
@@ -43,8 +43,6 @@ pub data Model {
   added_threads: Int = 0,
   registers: List<Int> = [],
 }
-
-pub data Stopped { max_cycles: Int, thread: ThreadId?, position: Int }
 
 type State {
   machine: Machine,
@@ -105,21 +103,22 @@ pub fn Model.run(edit self, steps: [Step], machine: Machine) {
 }
 
 // Names the lowest thread that hasn't ended, whether or not it has started, or else the master.
-fn Model.out_of_cycles(self, master: Context, threads: [Context?], state: State) -> Stopped {
+fn Model.out_of_cycles(self, master: Context, threads: [Context?], state: State) -> OutOfCycles {
   var unfinished = List<(Int, Int)>()
   for thread in threads {
-    if thread is some(running) and running.id is some(id) { unfinished.push((id.number, running.position)) }
+    if thread is some(running) and running.id is some(id) {
+      unfinished.push((id.number, running.position))
+    }
   }
 
   if state.launch is some(launch) {
     for number in launch.unclaimed { unfinished.push((number, 0)) }
   }
 
-  (number, position) = unfinished.min_by(place => place.0) else {
-    return Stopped { max_cycles: @cycles, thread: none, position: master.position }
-  }
+  (number, position) = unfinished.min_by(place => place.0)
+    else return OutOfCycles { max_cycles: @cycles, thread: none, position: master.position }
 
-  Stopped { max_cycles: @cycles, thread: ThreadId { launch: @launches - 1, number }, position }
+  OutOfCycles { max_cycles: @cycles, thread: ThreadId { launch: @launches - 1, number }, position }
 }
 
 fn Model.tick_unit(edit self, unit: Int, edit slot: Context?, block: [Step], edit state: State) {

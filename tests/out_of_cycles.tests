@@ -73,3 +73,24 @@ test store_and_load {
   102 => "thread 0 of launch 0 was at instruction 2"
   103 => "the master was at instruction 2"
 }
+
+test "a core that's far ahead of the clock is stopped at the limit" {
+  // From cycle 2, the thread spends 1,000 cycles on a loop or a load, and 3,000 on straight code.
+  var block = Code.new()
+  first_set = if each(false, true) {
+    block.set(:r3, 499)
+    block.label("again")
+    block.add_constant(:r3, :r3, -1)
+    block.jump_if_less(:r0, :r3, "again")
+    block.set(:r3, 1)
+    4
+  } else {
+    block.load(:r3, :r0)
+    1
+  }
+
+  for _ in 0..3000 { block.set(:r3, 1) }
+  sets_done = each(0, 1, 1500, 2999, 3000)
+  expect place(spawning(1, block), Machine { memory_cycles: 1000, max_cycles: 1002 + sets_done })
+    == "thread 0 of launch 0 was at instruction {first_set + sets_done}"
+}

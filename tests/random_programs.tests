@@ -1,7 +1,7 @@
 // Runs random programs on the processor and on the model, and compares all that they report.
 import random { Rng }
 import spawn { Code, Fault, Machine, OutOfCycles, Program, Register }
-import ./model { Condition, Model, Operator, Step, Stopped }
+import ./model { Condition, Model, Operator, Step }
 
 test "random programs run exactly as they do on the model" (seed: u32) {
   var rng = random.new(seed)
@@ -111,14 +111,13 @@ fn compare(trial: Trial) -> Ending {
           cycle,
         }
       }
-      Stopped(stop) => {
-        var message = ""
-        _ = spawn.run(program, edit memory, machine) catch OutOfCycles(found) {
-          message = "{found}"
+      OutOfCycles(stop) => {
+        OutOfCycles { max_cycles, thread, position } = stop
+        expect spawn.run(program, edit memory, machine) fails OutOfCycles {
+          max_cycles,
+          thread,
+          position,
         }
-
-        culprit = stop.thread.map(thread => "{thread}") else "the master"
-        expect message.ends_with("{stop.max_cycles}: {culprit} was at instruction {stop.position}")
       }
     }
 
