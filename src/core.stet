@@ -124,13 +124,14 @@ inline fn Core.run_ahead(
 ) -> Stop {
   proved require is_closed(code) and 0 <= @position < code.size
   proved require @due == bus.now < bus.machine.max_cycles and bus.agrees_with(memory)
+  proved require tests_limit or not @could_reach_limit(code, bus)
 
   // It stops in its code, for the reason that it gives.
   claim 0 <= @position < code.size
   claim match result {
     :spawn => code[@position].opcode is :spawn
     :add_thread => code[@position].opcode is :add_thread and @due == bus.now
-    :end => code[@position].opcode is :end
+    :end => code[@position].opcode is :end and @due < bus.machine.max_cycles
     :fault(cause) => @mistake(code[@position], memory.size, bus) == cause and @due == bus.now
     :pause => @due > bus.now
   }
@@ -150,6 +151,8 @@ inline fn Core.run_ahead(
     decreases 3 * clock_range - @due
     invariant @due <= 2 * clock_range + max_lead + @position and bus.agrees_with(memory)
     invariant 0 <= @position < code.size
+    invariant @due > bus.now or @position == old @position
+    invariant tests_limit or @due < bus.machine.max_cycles - code.size + @position + 1
     invariant @due - old @due >= @work - old @work >= 0
     invariant spawns_in(@executed) == spawns_in(old @executed)
     invariant add_threads_in(@executed) == add_threads_in(old @executed)
@@ -162,8 +165,10 @@ inline fn Core.run_ahead(
 
 // Executes the next instruction, or else returns why it didn't.
 inline fn Core.execute(edit self, code: [Instruction], edit memory: [Int], edit bus: Bus) -> Stop? {
-  proved require 0 <= @position < code.size and @due <= 3 * clock_range
-  proved require bus.agrees_with(memory)
+  proved require 0 <= @position < code.size and bus.agrees_with(memory)
+
+  // No instruction begins once max_cycles have gone by, however far ahead of the clock the core is.
+  proved require @due < bus.machine.max_cycles
   spec next = code[old @position]
   spec word = (old @registers)[Int(next.left)] +% next.constant
   spec operand = (old @registers)[Int(next.right)]

@@ -146,6 +146,24 @@ pub fn run(
   claim if fails Fault(fault) { Unit.take_turn failed fault } else { Unit.take_turn never failed _ }
   claim if fails OutOfCycles(_) or fails TimeUp(_) { bus.is_out_of_cycles() }
 
+  // When time runs out, the lowest thread that hasn't ended is named, and it has nothing left to do
+  // before max_cycles. The master is only left to take the blame if every thread has ended.
+  claim if fails OutOfCycles(stop) {
+    stop.max_cycles == bus.machine.max_cycles
+      and stop.thread is some(id)
+      and id.launch == broadcast.launch
+      and 0 <= id.number < counter.end
+      and tally.times_ended(id) == (old tally).times_ended(id)
+      and is_at(id.number, stop.position, counter, units)
+      and every unit in units { not unit.is_overdue(stop.max_cycles) }
+  }
+
+  claim if fails OutOfCycles(stop) and stop.thread is some(id) {
+    have_ended(id.number, broadcast, old tally, tally)
+  }
+
+  claim if fails TimeUp(_) { have_ended(counter.end, broadcast, old tally, tally) }
+
   // Numbers are dealt from the very next cycle. From then until the last thread has ended, the
   // clock only moves to the cycle that run_cycle chose.
   claim before Bus.advance(_, cycle, _) {
@@ -166,6 +184,8 @@ pub fn run(
       surplus(id, broadcast, counter, units, tally) == (old tally).times_ended(id)
     }
 
+    invariant tally.has_all_of(old tally)
+
     bus.advance(next, edit memory) catch time_up {
       (number, position) = first_unfinished(counter, units) else fail time_up
       thread = ThreadId { launch: broadcast.launch, number }
@@ -179,9 +199,35 @@ pub fn run(
   bus.drain(edit memory)
 }
 
+// Whether each of the launch's threads below this number has run to its end.
+spec fn have_ended(below: Int, broadcast: Broadcast, before: Tally, after: Tally) -> Bool {
+  every id: ThreadId {
+    if id.launch == broadcast.launch and 0 <= id.number < below {
+      after.times_ended(id) == before.times_ended(id) + 1
+    }
+  }
+}
+
+// Whether the thread with this number would begin the instruction at this position next.
+spec fn is_at(number: Int, position: Int, counter: Counter, units: [Unit]) -> Bool {
+  if number >= counter.next { return position == 0 }
+  any unit in units { unit.thread == number and unit.core.position == position }
+}
+
 // The number of the lowest thread that hasn't ended, and the position of its next instruction.
 // Numbers are dealt in order, so any that's running is lower than any that's waiting.
 fn first_unfinished(counter: Counter, units: [Unit]) -> (Int, Int)? {
+  claim {
+    lowest = if result is some(found) { found.0 } else { counter.end }
+    lowest <= counter.next and every lower: Int {
+      if lower < lowest { units.count(unit => unit.thread == lower) == 0 }
+    }
+  }
+
+  claim if result is some((number, position)) {
+    number < counter.end and is_at(number, position, counter, units)
+  }
+
   var number = counter.next, position = 0
   for unit in units {
     if unit.thread is some(running) and running < number {
@@ -265,6 +311,7 @@ fn run_cycle(
 
   // No thread is lost or repeated, and the counter keeps step with the add_thread instructions.
   claim counter.end >= old counter.end
+  claim if succeeds { tally.has_all_of(old tally) }
   claim if succeeds {
     every id: ThreadId {
       surplus(id, broadcast, counter, units, tally)
@@ -299,7 +346,7 @@ fn run_cycle(
     invariant counter.end - add_threads_so_far(units, tally)
       == old counter.end - old add_threads_so_far(units, tally)
     invariant counter.ready == old counter.end and are_tallied(units, tally)
-    invariant has_room(counter, units, tally)
+    invariant has_room(counter, units, tally) and tally.has_all_of(old tally)
     invariant counter.next == counter.ready or every i in 0..at { units[i].core.due >= next_due }
     invariant any_busy
       or every i in 0..at { units[i].is_idle(now) and counter.next == counter.ready }
@@ -347,6 +394,9 @@ fn Unit.take_turn(
       and run.start == @started_at
       and run.end == @core.due
   }
+
+  // No thread is counted as ended if its end would come after max_cycles.
+  claim if succeeds and not @has_thread() { @core.due <= bus.machine.max_cycles }
 
   // The turn takes time, which is tallied for this unit alone.
   claim if succeeds { @core.due > bus.now and @is_tallied(old @index, tally) }

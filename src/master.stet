@@ -42,6 +42,18 @@ pub fn run(program: Program, edit memory: [Int], machine: Machine) -> Report {
   claim if fails Fault(fault) { Processor.run failed Fault(fault) }
   claim if succeeds { Processor.run never failed _ }
 
+  // So does a thread's place when time runs out. Otherwise the place is the master's.
+  claim if fails OutOfCycles(stop) {
+    Processor.run failed OutOfCycles(stop)
+      or any Processor.run(stopped, _, _) failed TimeUp(_) {
+        stop == OutOfCycles {
+          max_cycles: machine.max_cycles,
+          thread: none,
+          position: stopped.master.position,
+        }
+      }
+  }
+
   var processor = Processor {
     units: List.filled_by(machine.units, index => Unit.new(index)),
     bus: Bus.new(machine, memory),
@@ -80,6 +92,16 @@ fn Processor.run(edit self, program: Program, edit memory: [Int]) {
 
   // The run only gives up when the clock has reached max_cycles.
   claim if fails OutOfCycles(_) or fails TimeUp(_) { @bus.is_out_of_cycles() }
+
+  // A thread's place is passed on unchanged. If the master is named, it has nothing left to do
+  // before max_cycles.
+  claim if fails OutOfCycles(stop) {
+    launch.run failed OutOfCycles(stop)
+  } else {
+    launch.run never failed OutOfCycles(_)
+  }
+
+  claim if fails TimeUp(_) { @master.due >= @bus.now or launch.run failed TimeUp(_) }
 
   // Memory only changes through the bus, and only an instruction can write to that.
   claim @bus.agrees_with(memory)
@@ -161,6 +183,15 @@ fn Processor.spawn(edit self, program: Program, edit memory: [Int]) {
   }
 
   claim if fails OutOfCycles(_) or fails TimeUp(_) { @bus.is_out_of_cycles() }
+  claim if fails OutOfCycles(stop) {
+    launch.run failed OutOfCycles(stop)
+  } else {
+    launch.run never failed OutOfCycles(_)
+  }
+
+  claim if fails TimeUp(_) {
+    launch.run failed TimeUp(_) and @master.position == old @master.position + 1
+  }
 
   // By the master's next instruction, every thread has ended and no store is still on its way.
   claim if succeeds {

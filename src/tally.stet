@@ -41,6 +41,11 @@ pub type Tally {
 
 pub spec fn Tally.times_ended(self, id: ThreadId) -> Int { @ended.count(run => run.id == id) }
 
+// Whether every thread that had ended by then is still counted.
+pub spec fn Tally.has_all_of(self, earlier: Tally) -> Bool {
+  every id: ThreadId { @times_ended(id) >= earlier.times_ended(id) }
+}
+
 pub fn Tally.new(machine: Machine) -> Tally {
   Tally {
     keeps_trace: machine.keeps_trace,
