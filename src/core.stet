@@ -212,60 +212,70 @@ inline fn Core.execute(edit self, code: [Instruction], edit memory: [Int], edit 
 
   now = bus.now
   instruction = code[@position]
+
+  // Each case reads just the registers that it needs, which is faster than reading both here.
   to = Int(instruction.to)
-  left = @registers[Int(instruction.left)]
-  right = @registers[Int(instruction.right)]
+  left = Int(instruction.left)
+  right = Int(instruction.right)
   var jumps = false, cycles = 1
   match instruction.opcode {
     :set => @registers[to] = instruction.constant
-    :add_constant => @registers[to] = left +% instruction.constant
-    :add => @registers[to] = left +% right
-    :subtract => @registers[to] = left -% right
-    :multiply => @registers[to] = left *% right
+    :add_constant => @registers[to] = @registers[left] +% instruction.constant
+    :add => @registers[to] = @registers[left] +% @registers[right]
+    :subtract => @registers[to] = @registers[left] -% @registers[right]
+    :multiply => @registers[to] = @registers[left] *% @registers[right]
     :divide => {
-      if right == 0 {
+      if @registers[right] == 0 {
         return if @due > now { :pause } else { :fault(:division_by_zero) }
       }
 
-      @registers[to] = if right == -1 { 0 -% left } else { left / right }
+      @registers[to] = if @registers[right] == -1 {
+        0 -% @registers[left]
+      } else {
+        @registers[left] / @registers[right]
+      }
     }
     :remainder => {
-      if right == 0 {
+      if @registers[right] == 0 {
         return if @due > now { :pause } else { :fault(:division_by_zero) }
       }
 
-      @registers[to] = if right == -1 { 0 } else { left % right }
+      @registers[to] = if @registers[right] == -1 {
+        0
+      } else {
+        @registers[left] % @registers[right]
+      }
     }
-    :bit_and => @registers[to] = left & right
-    :bit_or => @registers[to] = left | right
-    :bit_xor => @registers[to] = left ^ right
-    :shift_left => @registers[to] = left <<% (right & 63)
-    :shift_right => @registers[to] = left >> (right & 63)
+    :bit_and => @registers[to] = @registers[left] & @registers[right]
+    :bit_or => @registers[to] = @registers[left] | @registers[right]
+    :bit_xor => @registers[to] = @registers[left] ^ @registers[right]
+    :shift_left => @registers[to] = @registers[left] <<% (@registers[right] & 63)
+    :shift_right => @registers[to] = @registers[left] >> (@registers[right] & 63)
     :jump => jumps = true
-    :jump_if_equal => jumps = left == right
-    :jump_if_not_equal => jumps = left != right
-    :jump_if_less => jumps = left < right
-    :jump_if_at_least => jumps = left >= right
+    :jump_if_equal => jumps = @registers[left] == @registers[right]
+    :jump_if_not_equal => jumps = @registers[left] != @registers[right]
+    :jump_if_less => jumps = @registers[left] < @registers[right]
+    :jump_if_at_least => jumps = @registers[left] >= @registers[right]
     :load => {
       if @waits_for_stores(now) { return :pause }
-      address = left +% instruction.constant
+      address = @registers[left] +% instruction.constant
       @registers[to] = memory.get(address) else return :fault(:outside_memory(address))
       cycles = bus.machine.memory_cycles
     }
     :store => {
       if @due > now { return :pause }
-      address = left +% instruction.constant
+      address = @registers[left] +% instruction.constant
       if not 0 <= address < memory.size { return :fault(:outside_memory(address)) }
       if bus.is_full() { return :fault(:bus_full(bus.machine.max_pending_stores)) }
-      store = bus.send(address, right)
+      store = bus.send(address, @registers[right])
       @stores_land_at = max(@stores_land_at, store.lands_at)
       @sent = proof_only(@sent + [store])
     }
     :fetch_add => {
       if @waits_for_stores(now) { return :pause }
-      address = left +% instruction.constant
+      address = @registers[left] +% instruction.constant
       before = memory.get(address) else return :fault(:outside_memory(address))
-      bus.write(address, before +% right, edit memory)
+      bus.write(address, before +% @registers[right], edit memory)
       @registers[to] = before
       cycles = bus.machine.memory_cycles
     }
