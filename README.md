@@ -64,7 +64,7 @@ and `offset` are plain numbers, and an offset can be left out.
 |-|-|-|
 | `units` | 4 | The units that run threads |
 | `memory_cycles` | 1 | How long `load`, `fetch_add` and `add_thread` take, and how long a store takes to land |
-| `max_cycles` | 2^60 | A longer run fails. Set it if a program might loop forever |
+| `max_cycles` | 1,000,000,000 | A longer run fails, so an endless program stops. It can be as high as 2^60 |
 | `keeps_trace` | false | Whether the report's `trace` lists each thread's unit, start, end and work |
 | `max_traced_threads` | 4,000,000 | With a trace, asking for more threads in one run is a fault. Each takes 48 bytes |
 | `max_pending_stores` | 4,000,000 | A `store` is a fault if this many are on their way already. Each takes 24 bytes |

@@ -5,6 +5,17 @@ import ./helpers { launching, run_alone }
 
 const half_a_gigabyte = tasks.Limits { memory: 512 << 20 }
 
+test "the default machine is the one in README.md" {
+  expect Machine {} == Machine {
+    units: 4,
+    memory_cycles: 1,
+    max_cycles: 1_000_000_000,
+    keeps_trace: false,
+    max_traced_threads: 4_000_000,
+    max_pending_stores: 4_000_000,
+  }
+}
+
 test "a traced launch with a wild count is a fault, and not a crash" {
   program = Program.new(launching(1 << 40, Code.new()))
   machine = Machine { keeps_trace: true }
