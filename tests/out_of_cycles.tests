@@ -94,3 +94,11 @@ test "a core that's far ahead of the clock is stopped at the limit" {
   expect place(spawning(1, block), Machine { memory_cycles: 1000, max_cycles: 1002 + sets_done })
     == "thread 0 of launch 0 was at instruction {first_set + sets_done}"
 }
+
+test "a run can still be allowed far more cycles than the default" {
+  var master = Code.new()
+  master.load(:r3, :r0)
+  slow = Machine { memory_cycles: (1 << 60) - 1 }
+  expect place(master, slow) == "the master was at instruction 1"
+  expect place(master, Machine { ..slow, max_cycles: 1 << 60 }) == "ended"
+}
