@@ -38,6 +38,26 @@ test "storing forever to a very slow memory is a fault, and not a crash" {
   }) fails Fault { thread: none, position: 0, .. }
 }
 
+test "the default limits are met at 4,000,000, and the message says so" {
+  var traced = Code.new(), storing = Code.new()
+  traced.set(:r2, 4_000_001)
+  traced.spawn(:r1, :r2, Code.new())
+  expect fault_message(traced, Machine { keeps_trace: true })
+    == "the master went past max_traced_threads, which is 4000000, at instruction 1 in cycle 1"
+
+  storing.label("again")
+  storing.store(:r0, :r0)
+  storing.jump("again")
+  expect fault_message(storing, Machine { memory_cycles: 1 << 40 })
+    == "the master went past max_pending_stores, which is 4000000, at instruction 0 in cycle 8000000"
+}
+
+fn fault_message(master: Code, machine: Machine) -> Text {
+  var memory = [0]
+  _ = spawn.run(Program.new(master), edit memory, machine) catch Fault(fault) { return "{fault}" }
+  "no fault"
+}
+
 test "a trace can fill up exactly, counting every launch and added thread" {
   // Each launch has two threads, and its thread 1 adds a third.
   var block = Code.new(), master = Code.new(), memory = [0, 0, 0]
