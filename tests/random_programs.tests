@@ -1,6 +1,6 @@
 // Runs random programs on the processor and on the model, and compares all that they report.
 import random { Rng }
-import spawn { Code, Fault, Machine, OutOfCycles, Program, Register }
+import spawn { Code, Fault, Machine, OutOfCycles, Program, Register, Report }
 import ./model { Condition, Model, Operator, Step }
 
 test "random programs run exactly as they do on the model" (seed: u32) {
@@ -137,8 +137,32 @@ fn compare(trial: Trial) -> Ending {
   most_work = model.trace.map(run => run.work).max()
   longest = model.trace.first_where(run => run.work == most_work)
   expect report.longest_thread == longest
+  expect_printed_in_place(report)
   if model.added_threads > 0 { :ended_with_added_threads } else { :ended }
 }
+
+// Each line of the printed report has the figures that README.md shows there, in that order.
+fn expect_printed_in_place(report: Report) {
+  var lines: List<List<Int>> = [
+    [report.cycles, report.master_cycles],
+    [report.work, report.master_work],
+    [report.threads, report.launches],
+    if report.longest_thread is some(run) { [run.work, run.id.number, run.id.launch] } else { [] },
+    [],
+    [],
+  ]
+
+  for index, unit in report.units {
+    lines.push([index, unit.threads, unit.work, unit.busy, unit.idle])
+  }
+
+  printed = "{report}".replace(",", "")
+  expect printed.lines()
+      .map(line => line.words().filter_map(word => word.trim_chars(brackets).to_int()))
+    == lines
+}
+
+const brackets = ascii_set("()")
 
 fn pick<T: Copy + Owned>(edit rng: Rng, choices: [T]) -> T { choices[rng.below(choices.size)] }
 

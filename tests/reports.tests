@@ -37,6 +37,24 @@ test "short threads fill one unit while a long one holds the other" {
     """
 }
 
+test "the printed report tells work from time, when they differ" {
+  var block = Code.new(), master = Code.new(), memory = [0]
+  block.load(:r3, :r0)
+  master.load(:r3, :r0)
+  master.set(:r2, 1)
+  master.spawn(:r1, :r2, block)
+  report = spawn.run(Program.new(master), edit memory, Machine { units: 1, memory_cycles: 10 })
+  expect "{report}" == """
+    time            24 cycles (13 in the master)
+    work            6 instructions (4 in the master)
+    threads         1 in 1 launch
+    longest thread  2 instructions (thread 0 of launch 0)
+
+    unit  threads  work  busy  idle
+       0        1     2    11    13
+    """
+}
+
 test "a unit is busy while it waits for memory, and a spare one is always idle" {
   report = run_loops([0], Machine { units: 2, memory_cycles: 10 })
   expect report.units == [
