@@ -93,7 +93,7 @@ master if there was no such thread. Its `position` is that of the next instructi
 or master would have begun.
 
 ## What's proved, and what's tested
-These are proved for every program and machine. All but the last three are about runs that don't
+These are proved for every program and machine. All but the last five are about runs that don't
 fail.
 - **Exactly once.** Each `spawn` that's executed makes a launch. Each of its numbers runs to its end
   exactly once, and no other number runs. The numbers are those that `spawn` asked for, and one more
@@ -116,8 +116,14 @@ fail.
   number until the thread's `end` is done. Its busy and idle cycles add up to the run's.
 - **Faults are real.** A division by zero or a bad address in a `load`, `store` or `fetch_add` is
   never passed over. A `Fault` is only raised for a real mistake or at a limit, with its thread,
-  instruction and cycle, and it reaches the caller unchanged. `OutOfCycles` is only raised when the
-  clock has reached `max_cycles`.
+  instruction and cycle, and it reaches the caller unchanged.
+- **`OutOfCycles` has the true place.** It's only raised when the clock has reached `max_cycles`. No
+  instruction begins after that, and no running thread has one left that was due before. The thread
+  that it names hasn't ended, every lower one of its launch has, and the position is that thread's
+  next instruction. During a launch, it only names the master if every thread has ended.
+- **Refusals have the true place.** A `BuildError` names the master or one of its blocks, and that
+  code has that mistake at that position. That `Code` notes each label and jump at the right
+  position is only tested.
 - **No runaway growth.** The trace and the stores on their way never go past their limits.
 - **No crashes.** `Program.new` and `run` never panic, and `run` always ends, since the clock keeps
   moving and stops at `max_cycles`. The one exception is checked at run time: the report's totals
@@ -133,10 +139,12 @@ Where the proofs stop:
 
 The rest is only tested: which instruction each call of `Code` builds, what arithmetic and jumps
 do, where labels lead, which programs `Program.new` refuses, exactly how many cycles things take
-(and so `master_cycles`, and when `OutOfCycles` is due), the order of units and of the trace, and
-which of several faults is reported. Besides examples, random programs are compared with a plain
-cycle-by-cycle model. They use all 32 registers, hundreds of threads, and stores and loops that take
-over a thousand cycles, with and without a trace.
+(and so `master_cycles`, and when `OutOfCycles` is due), the order of units and of the trace,
+which of several faults or mistakes is reported, the default settings, and that each printed figure
+is in its place. Besides examples, random programs are compared with a plain cycle-by-cycle model.
+They use all 32 registers, hundreds of threads, and stores and loops that take over a thousand
+cycles, with and without a trace, and they're also cut short by `max_cycles` at every stage. Random
+code with mistakes is compared with a plain list of them.
 
 `stet add` still counts one panic, one guard and three loops, because it doesn't use the claims. The
 panic is the overflow above, and the claims rule out the others. Your own `stet prove` or release
