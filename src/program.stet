@@ -68,7 +68,11 @@ pub fn Program.new(master: Code) -> Program fails BuildError {
     }
   }
 
-  for block in master.blocks {
+  for index, block in master.blocks {
+    invariant every checked in master.blocks[..index] {
+      every each in checked.code.instructions { each.opcode is not :spawn }
+    }
+
     if block.code.instructions.find_where(each => each.opcode is :spawn) is some(position) {
       fail BuildError { mistake: :spawn_in_thread, spawn_position: block.spawn_position, position }
     }
@@ -95,6 +99,10 @@ fn assemble(code: Code, spawn_position: Int?) -> List<Instruction> fails BuildEr
       result[at]
         == if each.is_jump() { Instruction { ..each, constant: result[at].constant } } else { each }
     }
+  }
+
+  claim if succeeds and every each in code.instructions { each.opcode is not :spawn } {
+    is_block(result)
   }
 
   claim if fails BuildError(error) { error.spawn_position == spawn_position and error.is_in(code) }
