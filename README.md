@@ -154,3 +154,6 @@ bench/main.stet times it. On one core, a million five-instruction threads take a
 threads that mostly use registers run at about 500 million instructions a second. It's made for a
 few units. Each cycle in which one has something to do visits them all, so thousands of idle ones
 slow it down.
+
+Reaching the default `max_cycles` takes a few seconds if one thread is stuck, and about 45 if four
+units never stop starting empty threads. Lower it for a quicker answer.
