@@ -15,6 +15,14 @@ None.
    busy or idle.
 7. A mistake in a simulated program is reported with its place, and never crashes the program that
    imported the package.
+8. No race is missed or made up. A word counts for a launch exactly when two of its accesses race,
+   and the two that are named really happened and really race.
+9. A program with no `fetch_add` or `add_thread`, and no races on one machine, leaves the same memory
+   on every machine where it succeeds.
+10. Looking for races changes no figure, register or word of memory. With `finds_races` off, a run
+    pays nothing for it.
+11. The memory for finding races may grow with the words, the threads and the code, but not with the
+    number of accesses.
 
 ## Other rules that a user would notice
 - A unit is idle while the master runs. The report gives the master's share of the cycles too, so
@@ -29,7 +37,8 @@ None.
 - A count of zero launches nothing. A negative count is a fault, and so is adding a thread when the
   launch already has 2^63 - 1.
 - `max_traced_threads` counts the threads of every launch, as they're asked for. So the fault is at
-  the `spawn` or `add_thread` that asks for too many, before any of those runs.
+  the `spawn` or `add_thread` that asks for too many, before any of those runs. It applies with
+  `finds_races` just as it does with a trace.
 - Addresses wrap around as other sums do, before they're checked against memory's size.
 - `OutOfCycles` gives the place after exactly `max_cycles` cycles. A launch is current from the cycle
   after its `spawn`. A `load` that's waiting for memory has begun, so the place is the instruction
@@ -39,3 +48,7 @@ None.
 - Of several mistakes in a program's code, `Program.new` reports a `spawn` in a block, then an
   `add_thread` in the master, then the master's labels, and then each block's in turn. In one code, a
   repeated label comes before a missing one. Of two that are alike, it reports the first.
+- An access that waits for its thread's earlier stores begins when that wait is over, and a race
+  gives that cycle.
+- Whether two writes race depends only on the values that they write, and not on what the word held.
+  A `fetch_add` of zero is still a `fetch_add`, and races with a `load`.
