@@ -252,9 +252,10 @@ spec fn surplus(
   tally.times_ended(id) + running - Int(0 <= id.number < counter.next)
 }
 
-// A trace has room for the running threads, and for every number that the counter could still deal.
+// The limit leaves room for the running threads, and every number that the counter could still
+// deal.
 spec fn has_room(counter: Counter, units: [Unit], tally: Tally) -> Bool {
-  not tally.keeps_trace
+  not tally.limits_threads
     or tally.room() == units.count(unit => unit.has_thread()) + counter.limit - counter.next
 }
 
@@ -508,7 +509,7 @@ spec fn Unit.mistake(
 ) -> Cause? {
   if instruction.opcode is not :add_thread { return @core.mistake(instruction, words, bus) }
   if counter.end == counter.limit {
-    return if tally.keeps_trace { :trace_full(tally.max_traced_threads) } else { :counter_full }
+    return if tally.limits_threads { :trace_full(tally.max_traced_threads) } else { :counter_full }
   }
 
   address = @core.registers[Int(instruction.left)] +% instruction.constant +% counter.end

@@ -16,6 +16,8 @@ pub data Machine {
   max_cycles: Cycles = 1_000_000_000,
   // Whether the report lists every thread, which takes memory for each.
   keeps_trace: Bool = false,
+  // Whether the report lists the run's races. As with a trace, max_traced_threads then applies.
+  finds_races: Bool = false,
   // These two keep a runaway program from using up its importer's memory. Going past either is a
   // fault. The defaults allow a few hundred megabytes.
   max_traced_threads: Size = 4_000_000,

@@ -14,7 +14,10 @@ pub data UnitTotals {
 
 pub type Tally {
   pub readonly keeps_trace: Bool,
+  // Whether max_traced_threads applies, and how many threads have ended and count toward it.
+  pub readonly limits_threads: Bool,
   pub readonly max_traced_threads: Size,
+  counted: Int = 0,
   pub readonly units: List<UnitTotals>,
   pub readonly longest: ThreadRun? = none,
   pub readonly trace: List<ThreadRun> = [],
@@ -24,7 +27,8 @@ pub type Tally {
   pub readonly executed: ProofOnly<List<Instruction>> = proof_only([]),
 }
   claim if @keeps_trace { @trace == @ended } else { @trace.is_empty() }
-  claim @trace.size <= @max_traced_threads
+  claim if @limits_threads { @counted == @ended.size <= @max_traced_threads }
+  claim @trace.size <= @max_traced_threads and (@limits_threads or not @keeps_trace)
   // The totals are those of the threads that have ended.
   claim is_longest(@longest, @ended) and never_overlap(@ended)
   claim every run in @ended {
@@ -49,6 +53,7 @@ pub spec fn Tally.has_all_of(self, earlier: Tally) -> Bool {
 pub fn Tally.new(machine: Machine) -> Tally {
   Tally {
     keeps_trace: machine.keeps_trace,
+    limits_threads: machine.keeps_trace or machine.finds_races,
     max_traced_threads: machine.max_traced_threads,
     units: List.filled(machine.units, UnitTotals {}),
   }
@@ -56,14 +61,14 @@ pub fn Tally.new(machine: Machine) -> Tally {
 
 // The most threads that the next launch may have.
 pub fn Tally.room(self) -> Int {
-  claim result == if @keeps_trace { @max_traced_threads - @ended.size } else { Int.max_value() }
+  claim result == if @limits_threads { @max_traced_threads - @ended.size } else { Int.max_value() }
 
-  if @keeps_trace { @max_traced_threads - @trace.size } else { Int.max_value() }
+  if @limits_threads { @max_traced_threads - @counted } else { Int.max_value() }
 }
 
 // What's wrong with asking for more threads than there's room for.
 pub fn Tally.lack_of_room(self) -> Cause {
-  if @keeps_trace { :trace_full(@max_traced_threads) } else { :counter_full }
+  if @limits_threads { :trace_full(@max_traced_threads) } else { :counter_full }
 }
 
 // Cores run ahead of the clock, so threads aren't recorded in any particular order.
@@ -90,7 +95,10 @@ pub fn Tally.record(edit self, run: ThreadRun, executed: ProofOnly<List<Instruct
   totals.work += run.work
   totals.busy += run.end - run.start
   if @longest is not some(longest) or outranks(run, longest) { @longest = run }
-  if @keeps_trace { @trace.push(run) }
+  if @limits_threads {
+    @counted += 1
+    if @keeps_trace { @trace.push(run) }
+  }
 }
 
 fn outranks(run: ThreadRun, other: ThreadRun) -> Bool {

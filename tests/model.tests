@@ -55,7 +55,7 @@ type State {
 fn State.ask_for_threads(edit self, count: Int) fails Cause {
   @threads += count
   limit = @machine.max_traced_threads
-  if @machine.keeps_trace and @threads > limit { fail :trace_full(limit) }
+  if (@machine.keeps_trace or @machine.finds_races) and @threads > limit { fail :trace_full(limit) }
 }
 
 pub fn Model.run(edit self, steps: [Step], machine: Machine) {

@@ -73,6 +73,7 @@ fn random_machine(edit rng: Rng, scale: Scale) -> Machine {
     memory_cycles,
     max_cycles,
     keeps_trace: rng.below(2) == 0,
+    finds_races: rng.below(2) == 0,
   }
 
   if scale is not :cramped { return machine }

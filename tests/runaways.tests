@@ -11,6 +11,7 @@ test "the default machine is the one in README.md" {
     memory_cycles: 1,
     max_cycles: 1_000_000_000,
     keeps_trace: false,
+    finds_races: false,
     max_traced_threads: 4_000_000,
     max_pending_stores: 4_000_000,
   }
@@ -90,6 +91,13 @@ test "a trace can fill up exactly, counting every launch and added thread" {
 
 fn tracing(max_traced_threads: Size) -> Machine {
   Machine { keeps_trace: true, max_traced_threads }
+}
+
+test "looking for races limits the threads, as a trace does" {
+  machine = Machine { finds_races: true, max_traced_threads: 3 }
+  expect run_alone(Program.new(launching(3, Code.new())), machine).trace.is_empty()
+  expect fault_message(launching(4, Code.new()), machine)
+    == "the master went past max_traced_threads, which is 3, at instruction 1 in cycle 1"
 }
 
 test "only the stores that haven't landed count toward their limit" {
