@@ -10,6 +10,7 @@ import ./src/instructions
 import ./src/machine as machines
 import ./src/master
 import ./src/program as programs
+import ./src/races
 import ./src/report
 
 pub type Register = instructions.Register
@@ -23,6 +24,10 @@ pub type UnitCount = machines.UnitCount
 pub type Report = report.Report
 pub type UnitReport = report.UnitReport
 pub type ThreadRun = report.ThreadRun
+pub type RaceGroup = races.RaceGroup
+pub type Race = races.Race
+pub type Access = races.Access
+pub type AccessKind = races.AccessKind
 pub type ThreadId = faults.ThreadId
 pub type Fault = faults.Fault
 pub type Cause = faults.Cause

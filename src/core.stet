@@ -292,6 +292,9 @@ inline fn Core.execute(edit self, code: [Instruction], edit memory: [Int], edit 
   none
 }
 
+// Whether a store of its own won't have landed by the cycle in which it's due.
+pub fn Core.has_pending_store(self) -> Bool { @stores_land_at > @due }
+
 // Holds the next instruction back until the core's own stores have landed. Returns whether that
 // instruction is then due later than now.
 pub fn Core.waits_for_stores(edit self, now: Int) -> Bool {

@@ -6,8 +6,10 @@ import ./bus { Bus, TimeUp }
 import ./core { Core }
 import ./counter { Counter }
 import ./faults { Cause, Fault, OutOfCycles, ThreadId }
+import ./finder { RaceFinder }
 import ./instructions { Instruction, Register, Registers, add_threads_in, is_block }
 import ./machine { clock_range }
+import ./races { Access, access_kind }
 import ./report { ThreadRun }
 import ./tally { Tally }
 
@@ -108,6 +110,7 @@ pub fn run(
   edit memory: [Int],
   edit bus: Bus,
   edit tally: Tally,
+  edit finder: RaceFinder?,
 ) {
   proved require units.size > 0 and is_block(broadcast.block)
   proved require counter.next == 0
@@ -192,8 +195,15 @@ pub fn run(
       fail OutOfCycles { max_cycles: bus.machine.max_cycles, thread, position }
     }
 
-    next =
-      run_cycle(broadcast, edit counter, edit units, edit memory, edit bus, edit tally) else break
+    next = run_cycle(
+      broadcast,
+      edit counter,
+      edit units,
+      edit memory,
+      edit bus,
+      edit tally,
+      edit finder,
+    ) else break
   }
 
   bus.drain(edit memory)
@@ -277,6 +287,7 @@ fn run_cycle(
   edit memory: [Int],
   edit bus: Bus,
   edit tally: Tally,
+  edit finder: RaceFinder?,
 ) -> Int? {
   proved require units.size > 0 and is_block(broadcast.block)
   proved require every unit in units { unit.follows(broadcast) and not unit.is_overdue(bus.now) }
@@ -361,6 +372,7 @@ fn run_cycle(
         unit.start(number, broadcast, now)
       }
 
+      if edit finder is some(watching) { unit.announce_access(broadcast, counter, edit watching) }
       unit.take_turn(broadcast, edit counter, edit memory, edit bus, edit tally)
     }
 
@@ -369,6 +381,23 @@ fn run_cycle(
   }
 
   if counter.release_added() { now + 1 } else if any_busy { next_due } else { none }
+}
+
+// Tells the finder of the access that this turn will make, if any. Only a turn's first instruction
+// can use memory, since the core is ahead of the clock after that. If the access is a fault, the
+// run fails and nobody reads the races.
+fn Unit.announce_access(self, broadcast: Broadcast, counter: Counter, edit finder: RaceFinder) {
+  proved require @has_thread() and @follows(broadcast)
+
+  instruction = broadcast.block[@core.position]
+  kind = access_kind(instruction.opcode) else return
+  if kind is not :store and @core.has_pending_store() { return }
+
+  thread = @thread else never
+  address = @core.registers[Int(instruction.left)] +% instruction.constant
+  word = if kind is :add_thread { address +% counter.end } else { address }
+  access = Access { thread, kind, position: @core.position, cycle: @core.due }
+  finder.record(word, access, @core.registers[Int(instruction.right)])
 }
 
 fn Unit.take_turn(

@@ -3,10 +3,12 @@ import ./bus { Bus, TimeUp }
 import ./core { Core }
 import ./counter { Counter }
 import ./faults { Cause, Fault, OutOfCycles, ThreadId }
+import ./finder { RaceFinder }
 import ./instructions { spawns_in }
 import ./launch { Broadcast, Unit, are_tallied }
 import ./machine { Machine, clock_range }
 import ./program { Program }
+import ./races { Race, RaceGroup }
 import ./report { Report, UnitReport }
 import ./tally { Tally }
 
@@ -17,8 +19,13 @@ type Processor {
   tally: Tally,
   launches: Int = 0,
   launch_cycles: Int = 0,
+  // In the order in which their first races were found.
+  race_groups: Map<GroupKey, RaceGroup> = Map(),
 }
   claim @units.size > 0
+
+// The positions of a spawn, and of the lower and the higher of two instructions in its block.
+type GroupKey = (Int, Int, Int)
 
 // What holds whenever the master is running.
 spec fn Processor.is_between_launches(self) -> Bool {
@@ -160,7 +167,7 @@ fn Processor.spawn(edit self, program: Program, edit memory: [Int]) {
   claim if succeeds { @launches == old @launches + 1 }
 
   // The launch gets the master's registers, and the block and count that the instruction names.
-  claim before launch.run(sent, numbers, _, _, _, _) {
+  claim before launch.run(sent, numbers, _, _, _, _, _) {
     asked = program.master[old @master.position]
     sent.registers == old @master.registers
       and sent.number_register == asked.to
@@ -170,7 +177,7 @@ fn Processor.spawn(edit self, program: Program, edit memory: [Int]) {
   }
 
   // No unit is kept idle at the start: the launch gets the clock in the spawn's own cycle.
-  claim before launch.run(_, _, _, _, clock, _) { clock.now == old @master.due }
+  claim before launch.run(_, _, _, _, clock, _, _) { clock.now == old @master.due }
 
   claim if fails Fault(fault) and fault.thread is none {
     @reports_mistake(fault, program, memory.size)
@@ -208,7 +215,8 @@ fn Processor.spawn(edit self, program: Program, edit memory: [Int]) {
     }
   }
 
-  instruction = program.master[@master.position]
+  position = @master.position
+  instruction = program.master[position]
   count = @master.registers[Int(instruction.left)]
   if count < 0 { fail @fault(:negative_count(count)) }
   if count > @tally.room() { fail @fault(@tally.lack_of_room()) }
@@ -222,10 +230,22 @@ fn Processor.spawn(edit self, program: Program, edit memory: [Int]) {
 
   @master.step(program.master, 1)
   var counter = Counter.new(count, @tally.room())
-  launch.run(broadcast, edit counter, edit @units, edit memory, edit @bus, edit @tally)
+  var finder = if @bus.machine.finds_races { some(RaceFinder.new(@launches, count)) } else { none }
+  launch.run(broadcast, edit counter, edit @units, edit memory, edit @bus, edit @tally, edit finder)
+  if finder is some(finished) {
+    for race in finished.races { add_to_group(race, position, edit @race_groups) }
+  }
+
   @launches += 1
   @launch_cycles += @bus.now - @master.due
   @master.wait_until(@bus.now)
+}
+
+fn add_to_group(race: Race, spawn_position: Int, edit groups: Map<GroupKey, RaceGroup>) {
+  (a, b) = (race.earlier.position, race.later.position)
+  key = (spawn_position, min(a, b), max(a, b))
+  edit group = groups.get_or_insert(key, RaceGroup { spawn_position, count: 0, first: race })
+  group.count = total([group.count, 1])
 }
 
 // Whether the master is at the fault's place, and the instruction there has that cause to fail.
@@ -275,6 +295,7 @@ fn Processor.report(self) -> Report {
     longest_thread: @tally.longest,
     units,
     trace: @tally.trace.sorted_by(run => run.id),
+    races: if @bus.machine.finds_races { some(@race_groups.values()) } else { none },
     registers: @master.registers,
   }
 }

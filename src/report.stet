@@ -2,6 +2,7 @@
 import unicode
 import ./faults { ThreadId }
 import ./instructions { Register, Registers }
+import ./races { RaceGroup }
 
 // One thread's life. It held its unit from cycle start up to, but not including, cycle end.
 pub data ThreadRun { id: ThreadId, unit: Int, start: Int, end: Int, work: Int }
@@ -26,6 +27,9 @@ pub type Report {
   pub units: List<UnitReport>,
   // Every thread, in the order that they started. It's empty unless the machine has keeps_trace.
   pub trace: List<ThreadRun>,
+  // The groups of races, in the order in which their first races were found. It's empty if the run
+  // had no races, and none if the machine doesn't have finds_races.
+  pub races: List<RaceGroup>?,
   internal registers: Registers,
 }
 

@@ -1,6 +1,10 @@
 // A slow, plain processor, written from the rules and sharing no code with the real one. It visits
 // every unit in every cycle, and never runs ahead.
-import spawn { Cause, Fault, Machine, OutOfCycles, Register, ThreadId, ThreadRun, UnitReport }
+import spawn {
+  Access, AccessKind, Cause, Fault, Machine, OutOfCycles, RaceGroup, Register, ThreadId, ThreadRun,
+  UnitReport,
+}
+import ./plain_races { Event, add_to_groups, plain_races }
 
 pub type Operator = plus | minus | times | over | modulo | both | either | differ | up | down
 pub type Condition = always | equal | not_equal | less | at_least
@@ -42,6 +46,21 @@ pub data Model {
   launches: Int = 0,
   added_threads: Int = 0,
   registers: List<Int> = [],
+  logs: List<LaunchLog> = [],
+}
+
+// Every access that a launch's threads made.
+pub data LaunchLog { spawn_position: Int, events: List<Event> = [] }
+
+pub fn Model.race_groups(self) -> List<RaceGroup> {
+  var groups = List<RaceGroup>()
+  for launch, log in @logs {
+    for race in plain_races(launch, log.events) {
+      add_to_groups(race, log.spawn_position, edit groups)
+    }
+  }
+
+  groups
 }
 
 type State {
@@ -153,6 +172,7 @@ fn Model.tick(edit self, edit context: Context, steps: [Step], edit state: State
 }
 
 fn Model.execute(edit self, edit context: Context, step: Step, edit state: State) fails Cause {
+  position = context.position - 1
   edit r = context.registers
   match step {
     :set(to, value) => r[Int(to)] = value
@@ -161,11 +181,16 @@ fn Model.execute(edit self, edit context: Context, step: Step, edit state: State
     :jump(condition, a, b, to) => if holds(condition, r[Int(a)], r[Int(b)]) {
       context.position = to
     }
-    :load(to, base, offset) => r[Int(to)] = @memory[@address(r[Int(base)], offset)]
+    :load(to, base, offset) => {
+      at = @address(r[Int(base)], offset)
+      @log(context.id, position, :load, at)
+      r[Int(to)] = @memory[at]
+    }
     :store(from, base, offset) => {
       address = @address(r[Int(base)], offset)
       limit = state.machine.max_pending_stores
       if state.flights.size == limit { fail :bus_full(limit) }
+      @log(context.id, position, :store, address, r[Int(from)])
       state.flights.push(Flight {
         sender: context.id,
         address,
@@ -175,12 +200,14 @@ fn Model.execute(edit self, edit context: Context, step: Step, edit state: State
     }
     :fetch_add(to, amount, base, offset) => {
       at = @address(r[Int(base)], offset)
+      @log(context.id, position, :fetch_add, at)
       (r[Int(to)], @memory[at]) = (@memory[at], compute(:plus, @memory[at], r[Int(amount)]))
     }
     :add_thread(item, queue, offset) => {
       state.ask_for_threads(1)
       edit launch = state.launch else panic("only threads add threads")
       at = @address(r[Int(queue)], offset + launch.size)
+      @log(context.id, position, :add_thread, at, r[Int(item)], launch.size)
       @memory[at] = r[Int(item)]
       launch.unclaimed.push(launch.size)
       launch.size += 1
@@ -192,9 +219,24 @@ fn Model.execute(edit self, edit context: Context, step: Step, edit state: State
       state.ask_for_threads(size)
       state.launch = Launch { block, number, unclaimed: List.filled_by(size, n => n), size }
       @launches += 1
+      @logs.push(LaunchLog { spawn_position: position })
     }
     :end => context.has_ended = true
   }
+}
+
+fn Model.log(
+  edit self,
+  id: ThreadId?,
+  position: Int,
+  kind: AccessKind,
+  word: Int,
+  value: Int = 0,
+  child: Int? = none,
+) {
+  thread = id else return
+  access = Access { thread: thread.number, kind, position, cycle: @cycles }
+  @logs[thread.launch].events.push(Event { word, access, value, child })
 }
 
 fn Model.address(self, base: Int, offset: Int) -> Int fails Cause {

@@ -1,5 +1,5 @@
 // Finds a launch's races from the rules alone, by keeping every access and comparing every pair.
-import ../src/races { Access, Race }
+import spawn { Access, Race, RaceGroup }
 
 // The value is what a store or an add_thread wrote, and the child is the thread that it added.
 pub data Event { word: Int, access: Access, value: Int = 0, child: Int? = none }
@@ -20,6 +20,20 @@ pub fn plain_races(launch: Int, events: [Event]) -> List<Race> {
 
   races
 }
+
+// Counts a race in the group of its spawn and its two instructions, or starts that group.
+pub fn add_to_groups(race: Race, spawn_position: Int, edit groups: List<RaceGroup>) {
+  for edit group in groups {
+    if group.spawn_position == spawn_position and positions(group.first) == positions(race) {
+      group.count += 1
+      return
+    }
+  }
+
+  groups.push(RaceGroup { spawn_position, count: 1, first: race })
+}
+
+fn positions(race: Race) -> Set<Int> { Set.of([race.earlier.position, race.later.position]) }
 
 fn do_race(a: Event, b: Event, births: Map<Int, Access>) -> Bool {
   if a.word != b.word or a.access.thread == b.access.thread { return false }

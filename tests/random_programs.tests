@@ -130,6 +130,7 @@ fn compare(trial: Trial) -> Ending {
   expect memory == model.memory
   expect Register.all.map(register => report.register(register)) == model.registers
   expect if machine.keeps_trace { report.trace == model.trace } else { report.trace.is_empty() }
+  expect report.races == if machine.finds_races { some(model.race_groups()) } else { none }
   expect report.units == model.units
   expect report.cycles == model.cycles and report.master_cycles == model.master_cycles
   expect report.launches == model.launches and report.threads == model.trace.size
