@@ -15,6 +15,12 @@ pub table access_kind(opcode: Opcode) -> AccessKind? {
 // and the cycle is the one in which the instruction began.
 pub data Access { thread: Int, kind: AccessKind, position: Int, cycle: Int }
 
+Access is Shown {
+  fn text(self) -> Text {
+    "thread {@thread}: {@kind.name} at instruction {@position} in cycle {@cycle}"
+  }
+}
+
 // The first access to a word, in one launch, that races with an earlier one, and the latest of the
 // earlier ones that it races with.
 pub data Race { launch: Int, word: Int, earlier: Access, later: Access }
@@ -22,3 +28,11 @@ pub data Race { launch: Int, word: Int, earlier: Access, later: Access }
 // The races of one spawn instruction, over all its launches, between the same two instructions of
 // its block, in either order.
 pub data RaceGroup { spawn_position: Int, count: Int, first: Race }
+
+RaceGroup is Shown {
+  fn text(self) -> Text {
+    races = "{@count.with_noun("race")} in the block that instruction {@spawn_position} spawns"
+    place = "word {@first.word} in launch {@first.launch}"
+    "{races}, first on {place}:\n  {@first.earlier}\n  {@first.later}"
+  }
+}

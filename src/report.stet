@@ -95,6 +95,14 @@ Report is Shown {
     }
 
     table_of_units = unicode.format_table(rows, [:right, :right, :right, :right, :right])
-    "{unicode.format_table(totals, [])}\n{table_of_units.trim_end()}"
+    figures = "{unicode.format_table(totals, [])}\n{table_of_units.trim_end()}"
+    groups = @races else return figures
+    findings = if groups.is_empty() {
+      "no races"
+    } else {
+      groups.map(group => "{group}").join("\n")
+    }
+
+    "{figures}\n\n{findings}"
   }
 }

@@ -158,13 +158,24 @@ fn expect_printed_in_place(report: Report) {
     lines.push([index, unit.threads, unit.work, unit.busy, unit.idle])
   }
 
+  if report.races is some(groups) {
+    lines.push([])
+    if groups.is_empty() { lines.push([]) }
+    for group in groups {
+      lines.push([group.count, group.spawn_position, group.first.word, group.first.launch])
+      for access in [group.first.earlier, group.first.later] {
+        lines.push([access.thread, access.position, access.cycle])
+      }
+    }
+  }
+
   printed = "{report}".replace(",", "")
   expect printed.lines()
-      .map(line => line.words().filter_map(word => word.trim_chars(brackets).to_int()))
+      .map(line => line.words().filter_map(word => word.trim_chars(punctuation).to_int()))
     == lines
 }
 
-const brackets = ascii_set("()")
+const punctuation = ascii_set("():")
 
 fn pick<T: Copy + Owned>(edit rng: Rng, choices: [T]) -> T { choices[rng.below(choices.size)] }
 

@@ -1,0 +1,196 @@
+import spawn { Access, Code, Fault, Machine, Program, Race, RaceGroup, Report }
+
+const checking = Machine { finds_races: true }
+const one_unit = Machine { finds_races: true, units: 1 }
+
+// A master that sets r2, and then spawns that many threads of each block, numbered in r1.
+fn spawning(count: Int, blocks: [Code]) -> Program {
+  var master = Code.new()
+  master.set(:r2, count)
+  for block in blocks { master.spawn(:r1, :r2, block) }
+  Program.new(master)
+}
+
+// Thread n copies word n + from to word n + to.
+fn copying(from: Int, to: Int) -> Code {
+  var block = Code.new()
+  block.load(:r4, :r1, from)
+  block.store(:r4, :r1, to)
+  block
+}
+
+// What's printed after the totals and the units.
+fn findings(report: Report) -> Text { "{report}".split_text("\n\n").list()[2..].join("\n\n") }
+
+test "a shift in place goes wrong on one unit, and the report says why" {
+  var memory = [1, 2, 3, 4, 5]
+  report = spawn.run(spawning(4, [copying(0, 1)]), edit memory, one_unit)
+  expect memory == [1, 1, 1, 1, 1] and report.trace.is_empty()
+  expect "{report}" == """
+    time            15 cycles (3 in the master)
+    work            15 instructions (3 in the master)
+    threads         4 in 1 launch
+    longest thread  3 instructions (thread 0 of launch 0)
+
+    unit  threads  work  busy  idle
+       0        4    12    12     3
+
+    3 races in the block that instruction 1 spawns, first on word 1 in launch 0:
+      thread 0: store at instruction 1 in cycle 3
+      thread 1: load at instruction 0 in cycle 5
+    """
+}
+
+test "it has races even where it's lucky, with or without a trace" {
+  var memory = [1, 2, 3, 4, 5]
+  machine = Machine { ..checking, units: each(2, 4), keeps_trace: each(false, true) }
+  report = spawn.run(spawning(4, [copying(0, 1)]), edit memory, machine)
+  if machine.units == 4 { expect memory == [1, 1, 2, 3, 4] }
+  expect findings(report) == """
+    3 races in the block that instruction 1 spawns, first on word 1 in launch 0:
+      thread 1: load at instruction 0 in cycle 2
+      thread 0: store at instruction 1 in cycle 3
+    """
+}
+
+test "its four threads are too many if max_traced_threads is 3" {
+  var memory = [1, 2, 3, 4, 5]
+  machine = Machine { ..checking, max_traced_threads: 3 }
+  expect spawn.run(spawning(4, [copying(0, 1)]), edit memory, machine) fails Fault {
+    cause: :trace_full(3),
+    thread: none,
+    position: 1,
+    cycle: 1,
+  }
+}
+
+test "an importer reads races as values, and can tell none found from none looked for" {
+  var memory = [1, 2, 3, 4, 5]
+  first = Race {
+    launch: 0,
+    word: 1,
+    earlier: Access { thread: 1, kind: :load, position: 0, cycle: 2 },
+    later: Access { thread: 0, kind: :store, position: 1, cycle: 3 },
+  }
+
+  racy = spawning(4, [copying(0, 1)])
+  expect spawn.run(racy, edit memory, checking).races is some([group])
+    and group == RaceGroup { spawn_position: 1, count: 3, first }
+  expect spawn.run(spawning(4, [copying(0, 0)]), edit memory, checking).races is some([])
+  expect spawn.run(racy, edit memory).races is none
+}
+
+test "each spawn instruction has groups of its own" {
+  var memory = [1, 2, 3, 4, 5]
+  report = spawn.run(spawning(4, [copying(0, 1), copying(0, 1)]), edit memory, checking)
+  expect findings(report) == """
+    3 races in the block that instruction 1 spawns, first on word 1 in launch 0:
+      thread 1: load at instruction 0 in cycle 2
+      thread 0: store at instruction 1 in cycle 3
+    3 races in the block that instruction 2 spawns, first on word 1 in launch 1:
+      thread 1: load at instruction 0 in cycle 6
+      thread 0: store at instruction 1 in cycle 7
+    """
+}
+
+test "threads of different launches don't race" {
+  var memory = [1, 2, 3, 4, 5, 0, 0, 0, 0]
+  report = spawn.run(spawning(4, [copying(0, 5), copying(5, 1)]), edit memory, checking)
+  expect memory == [1, 1, 2, 3, 4, 1, 2, 3, 4] and findings(report) == "no races"
+}
+
+test "loads don't race with each other, nor do equal stores, nor do fetch_adds" {
+  var block = Code.new(), memory = [0]
+  match each(0..3) {
+    0 => block.load(:r4, :r0)
+    1 => block.store(:r2, :r0)
+    else => block.fetch_add(:r4, :r2, :r0)
+  }
+
+  expect findings(spawn.run(spawning(3, [block]), edit memory, checking)) == "no races"
+}
+
+test "a load races with the latest fetch_add of another thread" {
+  var block = Code.new(), memory = [0]
+  block.fetch_add(:r4, :r2, :r0)
+  block.load(:r4, :r0)
+  expect findings(spawn.run(spawning(3, [block]), edit memory, checking)) == """
+    1 race in the block that instruction 1 spawns, first on word 0 in launch 0:
+      thread 2: fetch_add at instruction 0 in cycle 2
+      thread 0: load at instruction 1 in cycle 3
+    """
+}
+
+// A chain of three threads, each of which adds one to word 0.
+fn counting_chain(stores_first: Bool) -> Program {
+  var block = Code.new(), master = Code.new()
+  block.load(:r4, :r0)
+  block.add_constant(:r4, :r4, 1)
+  if stores_first { block.store(:r4, :r0) }
+  block.jump_if_at_least(:r1, :r3, "e")
+  block.add_thread(:r4, :r0, 1)
+  block.label("e")
+  if not stores_first { block.store(:r4, :r0) }
+  master.set(:r2, 1)
+  master.set(:r3, 2)
+  master.spawn(:r1, :r2, block)
+  Program.new(master)
+}
+
+test "what a thread does before an add_thread comes before the added threads" {
+  var memory = [0, 0, 0, 0]
+  report = spawn.run(counting_chain(stores_first: true), edit memory, one_unit)
+  expect memory == [3, 0, 1, 2] and findings(report) == "no races"
+}
+
+test "what it does afterward doesn't" {
+  var memory = [0, 0, 0, 0]
+  report = spawn.run(counting_chain(stores_first: false), edit memory, one_unit)
+  expect memory == [3, 0, 1, 2]
+  expect findings(report) == """
+    1 race in the block that instruction 2 spawns, first on word 0 in launch 0:
+      thread 0: store at instruction 4 in cycle 7
+      thread 1: load at instruction 0 in cycle 9
+    """
+}
+
+test "stores between two add_threads race with just the first child" {
+  var block = Code.new(), memory = [0, 0, 0, 0, 0, 0]
+  block.jump_if_not_equal(:r1, :r0, "child")
+  block.add_thread(:r0, :r0, 3)
+  block.store(:r2, :r0, 1)
+  block.store(:r2, :r0, 2)
+  block.add_thread(:r0, :r0, 3)
+  block.end()
+  block.label("child")
+  block.load(:r4, :r1)
+  report = spawn.run(spawning(1, [block]), edit memory, Machine { ..one_unit, memory_cycles: 10 })
+  expect findings(report) == """
+    1 race in the block that instruction 1 spawns, first on word 1 in launch 0:
+      thread 0: store at instruction 2 in cycle 13
+      thread 1: load at instruction 6 in cycle 36
+    """
+}
+
+test "an add_thread's item races with a thread that it didn't add" {
+  var block = Code.new(), memory = [0, 0, 0]
+  block.jump_if_not_equal(:r1, :r0, "others")
+  block.add_thread(:r2, :r0)
+  block.label("others")
+  block.load(:r4, :r2)
+  expect findings(spawn.run(spawning(2, [block]), edit memory, checking)) == """
+    1 race in the block that instruction 1 spawns, first on word 2 in launch 0:
+      thread 0: add_thread at instruction 1 in cycle 3
+      thread 1: load at instruction 2 in cycle 3
+    """
+}
+
+test "only the count has commas" {
+  access = Access { thread: 1001, kind: :store, position: 1002, cycle: 1003 }
+  first = Race { launch: 1004, word: 1005, earlier: access, later: access }
+  expect "{RaceGroup { spawn_position: 1006, count: 1007, first }}" == """
+    1,007 races in the block that instruction 1006 spawns, first on word 1005 in launch 1004:
+      thread 1001: store at instruction 1002 in cycle 1003
+      thread 1001: store at instruction 1002 in cycle 1003
+    """
+}
