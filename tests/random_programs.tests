@@ -50,6 +50,57 @@ test "larger random programs often end too, with and without added threads" {
   }
 }
 
+test "looking for races changes nothing else in a report, or in memory" (seed: u32) {
+  var rng = random.new(seed)
+  for _ in 0..10 {
+    trial = random_trial(edit rng, :small)
+    plain = outcome(trial, Machine { ..trial.machine, finds_races: false })
+    var checked = outcome(trial, Machine { ..trial.machine, finds_races: true })
+    if edit checked.report is some(report) { report.races = none }
+    expect plain == checked
+  }
+}
+
+test "with just loads and stores, a program that has no races ends the same anywhere" {
+  var rng = random.new(1), racy = 0, race_free = 0
+  for _ in 0..3000 {
+    var trial = random_trial(edit rng, :small)
+    trial.steps = trial.steps.map(with_just_loads_and_stores)
+    first = outcome(trial, Machine { ..trial.machine, finds_races: true })
+    report = first.report else continue
+    if report.races is not some([]) {
+      racy += 1
+      continue
+    }
+
+    if report.threads > report.launches and first.memory != trial.memory { race_free += 1 }
+    for _ in 0..4 {
+      other = outcome(trial, random_machine(edit rng, :small))
+      expect other.report is none or other.memory == first.memory
+    }
+  }
+
+  expect racy >= 200 and race_free >= 200
+}
+
+fn with_just_loads_and_stores(step: Step) -> Step {
+  match step {
+    :fetch_add(to, _, address, offset) => :load(to, address, offset)
+    :add_thread(item, queue, offset) => :store(item, queue, offset)
+    :spawn(number, count, block) => :spawn(number, count, block.map(with_just_loads_and_stores))
+    else => step
+  }
+}
+
+// The report is none if the run failed.
+type Outcome { report: Report?, memory: List<Int> }
+
+fn outcome(trial: Trial, machine: Machine) -> Outcome {
+  var memory = copy trial.memory
+  report = some(spawn.run(Program.new(build(trial.steps)), edit memory, machine)) catch _ { none }
+  Outcome { report, memory }
+}
+
 type Ending = ended | ended_with_added_threads | faulted | ran_out
 
 // With long_waits, stores and loops both outlast the 1,024 cycles that a core can run ahead.
