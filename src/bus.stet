@@ -85,7 +85,7 @@ pub fn Bus.write(edit self, address: Int, value: Int, edit memory: [Int]) {
 }
 
 // Moves the clock to the start of a cycle, and lands the stores that are due by then.
-pub fn Bus.advance(edit self, cycle: Int, edit memory: [Int]) fails TimeUp {
+pub inline fn Bus.advance(edit self, cycle: Int, edit memory: [Int]) fails TimeUp {
   proved require cycle >= @now and @agrees_with(memory)
   spec before = (old self).in_flight()
 

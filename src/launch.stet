@@ -103,7 +103,7 @@ fn Unit.finish(edit self, broadcast: Broadcast) -> ThreadRun {
 
 // Runs the counter's threads, and those that they add, from the next cycle on. It returns with the
 // clock at the first cycle in which all of them have ended and all of their stores have landed.
-pub fn run(
+pub inline fn run(
   broadcast: Broadcast,
   edit counter: Counter,
   edit units: [Unit],
@@ -111,6 +111,7 @@ pub fn run(
   edit bus: Bus,
   edit tally: Tally,
   edit finder: RaceFinder?,
+  finds_races: Bool,
 ) {
   proved require units.size > 0 and is_block(broadcast.block)
   proved require counter.next == 0
@@ -203,6 +204,7 @@ pub fn run(
       edit bus,
       edit tally,
       edit finder,
+      finds_races,
     ) else break
   }
 
@@ -280,7 +282,7 @@ spec fn Unit.add_threads(self) -> Int {
 
 // Gives a turn to each unit that's due, in order. Returns the next cycle in which one will be, or
 // none if no thread is running or waiting.
-fn run_cycle(
+inline fn run_cycle(
   broadcast: Broadcast,
   edit counter: Counter,
   edit units: [Unit],
@@ -288,6 +290,7 @@ fn run_cycle(
   edit bus: Bus,
   edit tally: Tally,
   edit finder: RaceFinder?,
+  finds_races: Bool,
 ) -> Int? {
   proved require units.size > 0 and is_block(broadcast.block)
   proved require every unit in units { unit.follows(broadcast) and not unit.is_overdue(bus.now) }
@@ -372,7 +375,10 @@ fn run_cycle(
         unit.start(number, broadcast, now)
       }
 
-      if edit finder is some(watching) { unit.announce_access(broadcast, counter, edit watching) }
+      if finds_races and edit finder is some(watching) {
+        unit.announce_access(broadcast, counter, edit watching)
+      }
+
       unit.take_turn(broadcast, edit counter, edit memory, edit bus, edit tally)
     }
 
@@ -400,7 +406,7 @@ fn Unit.announce_access(self, broadcast: Broadcast, counter: Counter, edit finde
   finder.record(word, access, @core.registers[Int(instruction.right)])
 }
 
-fn Unit.take_turn(
+inline fn Unit.take_turn(
   edit self,
   broadcast: Broadcast,
   edit counter: Counter,
@@ -495,7 +501,7 @@ fn Unit.take_turn(
 }
 
 // Executes the add_thread that its thread has stopped at.
-fn Unit.add_thread(
+inline fn Unit.add_thread(
   edit self,
   broadcast: Broadcast,
   edit counter: Counter,

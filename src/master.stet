@@ -129,7 +129,15 @@ fn Processor.run(edit self, program: Program, edit memory: [Int]) {
     spec now = @bus.now
     match @master.run(program.master, edit memory, edit @bus) {
       :pause => {}
-      :spawn => if not @master_waits() { @spawn(program, edit memory) }
+      :spawn => if not @master_waits() {
+        // Testing the setting at each turn adds 5% to a short thread. So a launch is compiled
+        // twice, which is why the functions that it goes through are inline.
+        if @bus.machine.finds_races {
+          @spawn(program, edit memory, finds_races: true)
+        } else {
+          @spawn(program, edit memory, finds_races: false)
+        }
+      }
       :end => if not @master_waits() { break }
       :add_thread => never  // Program.new refuses one in the master's code.
       :fault(cause) => fail @fault(cause)
@@ -153,7 +161,7 @@ fn Processor.master_waits(edit self) -> Bool {
   @master.waits_for_stores(@bus.now)
 }
 
-fn Processor.spawn(edit self, program: Program, edit memory: [Int]) {
+inline fn Processor.spawn(edit self, program: Program, edit memory: [Int], finds_races: Bool) {
   proved require @master.due == @bus.now and @bus.is_empty() and @bus.agrees_with(memory)
   proved require @is_between_launches() and 0 <= @master.position < program.master.size
   proved require program.master[@master.position].opcode is :spawn
@@ -167,7 +175,7 @@ fn Processor.spawn(edit self, program: Program, edit memory: [Int]) {
   claim if succeeds { @launches == old @launches + 1 }
 
   // The launch gets the master's registers, and the block and count that the instruction names.
-  claim before launch.run(sent, numbers, _, _, _, _, _) {
+  claim before launch.run(sent, numbers, _, _, _, _, _, _) {
     asked = program.master[old @master.position]
     sent.registers == old @master.registers
       and sent.number_register == asked.to
@@ -177,7 +185,7 @@ fn Processor.spawn(edit self, program: Program, edit memory: [Int]) {
   }
 
   // No unit is kept idle at the start: the launch gets the clock in the spawn's own cycle.
-  claim before launch.run(_, _, _, _, clock, _, _) { clock.now == old @master.due }
+  claim before launch.run(_, _, _, _, clock, _, _, _) { clock.now == old @master.due }
 
   claim if fails Fault(fault) and fault.thread is none {
     @reports_mistake(fault, program, memory.size)
@@ -230,8 +238,17 @@ fn Processor.spawn(edit self, program: Program, edit memory: [Int]) {
 
   @master.step(program.master, 1)
   var counter = Counter.new(count, @tally.room())
-  var finder = if @bus.machine.finds_races { some(RaceFinder.new(@launches, count)) } else { none }
-  launch.run(broadcast, edit counter, edit @units, edit memory, edit @bus, edit @tally, edit finder)
+  var finder = if finds_races { some(RaceFinder.new(@launches, count)) } else { none }
+  launch.run(
+    broadcast,
+    edit counter,
+    edit @units,
+    edit memory,
+    edit @bus,
+    edit @tally,
+    edit finder,
+    finds_races,
+  )
   if finder is some(finished) {
     for race in finished.races { add_to_group(race, position, edit @race_groups) }
   }
