@@ -45,6 +45,7 @@ pub fn run(program: Program, edit memory: [Int], machine: Machine = Machine {}) 
   claim if succeeds { result.cycles <= machine.max_cycles }
   claim if succeeds and machine.keeps_trace { result.summarizes(result.trace) }
   claim if succeeds { result.trace.size <= machine.max_traced_threads }
+  claim if succeeds { (result.races is not none) == machine.finds_races }
 
   master.run(program, edit memory, machine)
 }

@@ -9,6 +9,7 @@ import ./instructions {
   Instruction, Register, Registers, add_threads_in, is_closed, register_count, spawns_in,
 }
 import ./machine { clock_range }
+import ./races { AccessKind, access_kind }
 
 // A core that's this many cycles ahead of the clock pauses at its next jump. Otherwise an endless
 // loop would never give the clock back.
@@ -140,6 +141,7 @@ inline fn Core.run_ahead(
   claim spawns_in(@executed) == spawns_in(old @executed)
   claim add_threads_in(@executed) == add_threads_in(old @executed)
   claim if result is :add_thread { @stores_have_landed(bus) }
+  claim (result is :add_thread) == ((old self).next_access(code) is some(:add_thread))
 
   // Each instruction takes a cycle or more, and the time stays far from overflow.
   claim @due - old @due >= @work - old @work >= 0 and @due <= 3 * clock_range
@@ -152,6 +154,12 @@ inline fn Core.run_ahead(
     invariant @due <= 2 * clock_range + max_lead + @position and bus.agrees_with(memory)
     invariant 0 <= @position < code.size
     invariant @due > bus.now or @position == old @position
+    invariant if @due == bus.now {
+      @next_access(code) == (old self).next_access(code)
+    } else {
+      (old self).next_access(code) is not some(:add_thread)
+    }
+
     invariant tests_limit or @due < bus.machine.max_cycles - code.size + @position + 1
     invariant @due - old @due >= @work - old @work >= 0
     invariant spawns_in(@executed) == spawns_in(old @executed)
@@ -292,8 +300,13 @@ inline fn Core.execute(edit self, code: [Instruction], edit memory: [Int], edit 
   none
 }
 
-// Whether a store of its own won't have landed by the cycle in which it's due.
-pub fn Core.has_pending_store(self) -> Bool { @stores_land_at > @due }
+// How it will use memory in the cycle in which it's due, if it will.
+pub fn Core.next_access(self, code: [Instruction]) -> AccessKind? {
+  proved require 0 <= @position < code.size
+
+  kind = try access_kind(code[@position].opcode)
+  if kind is :store or @stores_land_at <= @due { kind } else { none }
+}
 
 // Holds the next instruction back until the core's own stores have landed. Returns whether that
 // instruction is then due later than now.

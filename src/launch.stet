@@ -9,7 +9,7 @@ import ./faults { Cause, Fault, OutOfCycles, ThreadId }
 import ./finder { RaceFinder }
 import ./instructions { Instruction, Register, Registers, add_threads_in, is_block }
 import ./machine { clock_range }
-import ./races { Access, access_kind }
+import ./races { Access }
 import ./report { ThreadRun }
 import ./tally { Tally }
 
@@ -118,6 +118,7 @@ pub inline fn run(
     and counter.ready == counter.end
     and counter.limit == tally.room()
   proved require are_tallied(units, tally) and every unit in units { not unit.has_thread() }
+  proved require keeps_up(finder, finds_races, counter)
 
   // No thread can miss a store of the master's.
   proved require bus.is_empty() and bus.agrees_with(memory)
@@ -189,6 +190,8 @@ pub inline fn run(
     }
 
     invariant tally.has_all_of(old tally)
+    invariant keeps_up(finder, finds_races, counter)
+    invariant every unit in units { unit.was_dealt(counter) }
 
     bus.advance(next, edit memory) catch time_up {
       (number, position) = first_unfinished(counter, units) else fail time_up
@@ -208,6 +211,8 @@ pub inline fn run(
     ) else break
   }
 
+  // No unit has a thread, so every add_thread is in the tally.
+  prove units.sum(unit => unit.add_threads()) == 0
   bus.drain(edit memory)
 }
 
@@ -271,6 +276,16 @@ spec fn has_room(counter: Counter, units: [Unit], tally: Tally) -> Bool {
     or tally.room() == units.count(unit => unit.has_thread()) + counter.limit - counter.next
 }
 
+// There's a finder if one is wanted, and it knows of just the threads that the counter does.
+spec fn keeps_up(finder: RaceFinder?, finds_races: Bool, counter: Counter) -> Bool {
+  watching = finder else return not finds_races
+  finds_races and watching.family.size() == counter.end
+}
+
+spec fn Unit.was_dealt(self, counter: Counter) -> Bool {
+  if @thread is some(number) { 0 <= number < counter.next } else { true }
+}
+
 // The add_thread instructions that have been executed, by threads that have ended or are running.
 spec fn add_threads_so_far(units: [Unit], tally: Tally) -> Int {
   add_threads_in(tally.executed) + units.sum(unit => unit.add_threads())
@@ -298,8 +313,14 @@ inline fn run_cycle(
     and bus.agrees_with(memory)
     and counter.ready == counter.end
   proved require has_room(counter, units, tally) and bus.now < bus.machine.max_cycles
+  proved require keeps_up(finder, finds_races, counter)
+  proved require every unit in units { unit.was_dealt(counter) }
 
   // The next cycle can rely on the same.
+  claim if succeeds {
+    keeps_up(finder, finds_races, counter) and every unit in units { unit.was_dealt(counter) }
+  }
+
   claim if succeeds { has_room(counter, units, tally) }
   claim if succeeds {
     every unit in units { unit.follows(broadcast) }
@@ -362,6 +383,8 @@ inline fn run_cycle(
       == old counter.end - old add_threads_so_far(units, tally)
     invariant counter.ready == old counter.end and are_tallied(units, tally)
     invariant has_room(counter, units, tally) and tally.has_all_of(old tally)
+    invariant keeps_up(finder, finds_races, counter)
+    invariant every i in 0..units.size { units[i].was_dealt(counter) }
     invariant counter.next == counter.ready or every i in 0..at { units[i].core.due >= next_due }
     invariant any_busy
       or every i in 0..at { units[i].is_idle(now) and counter.next == counter.ready }
@@ -394,11 +417,13 @@ inline fn run_cycle(
 // run fails and nobody reads the races.
 fn Unit.announce_access(self, broadcast: Broadcast, counter: Counter, edit finder: RaceFinder) {
   proved require @has_thread() and @follows(broadcast)
+  proved require @was_dealt(counter) and finder.family.size() == counter.end
 
+  claim finder.family.size()
+    == counter.end + Int(@core.next_access(broadcast.block) is some(:add_thread))
+
+  kind = @core.next_access(broadcast.block) else return
   instruction = broadcast.block[@core.position]
-  kind = access_kind(instruction.opcode) else return
-  if kind is not :store and @core.has_pending_store() { return }
-
   thread = @thread else never
   address = @core.registers[Int(instruction.left)] +% instruction.constant
   word = if kind is :add_thread { address +% counter.end } else { address }
@@ -446,6 +471,11 @@ inline fn Unit.take_turn(
   // The counter only changes by a number for each add_thread that's executed.
   claim counter.next == old counter.next and counter.ready == old counter.ready
   claim counter.end >= old counter.end and counter.limit == old counter.limit
+  claim if succeeds {
+    counter.end - old counter.end
+      == Int((old @core).next_access(broadcast.block) is some(:add_thread))
+  }
+
   claim if succeeds {
     counter.end - old counter.end
       == @add_threads()

@@ -34,6 +34,7 @@ spec fn Processor.is_between_launches(self) -> Bool {
     and @launches == spawns_in(@master.executed)
     and 0 <= @launch_cycles <= @master.due - @master.work
     and @bus.now <= @master.due
+    and (@tally.limits_threads or not @bus.machine.finds_races)
     and every unit in @units { unit.is_idle(@bus.now) }
 }
 
@@ -44,6 +45,7 @@ pub fn run(program: Program, edit memory: [Int], machine: Machine) -> Report {
 
   claim if succeeds and machine.keeps_trace { result.summarizes(result.trace) }
   claim if succeeds { result.trace.size <= machine.max_traced_threads }
+  claim if succeeds { (result.races is not none) == machine.finds_races }
 
   // A fault reaches the caller just as it was found.
   claim if fails Fault(fault) { Processor.run failed Fault(fault) }
@@ -165,6 +167,7 @@ inline fn Processor.spawn(edit self, program: Program, edit memory: [Int], finds
   proved require @master.due == @bus.now and @bus.is_empty() and @bus.agrees_with(memory)
   proved require @is_between_launches() and 0 <= @master.position < program.master.size
   proved require program.master[@master.position].opcode is :spawn
+  proved require finds_races == @bus.machine.finds_races
 
   claim if succeeds { @is_between_launches() and @master.due > old @master.due }
   claim if succeeds { @master.position == old @master.position + 1 }
