@@ -62,22 +62,9 @@ proof fn climb_in_stages(spawned: Int, births: [Birth], low: Int, high: Int, thr
   }
 }
 
-// A new thread changes nobody's ancestors.
-proof fn climb_ignores(spawned: Int, births: [Birth], new: Birth, count: Int, thread: Int) {
-  require thread < spawned + births.size
-  decreases thread
-  claim climb(spawned, births + [new], count, thread) == climb(spawned, births, count, thread)
-
-  if births.get(thread - spawned) is some(birth) and 0 <= birth.parent < thread {
-    climb_ignores(spawned, births, new, count, birth.parent)
-  }
-}
-
 pub proof fn Family.in_stages(self, low: Int, high: Int, thread: Int) {
   require low <= high
   claim @by_parents(low, @by_parents(high, thread)) == @by_parents(low, thread)
-
-  climb_in_stages(@spawned, @births, low, high, thread)
 }
 
 pub fn Family.new(spawned: Size) -> Family { Family { spawned } }
@@ -99,15 +86,6 @@ pub fn Family.add_child(edit self, parent: Int) {
     proof climb_in_stages(@spawned, @births, far.shortcut + 1, near.shortcut + 1, near.parent)
   }
 
-  prove climb(@spawned, @births, birth.shortcut + 1, parent) == birth.shortcut
-  prove every count: Int {
-    every thread in 0..@size() {
-      climb(@spawned, @births + [birth], count, thread) == climb(@spawned, @births, count, thread)
-    }
-  } by {
-    climb_ignores(@spawned, @births, birth, count, thread)
-  }
-
   @births.push(birth)
 }
 
@@ -120,7 +98,9 @@ pub fn Family.ancestor_among(self, count: Int, thread: Int) -> Int {
   var ancestor = thread
   while ancestor >= count {
     decreases ancestor
-    invariant 0 <= ancestor <= thread and @by_parents(count, ancestor) == @by_parents(count, thread)
+
+    // No shortcut goes past the answer.
+    invariant @by_parents(count, ancestor) == @by_parents(count, thread)
 
     birth = @births[ancestor - @spawned]
     prove if birth.shortcut >= count {

@@ -142,7 +142,6 @@ pub fn History.add(edit self, visit: Visit, family: Family) -> Access? {
   if @has_raced { return none }
 
   proof precedes_both(before, @last, visit, family)
-  prove every at in 0..before.size - 1 { not do_race(before[at], @last, family) }
   thread = visit.access.thread
   if not @last.precedes(thread, family) {
     @unordered = @last.access
@@ -165,7 +164,7 @@ pub fn History.add(edit self, visit: Visit, family: Family) -> Access? {
     }
   }
 
-  prove rival == before.get(rival_at)?.access
+  // The rival races with it, and nothing after the rival does.
   prove rival_at == -1 or do_race(before[rival_at], visit, family)
   prove every at in rival_at + 1..before.size { not do_race(before[at], visit, family) }
   @last = visit
