@@ -20,7 +20,7 @@ None.
 9. A program with no `fetch_add` or `add_thread`, and no races on one machine, leaves the same memory
    on every machine where it succeeds.
 10. Looking for races changes no figure, register or word of memory. With `finds_races` off, a run
-    pays nothing for it.
+    gives and prints nothing about races, and is no slower for them.
 11. The memory for finding races may grow with the words, the threads and the code, but not with the
     number of accesses.
 

@@ -66,7 +66,8 @@ and `offset` are plain numbers, and an offset can be left out.
 | `memory_cycles` | 1 | How long `load`, `fetch_add` and `add_thread` take, and how long a store takes to land |
 | `max_cycles` | 1,000,000,000 | A longer run fails, so an endless program stops. It can be as high as 2^60 |
 | `keeps_trace` | false | Whether the report's `trace` lists each thread's unit, start, end and work |
-| `max_traced_threads` | 4,000,000 | With a trace, asking for more threads in one run is a fault. Each takes 48 bytes |
+| `finds_races` | false | Whether the report lists the run's [races](#races) |
+| `max_traced_threads` | 4,000,000 | With a trace or `finds_races`, asking for more threads in one run is a fault. Each takes 48 bytes of a trace |
 | `max_pending_stores` | 4,000,000 | A `store` is a fault if this many are on their way already. Each takes 24 bytes |
 
 Every other instruction takes one cycle. That includes `store`: the core goes on, and nobody sees the
@@ -75,6 +76,50 @@ the stores of the thread or master that executes them.
 
 In each cycle, the stores that are due land, then idle units claim numbers, and then the units
 execute. The lowest unit always goes first, so a run repeats exactly.
+
+## Races
+A program can be right on one machine and wrong on another. With `Machine { finds_races: true }`,
+one run shows its races, even where the answer came out right. If four threads each do
+`load(:r4, :r1)` and `store(:r4, :r1, 1)`, to shift every word up by one, the report ends:
+
+```text
+3 races in the block that instruction 1 spawns, first on word 1 in launch 0:
+  thread 1: load at instruction 0 in cycle 2
+  thread 0: store at instruction 1 in cycle 3
+```
+
+A `load` reads a word. A `store` writes one, and so does an `add_thread`, with its item. A
+`fetch_add` is a third kind of access. Two accesses to one word, by different threads of the same
+launch, race however far apart in time they are, even on one unit, unless:
+- Both are reads, or both are `fetch_add`s.
+- Both are writes of the same value.
+- An `add_thread` puts them in order. A thread's accesses up to and including an `add_thread` come
+  before all those of the added thread, of the threads that it adds, and so on. The parent's later
+  accesses don't.
+
+**Nothing else puts threads in order, not even a flag or a counter that they share.** So a word
+that's handed over that way has to be written and read by `fetch_add`, or it races. The master's
+accesses never race. A program with no `fetch_add` or `add_thread`, and no races on one machine,
+leaves the same memory on every machine where it succeeds.
+
+Accesses are taken by the cycle in which their instruction begins, and then lowest unit first. A word
+has at most one race in each launch: the first access that races with an earlier one, paired with the
+latest of the earlier ones that it races with. A group has the races of one `spawn` instruction, over
+all its launches, between the same two instructions of its block, in either order. Groups are listed
+in the order in which their first races are found, and a run that has none prints `no races`.
+
+The report's `races` is none if the run wasn't checked, and otherwise a list, which may be empty:
+
+| Type | Fields |
+|-|-|
+| `RaceGroup` | `spawn_position`, `count`, and its `first` race |
+| `Race` | `launch`, `word`, and the `earlier` and `later` access |
+| `Access` | `thread` (its number), `kind` (`:load`, `:store`, `:fetch_add` or `:add_thread`), `position`, `cycle` |
+
+Looking for races changes no figure, register or word of memory, and doesn't turn on a trace. A run
+that fails gives no races. While a launch runs, it takes about 170 bytes for each word that it has
+used, 80 more if the word races, and 24 for each added thread. A chain of a million added threads
+takes under a second.
 
 ## Failures
 Every failure gives its place, in its message and in its fields. An instruction's `position` counts
@@ -114,6 +159,10 @@ fail.
   thread and each unit's threads, work and busy time are those of the threads that ran, which are
   what a trace lists. A unit holds one thread at a time, from the cycle in which it claims the
   number until the thread's `end` is done. Its busy and idle cycles add up to the run's.
+- **Races are exact.** Among the accesses that the race finder is given for a launch, a word counts
+  once if two of its accesses race, and otherwise not at all. The two that are named are among those
+  accesses and do race, and they're the first to race and the latest that it races with. That the
+  finder is given each access as it really happened, and how its races are grouped, are only tested.
 - **Faults are real.** A division by zero or a bad address in a `load`, `store` or `fetch_add` is
   never passed over. A `Fault` is only raised for a real mistake or at a limit, with its thread,
   instruction and cycle, and it reaches the caller unchanged.
@@ -133,8 +182,8 @@ Where the proofs stop:
 - What an instruction does is proved one step at a time. No claim says what a whole program
   computes.
 - They assume that there's memory enough for the machine that you ask for: about 400 bytes a unit,
-  and a few hundred megabytes at the default limits. That nothing else grows during a run is only
-  tested.
+  a few hundred megabytes at the default limits, and what [finding races](#races) takes. That nothing
+  else grows during a run is only tested.
 - They don't cover how a report or a failure prints.
 
 The rest is only tested: which instruction each call of `Code` builds, what arithmetic and jumps
@@ -145,6 +194,10 @@ is in its place. Besides examples, random programs are compared with a plain cyc
 They use all 32 registers, hundreds of threads, and stores and loops that take over a thousand
 cycles, with and without a trace, and they're also cut short by `max_cycles` at every stage. Random
 code with mistakes is compared with a plain list of them.
+
+The model finds races by comparing every pair of accesses. Random programs also test that looking for
+races changes nothing else, and that one with just loads and stores, and no races, leaves the same
+memory on other machines. test/big_lessons.stet holds large runs to limits on time and memory.
 
 `stet add` still counts one panic, one guard and three loops, because it doesn't use the claims. The
 panic is the overflow above, and the claims rule out the others. Your own `stet prove` or release
