@@ -1,4 +1,4 @@
-import spawn { Access, Code, Fault, Machine, Program, Race, RaceGroup, Report }
+import spawn { Access, AccessKind, Code, Fault, Machine, Program, Race, RaceGroup, Report }
 
 const checking = Machine { finds_races: true }
 const one_unit = Machine { finds_races: true, units: 1 }
@@ -93,6 +93,20 @@ test "each spawn instruction has groups of its own" {
     """
 }
 
+test "a group has the races of every launch of its spawn" {
+  var master = Code.new(), memory = [1, 2, 3, 4, 5]
+  master.set(:r3, 4)
+  master.label("again")
+  master.add_constant(:r2, :r2, 1)
+  master.spawn(:r1, :r2, copying(0, 1))
+  master.jump_if_less(:r2, :r3, "again")
+  expect findings(spawn.run(Program.new(master), edit memory, checking)) == """
+    6 races in the block that instruction 2 spawns, first on word 1 in launch 1:
+      thread 1: load at instruction 0 in cycle 9
+      thread 0: store at instruction 1 in cycle 10
+    """
+}
+
 test "threads of different launches don't race" {
   var memory = [1, 2, 3, 4, 5, 0, 0, 0, 0]
   report = spawn.run(spawning(4, [copying(0, 5), copying(5, 1)]), edit memory, checking)
@@ -182,6 +196,30 @@ test "an add_thread's item races with a thread that it didn't add" {
     1 race in the block that instruction 1 spawns, first on word 2 in launch 0:
       thread 0: add_thread at instruction 1 in cycle 3
       thread 1: load at instruction 2 in cycle 3
+    """
+}
+
+test "an access that waits for its thread's stores begins when they've landed" {
+  kind = each(AccessKind.load, :fetch_add, :add_thread)
+  var block = Code.new(), memory = [0, 0, 0]
+  block.jump_if_equal(:r1, :r2, "done")
+  block.jump_if_equal(:r1, :r0, "waiter")
+  block.store(:r1, :r2)
+  block.end()
+  block.label("waiter")
+  block.store(:r0, :r0)
+  match kind {
+    :load => block.load(:r4, :r2)
+    :fetch_add => block.fetch_add(:r4, :r0, :r2)
+    else => block.add_thread(:r0, :r0)
+  }
+
+  block.label("done")
+  report = spawn.run(spawning(2, [block]), edit memory, Machine { ..checking, memory_cycles: 10 })
+  expect findings(report) == """
+    1 race in the block that instruction 1 spawns, first on word 2 in launch 0:
+      thread 1: store at instruction 2 in cycle 4
+      thread 0: {kind.name} at instruction 5 in cycle 14
     """
 }
 
