@@ -199,7 +199,7 @@ The model finds races by comparing every pair of accesses. Random programs also 
 races changes nothing else, and that one with just loads and stores, and no races, leaves the same
 memory on other machines. test/big_lessons.stet holds large runs to limits on time and memory.
 
-`stet add` still counts one panic, one guard and three loops, because it doesn't use the claims. The
+`stet add` still counts one panic, one guard and four loops, because it doesn't use the claims. The
 panic is the overflow above, and the claims rule out the others. Your own `stet prove` or release
 checks the package's proofs against panics again, which takes about 30 seconds the first time.
 
