@@ -161,7 +161,7 @@ fail.
   number until the thread's `end` is done. Its busy and idle cycles add up to the run's.
 - **Races are exact.** Among the accesses that the race finder is given for a launch, a word counts
   once if two of its accesses race, and otherwise not at all. The two that are named are among those
-  accesses and do race, and they're the first to race and the latest that it races with. That the
+  accesses: the first that races with an earlier one, and the latest that it races with. That the
   finder is given each access as it really happened, and how its races are grouped, are only tested.
 - **Faults are real.** A division by zero or a bad address in a `load`, `store` or `fetch_add` is
   never passed over. A `Fault` is only raised for a real mistake or at a limit, with its thread,
