@@ -9,7 +9,7 @@ None.
 3. A new thread never sees private registers left behind by the previous one. It starts with the
    master's registers and its own number.
 4. A thread never misses a store that came before it: its own, the master's, or one that its parent
-   made before adding it.
+   made before adding it. Nor does the master miss its own. That holds with `overlaps_loads` too.
 5. No unit is idle while a thread number is waiting.
 6. The report adds up: each instruction counts once as work, and each of a unit's cycles is either
    busy or idle.
@@ -23,6 +23,9 @@ None.
     gives and prints nothing about races, and is no slower for them.
 11. The memory for finding races may grow with the words, the threads and the code, but not with the
     number of accesses.
+12. With `overlaps_loads`, no store holds up a `load`. A store still lands `memory_cycles` after it
+    begins, and no other instruction waits any differently.
+13. With `memory_cycles` 1, `overlaps_loads` changes nothing that a run gives or prints.
 
 ## Other rules that a user would notice
 - A unit is idle while the master runs. The report gives the master's share of the cycles too, so
@@ -31,8 +34,12 @@ None.
 - Claiming a number takes no time. A launch's first threads start in the cycle after the `spawn`,
   and an added thread can start in the cycle after its `add_thread` begins.
 - `load`, `fetch_add` and `add_thread` use memory in their first cycle.
+- With `overlaps_loads`, a `load` of a word to which its own thread has stores on their way gets the
+  latest one's value, whatever others have written there meanwhile. It still takes `memory_cycles`,
+  and races as any `load` does. Once that store has landed, a `load` gets what memory holds.
 - If several units store to one word in the same cycle, the highest unit's value stays.
-- A unit starts its next thread without waiting for the previous one's stores.
+- A unit starts its next thread without waiting for the previous one's stores. The new thread
+  doesn't see those until they land, even with `overlaps_loads`.
 - A thread's `end` counts as an instruction, so even an empty block does some work.
 - A count of zero launches nothing. A negative count is a fault, and so is adding a thread when the
   launch already has 2^63 - 1.
@@ -42,7 +49,7 @@ None.
 - Addresses wrap around as other sums do, before they're checked against memory's size.
 - `OutOfCycles` gives the place after exactly `max_cycles` cycles. A launch is current from the cycle
   after its `spawn`. A `load` that's waiting for memory has begun, so the place is the instruction
-  after it, but one that's waiting for earlier stores hasn't.
+  after it, but one that's waiting for earlier stores hasn't. With `overlaps_loads`, none waits so.
 - The earliest fault ends the whole run, and the lowest unit's wins a tie. After a failure, memory
   has only the stores that had landed.
 - Of several mistakes in a program's code, `Program.new` reports a `spawn` in a block, then an
