@@ -1,5 +1,5 @@
 // The path from the cores to memory, and the clock that they share. A store stays on the bus, where
-// no load can see it, until it lands.
+// no other thread can see it, until it lands.
 import ./machine { Machine }
 
 pub data Store { address: Int, value: Int, lands_at: Int }

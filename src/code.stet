@@ -124,7 +124,8 @@ pub fn Code.jump_if_at_least(edit self, left: Register, right: Register, label: 
   @emit_jump(Instruction { opcode: :jump_if_at_least, left, right }, label)
 }
 
-// to = memory[address + offset]. It first waits for this core's own stores to land.
+// to = memory[address + offset]. It sees this core's own stores, and first waits for them to land
+// unless the machine has overlaps_loads.
 pub fn Code.load(edit self, to: Register, address: Register, offset: Int = 0) {
   @emit(Instruction { opcode: :load, to, left: address, constant: offset })
 }

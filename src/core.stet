@@ -10,18 +10,22 @@ import ./instructions {
 }
 import ./machine { clock_range }
 import ./races { AccessKind, access_kind }
+import ./store_buffer { StoreBuffer }
 
 // A core that's this many cycles ahead of the clock pauses at its next jump. Otherwise an endless
 // loop would never give the clock back.
 const max_lead = 1024
 
 pub type Core {
+  pub readonly overlaps_loads: Bool,
   pub readonly registers: Registers = [0; register_count],
   pub readonly position: Int = 0,
   // The cycle in which its next instruction starts.
   pub readonly due: Int = 0,
   // The cycle in which its latest store lands.
   stores_land_at: Int = 0,
+  // This stays empty without overlaps_loads.
+  buffer: StoreBuffer = StoreBuffer.new(),
   // The instructions that it has executed.
   pub readonly work: Int = 0,
   // The stores that it has executed, whether or not they've landed.
@@ -39,7 +43,7 @@ pub type Core {
   claim 0 <= @work <= @due and @stores_land_at <= 2 * clock_range
   claim every store in @sent { store.lands_at <= @stores_land_at }
 
-pub fn Core.new() -> Core { Core {} }
+pub fn Core.new(overlaps_loads: Bool) -> Core { Core { overlaps_loads } }
 
 pub spec fn Core.stores_have_landed(self, bus: Bus) -> Bool {
   every store in @sent { not bus.in_flight().has(store) }
@@ -78,7 +82,14 @@ pub fn Core.reset(
 ) {
   proved require due >= 0
 
-  claim self == Core { registers: @registers, due, started_with: @registers }
+  claim self == Core {
+    overlaps_loads: old @overlaps_loads,
+    buffer: @buffer,
+    registers: @registers,
+    due,
+    started_with: @registers,
+  }
+
   claim @registers == registers.with_item_at(Int(number_register), number)
 
   @registers = registers
@@ -87,15 +98,23 @@ pub fn Core.reset(
   @due = due
   @stores_land_at = 0
   @work = 0
-  @sent = proof_only([])
   @started_with = proof_only(@registers)
   @executed = proof_only([])
+  @forget_stores()
+}
+
+// Leaves an ended thread's stores to the bus.
+pub fn Core.forget_stores(edit self) {
+  if @overlaps_loads { @buffer.clear() }
+  @sent = proof_only([])
 }
 
 // Runs a core that's due, as far as it can go without the clock moving.
 pub fn Core.run(edit self, code: [Instruction], edit memory: [Int], edit bus: Bus) -> Stop {
   proved require is_closed(code) and 0 <= @position < code.size
   proved require @due == bus.now < bus.machine.max_cycles and bus.agrees_with(memory)
+
+  if @overlaps_loads { @buffer.drop_landed(bus.now) }
 
   // Testing the limit at each instruction slows a loop by a quarter. So most turns use a copy of
   // the loop that's compiled without that test.
@@ -265,9 +284,11 @@ inline fn Core.execute(edit self, code: [Instruction], edit memory: [Int], edit 
     :jump_if_less => jumps = @registers[left] < @registers[right]
     :jump_if_at_least => jumps = @registers[left] >= @registers[right]
     :load => {
-      if @waits_for_stores(now) { return :pause }
+      if not @overlaps_loads { @wait_until(@stores_land_at) }
+      if @due > now { return :pause }
       address = @registers[left] +% instruction.constant
-      @registers[to] = memory.get(address) else return :fault(:outside_memory(address))
+      in_memory = memory.get(address) else return :fault(:outside_memory(address))
+      @registers[to] = @buffer.pending_value(address, now) else in_memory
       cycles = bus.machine.memory_cycles
     }
     :store => {
@@ -277,6 +298,7 @@ inline fn Core.execute(edit self, code: [Instruction], edit memory: [Int], edit 
       if bus.is_full() { return :fault(:bus_full(bus.machine.max_pending_stores)) }
       store = bus.send(address, @registers[right])
       @stores_land_at = max(@stores_land_at, store.lands_at)
+      if @overlaps_loads { @buffer.add(store) }
       @sent = proof_only(@sent + [store])
     }
     :fetch_add => {
@@ -305,7 +327,8 @@ pub fn Core.next_access(self, code: [Instruction]) -> AccessKind? {
   proved require 0 <= @position < code.size
 
   kind = try access_kind(code[@position].opcode)
-  if kind is :store or @stores_land_at <= @due { kind } else { none }
+  never_waits = kind is :store or (kind is :load and @overlaps_loads)
+  if never_waits or @stores_land_at <= @due { kind } else { none }
 }
 
 // Holds the next instruction back until the core's own stores have landed. Returns whether that

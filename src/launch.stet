@@ -29,13 +29,15 @@ spec fn Broadcast.registers_for(self, number: Int) -> [Int] {
 
 pub type Unit {
   index: Int,
-  core: Core = Core.new(),
+  core: Core,
   // The number of the thread that it's running.
   thread: Int? = none,
   started_at: Int = 0,
 }
 
-pub fn Unit.new(index: Int) -> Unit { Unit { index } }
+pub fn Unit.new(index: Int, overlaps_loads: Bool) -> Unit {
+  Unit { index, core: Core.new(overlaps_loads) }
+}
 
 pub spec fn Unit.has_thread(self) -> Bool { @thread is not none }
 
@@ -97,6 +99,7 @@ fn Unit.finish(edit self, broadcast: Broadcast) -> ThreadRun {
 
   id = @thread_id(broadcast)
   @core.step(broadcast.block, 1)
+  @core.forget_stores()
   @thread = none
   ThreadRun { id, unit: @index, start: @started_at, end: @core.due, work: @core.work }
 }

@@ -12,6 +12,9 @@ pub data Machine {
   units: UnitCount = 4,
   // How long a load takes, and how long a store takes to land. With 1, nothing ever waits.
   memory_cycles: Cycles = 1,
+  // Whether a load begins without waiting for earlier stores to land. It still sees those of its
+  // own thread.
+  overlaps_loads: Bool = false,
   // A run that needs more cycles than this fails, so an endless program stops.
   max_cycles: Cycles = 1_000_000_000,
   // Whether the report lists every thread, which takes memory for each.

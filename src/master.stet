@@ -13,7 +13,7 @@ import ./report { Report, UnitReport }
 import ./tally { Tally }
 
 type Processor {
-  master: Core = Core.new(),
+  master: Core,
   units: List<Unit>,
   bus: Bus,
   tally: Tally,
@@ -64,7 +64,8 @@ pub fn run(program: Program, edit memory: [Int], machine: Machine) -> Report {
   }
 
   var processor = Processor {
-    units: List.filled_by(machine.units, index => Unit.new(index)),
+    master: Core.new(machine.overlaps_loads),
+    units: List.filled_by(machine.units, index => Unit.new(index, machine.overlaps_loads)),
     bus: Bus.new(machine, memory),
     tally: Tally.new(machine),
   }

@@ -9,6 +9,7 @@ test "the default machine is the one in README.md" {
   expect Machine {} == Machine {
     units: 4,
     memory_cycles: 1,
+    overlaps_loads: false,
     max_cycles: 1_000_000_000,
     keeps_trace: false,
     finds_races: false,

@@ -1,0 +1,118 @@
+// With overlaps_loads, a load doesn't wait for the stores that are on their way.
+import spawn { Code, Machine, Program, Report }
+
+const on = Machine { memory_cycles: 10, overlaps_loads: true }
+const off = Machine { memory_cycles: 10 }
+
+// The text is the report or the failure, as it prints.
+type Outcome { report: Report?, text: Text, memory: List<Int> }
+
+fn outcome(master: Code, take memory: List<Int>, machine: Machine) -> Outcome {
+  report = spawn.run(Program.new(master), edit memory, machine) catch failure {
+    return Outcome { report: none, text: "{failure}", memory }
+  }
+
+  Outcome { report, text: "{report}", memory }
+}
+
+fn Outcome.cycles(self) -> Int? { @report?.cycles }
+
+fn copying_two_words_each() -> Code {
+  var block = Code.new(), master = Code.new()
+  block.load(:r4, :r1)
+  block.store(:r4, :r1, 4)
+  block.load(:r4, :r1, 2)
+  block.store(:r4, :r1, 6)
+  master.set(:r2, 2)
+  master.spawn(:r1, :r2, block)
+  master
+}
+
+test "a thread's load overlaps the store before it" {
+  master = copying_two_words_each()
+  memory: List<Int> = [1, 2, 3, 4, 0, 0, 0, 0]
+  copied = outcome(master, memory, on)
+  expect copied.memory == [1, 2, 3, 4, 1, 2, 3, 4]
+  expect copied.text == """
+    time            34 cycles (3 in the master)
+    work            13 instructions (3 in the master)
+    threads         2 in 1 launch
+    longest thread  5 instructions (thread 0 of launch 0)
+
+    unit  threads  work  busy  idle
+       0        1     5    23    11
+       1        1     5    23    11
+       2        0     0     0    34
+       3        0     0     0    34
+    """
+
+  expect outcome(master, memory, off).cycles() == 43
+  expect outcome(master, memory, Machine { overlaps_loads: each(true, false) }).cycles() == 8
+}
+
+// Stores 5 in word 0, and then loads this word into r4.
+fn storing_and_loading(word: Int) -> Code {
+  var code = Code.new()
+  code.set(:r3, 5)
+  code.store(:r3, :r0)
+  code.load(:r4, :r0, word)
+  code
+}
+
+test "so does the master's" {
+  (machine, cycles) = each((on, 13), (off, 22))
+  var memory = [0, 7]
+  report = spawn.run(Program.new(storing_and_loading(1)), edit memory, machine)
+  expect report.cycles == cycles and report.register(:r4) == 7 and memory == [5, 7]
+}
+
+test "a load's fault comes in its earlier cycle, before the store has landed" {
+  message = "the master used address 2, which is outside memory, at instruction 2 in cycle"
+  early = outcome(storing_and_loading(2), [0, 7], on)
+  expect early.text == "{message} 2" and early.memory == [0, 7]
+  late = outcome(storing_and_loading(2), [0, 7], off)
+  expect late.text == "{message} 11" and late.memory == [5, 7]
+}
+
+test "a load has begun by max_cycles, where it would have been waiting" {
+  (machine, position) = each((on, 3), (off, 2))
+  expect outcome(storing_and_loading(1), [0, 7], Machine { ..machine, max_cycles: 5 }).text
+    == "the program didn't end within max_cycles, which is 5: the master was at instruction {position}"
+}
+
+// Each of two threads raises its own flag, looks at the other's, and stores what it saw.
+fn raising_flags(looks_by_fetch_add: Bool) -> Code {
+  var block = Code.new(), master = Code.new()
+  block.subtract(:r5, :r3, :r1)
+  block.store(:r3, :r1)
+  if looks_by_fetch_add { block.fetch_add(:r4, :r0, :r5) } else { block.load(:r4, :r5) }
+  block.store(:r4, :r1, 2)
+  master.set(:r2, 2)
+  master.set(:r3, 1)
+  master.spawn(:r1, :r2, block)
+  master
+}
+
+test "two threads can each miss the other's flag, and the race has the load's earlier cycle" {
+  (machine, seen, cycles, load_cycle) = each((on, 0, 26, 5), (off, 1, 35, 14))
+  checking = Machine { ..machine, finds_races: true, keeps_trace: each(false, true) }
+  flags = outcome(raising_flags(looks_by_fetch_add: false), [0, 0, 9, 9], checking)
+  expect flags.memory == [1, 1, seen, seen] and flags.cycles() == cycles
+  expect flags.text.ends_with("""
+    2 races in the block that instruction 2 spawns, first on word 1 in launch 0:
+      thread 1: store at instruction 1 in cycle 4
+      thread 0: load at instruction 2 in cycle {load_cycle}
+    """)
+}
+
+test "a fetch_add still waits, and so sees the other's flag" {
+  checking = Machine { ..each(on, off), finds_races: true }
+  flags = outcome(raising_flags(looks_by_fetch_add: true), [0, 0, 9, 9], checking)
+  expect flags.memory == [1, 1, 1, 1] and flags.cycles() == 35
+}
+
+test "a load of the word that was just stored gets that value, and still doesn't wait" {
+  var memory = [0, 7]
+  report = spawn.run(Program.new(storing_and_loading(0)), edit memory, on)
+  expect report.cycles == 13 and report.register(:r4) == 5
+}
