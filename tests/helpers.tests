@@ -14,4 +14,6 @@ pub fn launching(count: Int, block: Code) -> Code {
   master
 }
 
-pub fn each_machine() -> Machine { Machine { units: each(1, 3, 64), memory_cycles: each(1, 7) } }
+pub fn each_machine() -> Machine {
+  Machine { units: each(1, 3, 64), memory_cycles: each(1, 7), overlaps_loads: each(false, true) }
+}

@@ -82,6 +82,11 @@ test "the slowest memory runs the clock out, and doesn't overflow it" {
   code.store(:r0, :r0)
   code.load(:r1, :r0)
   code.jump("again")
-  machine = Machine { memory_cycles: each(1 << 57, 1 << 60), max_cycles: 1 << 60 }
+  machine = Machine {
+    memory_cycles: each(1 << 57, 1 << 60),
+    overlaps_loads: each(false, true),
+    max_cycles: 1 << 60,
+  }
+
   expect spawn.run(Program.new(code), edit memory, machine) fails OutOfCycles { .. }
 }

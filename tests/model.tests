@@ -159,7 +159,8 @@ fn Model.tick(edit self, edit context: Context, steps: [Step], edit state: State
 
   step = if context.position < steps.size { steps[context.position] } else { Step.end }
   is_slow = step is :load(..) | :fetch_add(..) | :add_thread(..)
-  is_fence = is_slow or (context.id is none and step is :spawn(..) | :end)
+  overlaps = state.machine.overlaps_loads and step is :load(..)
+  is_fence = (is_slow and not overlaps) or (context.id is none and step is :spawn(..) | :end)
   if is_fence and state.flights.any(flight => flight.sender == context.id) { return }
 
   position = context.position
@@ -184,7 +185,8 @@ fn Model.execute(edit self, edit context: Context, step: Step, edit state: State
     :load(to, base, offset) => {
       at = @address(r[Int(base)], offset)
       @log(context.id, position, :load, at)
-      r[Int(to)] = @memory[at]
+      own = state.flights.last_where(flight => flight.sender == context.id and flight.address == at)
+      r[Int(to)] = own?.value else @memory[at]
     }
     :store(from, base, offset) => {
       address = @address(r[Int(base)], offset)

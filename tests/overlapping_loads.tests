@@ -1,5 +1,6 @@
 // With overlaps_loads, a load doesn't wait for the stores that are on their way.
 import spawn { Code, Machine, Program, Report }
+import ./helpers { launching }
 
 const on = Machine { memory_cycles: 10, overlaps_loads: true }
 const off = Machine { memory_cycles: 10 }
@@ -115,4 +116,67 @@ test "a load of the word that was just stored gets that value, and still doesn't
   var memory = [0, 7]
   report = spawn.run(Program.new(storing_and_loading(0)), edit memory, on)
   expect report.cycles == 13 and report.register(:r4) == 5
+}
+
+test "of several stores on their way, a load gets the latest to its own word" {
+  var code = Code.new()
+  for (value, word) in [(5, 0), (6, 0), (7, 1)] {
+    code.set(:r3, value)
+    code.store(:r3, :r0, word)
+  }
+
+  code.load(:r4, :r0)
+  code.store(:r4, :r0, 2)
+  expect outcome(each(code, launching(1, code)), [0, 0, 0], on).memory == [6, 7, 6]
+}
+
+test "a thread doesn't see what the one before it on its unit still has on the way" {
+  var block = Code.new()
+  block.jump_if_not_equal(:r1, :r0, "second")
+  block.store(:r31, :r0)
+  block.end()
+  block.label("second")
+  block.store(:r1, :r0, 1)
+  block.load(:r4, :r0)
+  block.store(:r4, :r0, 2)
+  expect outcome(launching(2, block), [9, 0, 0], Machine { ..on, units: 1 }).memory == [2, 1, 9]
+}
+
+test "a thread sees its own store until that lands, and from then on what memory holds" {
+  // Both store their numbers in word 0 in one cycle, so thread 1's stays.
+  (delay, seen) = each((0, 0), (8, 0), (9, 1), (20, 1))
+  var block = Code.new()
+  block.store(:r1, :r0)
+  for _ in 0..delay { block.set(:r5, 0) }
+  block.load(:r4, :r0)
+  block.store(:r4, :r1, 1)
+  expect outcome(launching(2, block), [9, 9, 9], on).memory == [1, seen, 1]
+}
+
+test "a load that gets its own thread's store still races with another's" {
+  var block = Code.new()
+  block.store(:r31, :r0)
+  block.load(:r4, :r0)
+  expect outcome(launching(2, block), [0], Machine { ..on, finds_races: true }).text.ends_with("""
+    1 race in the block that instruction 1 spawns, first on word 0 in launch 0:
+      thread 1: store at instruction 0 in cycle 2
+      thread 0: load at instruction 1 in cycle 3
+    """)
+}
+
+test "copying in a loop takes 23 cycles a word, and 40 with the setting off" {
+  (overlaps_loads, cycles_a_word) = each((true, 23), (false, 40))
+  machine = Machine { memory_cycles: 20, overlaps_loads }
+  expect cycles_to_copy(100, machine) - cycles_to_copy(1, machine) == 99 * cycles_a_word
+}
+
+fn cycles_to_copy(words: Size, machine: Machine) -> Int {
+  var block = Code.new(), memory = List.filled(2 * words, 0)
+  block.set(:r3, words)
+  block.label("again")
+  block.load(:r4, :r1)
+  block.store(:r4, :r1, words)
+  block.add_constant(:r1, :r1, 1)
+  block.jump_if_less(:r1, :r3, "again")
+  spawn.run(Program.new(launching(1, block)), edit memory, machine).cycles
 }

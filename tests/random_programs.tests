@@ -54,19 +54,34 @@ test "looking for races changes nothing else in a report, or in memory" (seed: u
   var rng = random.new(seed)
   for _ in 0..10 {
     trial = random_trial(edit rng, :small)
-    plain = outcome(trial, Machine { ..trial.machine, finds_races: false })
-    var checked = outcome(trial, Machine { ..trial.machine, finds_races: true })
-    if edit checked.report is some(report) { report.races = none }
-    expect plain == checked
+    for overlaps_loads in [false, true] {
+      machine = Machine { ..trial.machine, overlaps_loads }
+      plain = outcome(trial, Machine { ..machine, finds_races: false })
+      var checked = outcome(trial, Machine { ..machine, finds_races: true })
+      if edit checked.report is some(report) { report.races = none }
+      expect plain == checked
+    }
+  }
+}
+
+test "with memory_cycles 1, overlapping loads changes nothing" (seed: u32) {
+  var rng = random.new(seed)
+  for _ in 0..10 {
+    trial = random_trial(edit rng, :small)
+    fast = Machine { ..trial.machine, memory_cycles: 1 }
+    expect outcome(trial, Machine { ..fast, overlaps_loads: true })
+      == outcome(trial, Machine { ..fast, overlaps_loads: false })
   }
 }
 
 test "with just loads and stores, a program that has no races ends the same anywhere" {
+  (first_overlaps, others_overlap) = (each(false, true), each(false, true))
   var rng = random.new(1), racy = 0, race_free = 0
   for _ in 0..3000 {
     var trial = random_trial(edit rng, :small)
     trial.steps = trial.steps.map(with_just_loads_and_stores)
-    first = outcome(trial, Machine { ..trial.machine, finds_races: true })
+    first =
+      outcome(trial, Machine { ..trial.machine, overlaps_loads: first_overlaps, finds_races: true })
     report = first.report else continue
     if report.races is not some([]) {
       racy += 1
@@ -75,7 +90,8 @@ test "with just loads and stores, a program that has no races ends the same anyw
 
     if report.threads > report.launches and first.memory != trial.memory { race_free += 1 }
     for _ in 0..4 {
-      other = outcome(trial, random_machine(edit rng, :small))
+      machine = Machine { ..random_machine(edit rng, :small), overlaps_loads: others_overlap }
+      other = outcome(trial, machine)
       expect other.report is none or other.memory == first.memory
     }
   }
@@ -147,8 +163,14 @@ fn random_trial(edit rng: Rng, scale: Scale) -> Trial {
 
 fn compare_one(edit rng: Rng, scale: Scale) -> Ending { compare(random_trial(edit rng, scale)) }
 
+// Compares the trial with overlaps_loads on and off, and returns how it ended with that off.
 fn compare(trial: Trial) -> Ending {
-  Trial { steps, machine, .. } = trial
+  _ = compare_on(trial, Machine { ..trial.machine, overlaps_loads: true })
+  compare_on(trial, Machine { ..trial.machine, overlaps_loads: false })
+}
+
+fn compare_on(trial: Trial, machine: Machine) -> Ending {
+  steps = trial.steps
   var memory = copy trial.memory
   var model = Model { memory }
   program = Program.new(build(steps))

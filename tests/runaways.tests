@@ -34,9 +34,10 @@ test "storing forever to a very slow memory is a fault, and not a crash" {
   code.store(:r0, :r0)
   code.jump("again")
   program = Program.new(code)
+  machine = Machine { memory_cycles: 1 << 40, overlaps_loads: each(false, true) }
   expect tasks.isolated(limits: half_a_gigabyte, () => {
     var memory = [0]
-    spawn.run(program, edit memory, Machine { memory_cycles: 1 << 40 })
+    spawn.run(program, edit memory, machine)
   }) fails Fault { thread: none, position: 0, .. }
 }
 

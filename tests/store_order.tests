@@ -3,7 +3,9 @@
 import spawn { Code, Machine, Program }
 import ./helpers { launching }
 
-const slow = Machine { memory_cycles: 5000 }
+fn each_slow() -> Machine {
+  Machine { memory_cycles: 5000, overlaps_loads: each(false, true) }
+}
 
 // Stores 7 in word 0, and then loops for about this many cycles. A core pauses once it's 1,024
 // ahead of the clock.
@@ -28,7 +30,7 @@ test "the master or a thread sees its own store after a loop" {
   var code = Code.new(), memory = [0, 0]
   store_and_loop(edit code, each_delay())
   copy_word(edit code)
-  _ = spawn.run(Program.new(each(code, launching(1, code))), edit memory, slow)
+  _ = spawn.run(Program.new(each(code, launching(1, code))), edit memory, each_slow())
   expect memory == [7, 7]
 }
 
@@ -38,7 +40,7 @@ test "a thread sees what the master stored before a loop" {
   store_and_loop(edit master, each_delay())
   master.set(:r5, 1)
   master.spawn(:r1, :r5, block)
-  _ = spawn.run(Program.new(master), edit memory, slow)
+  _ = spawn.run(Program.new(master), edit memory, each_slow())
   expect memory == [7, 7]
 }
 
@@ -50,13 +52,13 @@ test "an added thread sees what its parent stored before a loop" {
   block.end()
   block.label("child")
   copy_word(edit block)
-  _ = spawn.run(Program.new(launching(1, block)), edit memory, slow)
+  _ = spawn.run(Program.new(launching(1, block)), edit memory, each_slow())
   expect memory == [7, 7, 0]
 }
 
 test "a program doesn't end before a store that came before a loop has landed" {
   var code = Code.new(), memory = [0]
   store_and_loop(edit code, each_delay())
-  _ = spawn.run(Program.new(each(code, launching(1, code))), edit memory, slow)
+  _ = spawn.run(Program.new(each(code, launching(1, code))), edit memory, each_slow())
   expect memory == [7]
 }
