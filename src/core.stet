@@ -3,6 +3,7 @@
 // No other core can see a core's registers, so it runs ahead of the clock for as long as it only
 // uses those. It pauses before anything that others could notice, until the clock has caught up. It
 // never runs past max_cycles, so a run that fails there finds each core where it really was.
+import hint
 import ./bus { Bus, Store }
 import ./faults { Cause }
 import ./instructions {
@@ -45,6 +46,8 @@ pub type Core {
 
 pub fn Core.new(overlaps_loads: Bool) -> Core { Core { overlaps_loads } }
 
+pub spec fn Core.has_no_stores(self) -> Bool { @sent.is_empty() }
+
 pub spec fn Core.stores_have_landed(self, bus: Bus) -> Bool {
   every store in @sent { not bus.in_flight().has(store) }
 }
@@ -80,7 +83,7 @@ pub fn Core.reset(
   number: Int,
   due: Int,
 ) {
-  proved require due >= 0
+  proved require due >= 0 and @has_no_stores()
 
   claim self == Core {
     overlaps_loads: old @overlaps_loads,
@@ -100,7 +103,6 @@ pub fn Core.reset(
   @work = 0
   @started_with = proof_only(@registers)
   @executed = proof_only([])
-  @forget_stores()
 }
 
 // Leaves an ended thread's stores to the bus.
@@ -114,14 +116,29 @@ pub fn Core.run(edit self, code: [Instruction], edit memory: [Int], edit bus: Bu
   proved require is_closed(code) and 0 <= @position < code.size
   proved require @due == bus.now < bus.machine.max_cycles and bus.agrees_with(memory)
 
-  if @overlaps_loads { @buffer.drop_landed(bus.now) }
+  // Testing the setting at each load and store slows a short thread by a tenth, so the loop is
+  // compiled for each value.
+  if @overlaps_loads { return @run_overlapping(code, edit memory, edit bus) }
 
   // Testing the limit at each instruction slows a loop by a quarter. So most turns use a copy of
   // the loop that's compiled without that test.
   if @could_reach_limit(code, bus) {
-    @run_ahead(code, edit memory, edit bus, tests_limit: true)
+    @run_ahead(code, edit memory, edit bus, tests_limit: true, overlaps_loads: false)
   } else {
-    @run_ahead(code, edit memory, edit bus, tests_limit: false)
+    @run_ahead(code, edit memory, edit bus, tests_limit: false, overlaps_loads: false)
+  }
+}
+
+fn Core.run_overlapping(edit self, code: [Instruction], edit memory: [Int], edit bus: Bus) -> Stop {
+  proved require is_closed(code) and 0 <= @position < code.size and @overlaps_loads
+  proved require @due == bus.now < bus.machine.max_cycles and bus.agrees_with(memory)
+
+  hint.no_inline()
+  @buffer.drop_landed(bus.now)
+  if @could_reach_limit(code, bus) {
+    @run_ahead(code, edit memory, edit bus, tests_limit: true, overlaps_loads: true)
+  } else {
+    @run_ahead(code, edit memory, edit bus, tests_limit: false, overlaps_loads: true)
   }
 }
 
@@ -141,6 +158,7 @@ inline fn Core.run_ahead(
   edit memory: [Int],
   edit bus: Bus,
   tests_limit: Bool,
+  overlaps_loads: Bool,
 ) -> Stop {
   proved require is_closed(code) and 0 <= @position < code.size
   proved require @due == bus.now < bus.machine.max_cycles and bus.agrees_with(memory)
@@ -186,12 +204,18 @@ inline fn Core.run_ahead(
     invariant if (old self).owns_every_store(old bus) { @owns_every_store(bus) }
 
     if tests_limit and @due >= bus.machine.max_cycles { return :pause }
-    if @execute(code, edit memory, edit bus) is some(stop) { return stop }
+    if @execute(code, edit memory, edit bus, overlaps_loads) is some(stop) { return stop }
   }
 }
 
 // Executes the next instruction, or else returns why it didn't.
-inline fn Core.execute(edit self, code: [Instruction], edit memory: [Int], edit bus: Bus) -> Stop? {
+inline fn Core.execute(
+  edit self,
+  code: [Instruction],
+  edit memory: [Int],
+  edit bus: Bus,
+  overlaps_loads: Bool,
+) -> Stop? {
   proved require 0 <= @position < code.size and bus.agrees_with(memory)
 
   // No instruction begins once max_cycles have gone by, however far ahead of the clock the core is.
@@ -284,11 +308,16 @@ inline fn Core.execute(edit self, code: [Instruction], edit memory: [Int], edit 
     :jump_if_less => jumps = @registers[left] < @registers[right]
     :jump_if_at_least => jumps = @registers[left] >= @registers[right]
     :load => {
-      if not @overlaps_loads { @wait_until(@stores_land_at) }
+      if not overlaps_loads { @wait_until(@stores_land_at) }
       if @due > now { return :pause }
       address = @registers[left] +% instruction.constant
       in_memory = memory.get(address) else return :fault(:outside_memory(address))
-      @registers[to] = @buffer.pending_value(address, now) else in_memory
+      @registers[to] = if overlaps_loads {
+        @buffer.pending_value(address, now) else in_memory
+      } else {
+        in_memory
+      }
+
       cycles = bus.machine.memory_cycles
     }
     :store => {
@@ -298,7 +327,7 @@ inline fn Core.execute(edit self, code: [Instruction], edit memory: [Int], edit 
       if bus.is_full() { return :fault(:bus_full(bus.machine.max_pending_stores)) }
       store = bus.send(address, @registers[right])
       @stores_land_at = max(@stores_land_at, store.lands_at)
-      if @overlaps_loads { @buffer.add(store) }
+      if overlaps_loads { @buffer.add(store) }
       @sent = proof_only(@sent + [store])
     }
     :fetch_add => {
