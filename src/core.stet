@@ -11,7 +11,7 @@ import ./instructions {
 }
 import ./machine { clock_range }
 import ./races { AccessKind, access_kind }
-import ./store_buffer { StoreBuffer }
+import ./store_buffer { StoreBuffer, on_its_way }
 
 // A core that's this many cycles ahead of the clock pauses at its next jump. Otherwise an endless
 // loop would never give the clock back.
@@ -43,6 +43,7 @@ pub type Core {
   claim @work == @executed.size
   claim 0 <= @work <= @due and @stores_land_at <= 2 * clock_range
   claim every store in @sent { store.lands_at <= @stores_land_at }
+  claim not @overlaps_loads or @buffer.covers(@sent, @due)
 
 pub fn Core.new(overlaps_loads: Bool) -> Core { Core { overlaps_loads } }
 
@@ -115,6 +116,7 @@ pub fn Core.forget_stores(edit self) {
 pub fn Core.run(edit self, code: [Instruction], edit memory: [Int], edit bus: Bus) -> Stop {
   proved require is_closed(code) and 0 <= @position < code.size
   proved require @due == bus.now < bus.machine.max_cycles and bus.agrees_with(memory)
+  proved require @overlaps_loads == bus.machine.overlaps_loads
 
   // Testing the setting at each load and store slows a short thread by a tenth, so the loop is
   // compiled for each value.
@@ -130,7 +132,8 @@ pub fn Core.run(edit self, code: [Instruction], edit memory: [Int], edit bus: Bu
 }
 
 fn Core.run_overlapping(edit self, code: [Instruction], edit memory: [Int], edit bus: Bus) -> Stop {
-  proved require is_closed(code) and 0 <= @position < code.size and @overlaps_loads
+  proved require is_closed(code) and 0 <= @position < code.size
+  proved require @overlaps_loads and bus.machine.overlaps_loads
   proved require @due == bus.now < bus.machine.max_cycles and bus.agrees_with(memory)
 
   hint.no_inline()
@@ -163,6 +166,7 @@ inline fn Core.run_ahead(
   proved require is_closed(code) and 0 <= @position < code.size
   proved require @due == bus.now < bus.machine.max_cycles and bus.agrees_with(memory)
   proved require tests_limit or not @could_reach_limit(code, bus)
+  proved require overlaps_loads == @overlaps_loads and overlaps_loads == bus.machine.overlaps_loads
 
   // It stops in its code, for the reason that it gives.
   claim 0 <= @position < code.size
@@ -217,12 +221,14 @@ inline fn Core.execute(
   overlaps_loads: Bool,
 ) -> Stop? {
   proved require 0 <= @position < code.size and bus.agrees_with(memory)
+  proved require overlaps_loads == @overlaps_loads and overlaps_loads == bus.machine.overlaps_loads
 
   // No instruction begins once max_cycles have gone by, however far ahead of the clock the core is.
-  proved require @due < bus.machine.max_cycles
+  proved require bus.now <= @due < bus.machine.max_cycles
   spec next = code[old @position]
   spec word = (old @registers)[Int(next.left)] +% next.constant
   spec operand = (old @registers)[Int(next.right)]
+  spec overlaps = next.opcode is :load and (old bus).machine.overlaps_loads
 
   claim @executed == if result is none { old @executed + [next] } else { old @executed }
 
@@ -236,9 +242,21 @@ inline fn Core.execute(
   // No mistake is passed over.
   claim if result is none { (old self).mistake(next, memory.size, old bus) is none }
 
-  // A read comes after all of the core's own stores have landed, and gets what memory holds.
-  claim if result is none and next.opcode is :load | :fetch_add {
+  // A read comes after all of the core's own stores have landed, and gets what memory holds, unless
+  // it's a load that may overlap them.
+  claim if result is none and next.opcode is :load | :fetch_add and not overlaps {
     @stores_have_landed(bus) and (old memory).get(word) == @registers[Int(next.to)]
+  }
+
+  // Either way, a load misses no store of its own, and sees nobody else's that hasn't landed.
+  claim if result is none and next.opcode is :load {
+    @registers[Int(next.to)] == (on_its_way(@sent, word, bus.now) else (old memory)[word])
+  }
+
+  // One that may overlap begins in the cycle in which it was due, and takes memory_cycles.
+  claim if overlaps {
+    (result is some(:pause)) == (old @due > bus.now)
+      and @due == old @due + if result is none { bus.machine.memory_cycles } else { 0 }
   }
 
   // Each store that's executed goes on the bus, and nothing else does.

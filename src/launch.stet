@@ -8,7 +8,7 @@ import ./counter { Counter }
 import ./faults { Cause, Fault, OutOfCycles, ThreadId }
 import ./finder { RaceFinder }
 import ./instructions { Instruction, Register, Registers, add_threads_in, is_block }
-import ./machine { clock_range }
+import ./machine { Machine, clock_range }
 import ./races { Access }
 import ./report { ThreadRun }
 import ./tally { Tally }
@@ -51,6 +51,11 @@ spec fn Unit.follows(self, broadcast: Broadcast) -> Bool {
   }
 }
 
+// Its core is set up for this machine, and keeps no stores of a thread that has ended.
+pub spec fn Unit.suits(self, machine: Machine) -> Bool {
+  @core.overlaps_loads == machine.overlaps_loads and (@has_thread() or @core.has_no_stores())
+}
+
 // The tally agrees on when its last thread ended. Any that it's running began after that, and has
 // taken a cycle or more for each instruction.
 spec fn Unit.is_tallied(self, index: Int, tally: Tally) -> Bool {
@@ -73,7 +78,7 @@ spec fn Unit.is_overdue(self, now: Int) -> Bool { @has_thread() and @core.due < 
 pub spec fn Unit.is_idle(self, now: Int) -> Bool { @thread is none and @core.due <= now }
 
 fn Unit.start(edit self, number: Int, broadcast: Broadcast, now: Int) {
-  proved require now >= 0
+  proved require now >= 0 and @core.has_no_stores()
 
   // The thread sees its own number and the master's registers, whatever the unit held before.
   claim every register: Register {
@@ -122,6 +127,7 @@ pub inline fn run(
     and counter.limit == tally.room()
   proved require are_tallied(units, tally) and every unit in units { not unit.has_thread() }
   proved require keeps_up(finder, finds_races, counter)
+  proved require every unit in units { unit.suits(bus.machine) }
 
   // No thread can miss a store of the master's.
   proved require bus.is_empty() and bus.agrees_with(memory)
@@ -146,7 +152,7 @@ pub inline fn run(
   // Nothing is left waiting, running or on its way.
   claim if succeeds { counter.next == counter.end and bus.is_empty() }
   claim if succeeds {
-    every unit in units { unit.is_idle(bus.now) }
+    every unit in units { unit.is_idle(bus.now) and unit.suits(bus.machine) }
   }
 
   claim if succeeds { are_tallied(units, tally) and bus.now > old bus.now }
@@ -194,7 +200,7 @@ pub inline fn run(
 
     invariant tally.has_all_of(old tally)
     invariant keeps_up(finder, finds_races, counter)
-    invariant every unit in units { unit.was_dealt(counter) }
+    invariant every unit in units { unit.was_dealt(counter) and unit.suits(bus.machine) }
 
     bus.advance(next, edit memory) catch time_up {
       (number, position) = first_unfinished(counter, units) else fail time_up
@@ -317,7 +323,7 @@ inline fn run_cycle(
     and counter.ready == counter.end
   proved require has_room(counter, units, tally) and bus.now < bus.machine.max_cycles
   proved require keeps_up(finder, finds_races, counter)
-  proved require every unit in units { unit.was_dealt(counter) }
+  proved require every unit in units { unit.was_dealt(counter) and unit.suits(bus.machine) }
 
   // The next cycle can rely on the same.
   claim if succeeds {
@@ -326,7 +332,7 @@ inline fn run_cycle(
 
   claim if succeeds { has_room(counter, units, tally) }
   claim if succeeds {
-    every unit in units { unit.follows(broadcast) }
+    every unit in units { unit.follows(broadcast) and unit.suits(bus.machine) }
   }
 
   claim if succeeds { are_tallied(units, tally) and counter.ready == counter.end }
@@ -387,7 +393,10 @@ inline fn run_cycle(
     invariant counter.ready == old counter.end and are_tallied(units, tally)
     invariant has_room(counter, units, tally) and tally.has_all_of(old tally)
     invariant keeps_up(finder, finds_races, counter)
-    invariant every i in 0..units.size { units[i].was_dealt(counter) }
+    invariant every i in 0..units.size {
+      units[i].was_dealt(counter) and units[i].suits(bus.machine)
+    }
+
     invariant counter.next == counter.ready or every i in 0..at { units[i].core.due >= next_due }
     invariant any_busy
       or every i in 0..at { units[i].is_idle(now) and counter.next == counter.ready }
@@ -444,11 +453,11 @@ inline fn Unit.take_turn(
 ) {
   proved require @has_thread() and @follows(broadcast) and is_block(broadcast.block)
   proved require @core.due == bus.now and @is_tallied(@index, tally) and bus.agrees_with(memory)
-  proved require tally.room() > 0 and bus.now < bus.machine.max_cycles
+  proved require tally.room() > 0 and bus.now < bus.machine.max_cycles and @suits(bus.machine)
 
   // The thread never has a register but those that it was sent or wrote itself.
   claim @core.started_with == old @core.started_with
-  claim if succeeds { @follows(broadcast) }
+  claim if succeeds { @follows(broadcast) and @suits(bus.machine) }
 
   // The unit is counted as busy from the thread's start to its end, and no longer.
   claim @started_at == old @started_at

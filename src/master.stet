@@ -35,7 +35,8 @@ spec fn Processor.is_between_launches(self) -> Bool {
     and 0 <= @launch_cycles <= @master.due - @master.work
     and @bus.now <= @master.due
     and (@tally.limits_threads or not @bus.machine.finds_races)
-    and every unit in @units { unit.is_idle(@bus.now) }
+    and @master.overlaps_loads == @bus.machine.overlaps_loads
+    and every unit in @units { unit.is_idle(@bus.now) and unit.suits(@bus.machine) }
 }
 
 pub fn run(program: Program, edit memory: [Int], machine: Machine) -> Report {

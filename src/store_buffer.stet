@@ -17,6 +17,20 @@ pub type StoreBuffer {
 
 pub fn StoreBuffer.new() -> StoreBuffer { StoreBuffer {} }
 
+// It has the last few of these stores, and the others have landed.
+pub spec fn StoreBuffer.covers(self, sent: [Store], now: Int) -> Bool {
+  dropped = sent.size - @stores.size
+  dropped >= 0
+    and @stores.items() == sent[dropped..]
+    and every at in 0..dropped { sent[at].lands_at <= now }
+}
+
+// The value that the latest of these stores to a word has yet to write there.
+pub spec fn on_its_way(sent: [Store], address: Int, now: Int) -> Int? {
+  latest = try sent.last_where(store => store.address == address)
+  if latest.lands_at > now { latest.value } else { none }
+}
+
 pub fn StoreBuffer.add(edit self, store: Store) {
   @stores.push_back(store)
   @peak = max(@peak, @stores.size)
@@ -25,7 +39,13 @@ pub fn StoreBuffer.add(edit self, store: Store) {
 // The value of the latest store to this word, unless that one has landed. A load outlasts all the
 // stores before it, so no store is searched by two loads.
 pub fn StoreBuffer.pending_value(self, address: Int, now: Int) -> Int? {
+  claim every sent: List<Store> {
+    if @covers(sent, now) { result == on_its_way(sent, address, now) }
+  }
+
   for at in reverse 0..@stores.size {
+    invariant every later in at..@stores.size { @stores.items()[later].address != address }
+
     store = @stores[at]
     if store.address == address {
       return if store.lands_at > now { store.value } else { none }
@@ -36,7 +56,19 @@ pub fn StoreBuffer.pending_value(self, address: Int, now: Int) -> Int? {
 }
 
 pub fn StoreBuffer.drop_landed(edit self, now: Int) {
-  while @stores.first() is some(store) and store.lands_at <= now { @stores.pop_front() }
+  claim every sent: List<Store> {
+    if (old self).covers(sent, now) { @covers(sent, now) }
+  }
+
+  while @stores.first() is some(store) and store.lands_at <= now {
+    decreases @stores.size
+    invariant every sent: List<Store> {
+      if (old self).covers(sent, now) { @covers(sent, now) }
+    }
+
+    @stores.pop_front()
+  }
+
   @give_back_room()
 }
 
