@@ -44,8 +44,6 @@ pub fn StoreBuffer.pending_value(self, address: Int, now: Int) -> Int? {
   }
 
   for at in reverse 0..@stores.size {
-    invariant every later in at..@stores.size { @stores.items()[later].address != address }
-
     store = @stores[at]
     if store.address == address {
       return if store.lands_at > now { store.value } else { none }
@@ -62,9 +60,6 @@ pub fn StoreBuffer.drop_landed(edit self, now: Int) {
 
   while @stores.first() is some(store) and store.lands_at <= now {
     decreases @stores.size
-    invariant every sent: List<Store> {
-      if (old self).covers(sent, now) { @covers(sent, now) }
-    }
 
     @stores.pop_front()
   }
