@@ -64,18 +64,30 @@ and `offset` are plain numbers, and an offset can be left out.
 |-|-|-|
 | `units` | 4 | The units that run threads |
 | `memory_cycles` | 1 | How long `load`, `fetch_add` and `add_thread` take, and how long a store takes to land |
+| `overlaps_loads` | false | Whether a `load` begins at once, [without waiting](#overlapping-loads) for earlier stores to land |
 | `max_cycles` | 1,000,000,000 | A longer run fails, so an endless program stops. It can be as high as 2^60 |
 | `keeps_trace` | false | Whether the report's `trace` lists each thread's unit, start, end and work |
 | `finds_races` | false | Whether the report lists the run's [races](#races) |
 | `max_traced_threads` | 4,000,000 | With a trace or `finds_races`, asking for more threads in one run is a fault. Each takes 48 bytes of a trace |
-| `max_pending_stores` | 4,000,000 | A `store` is a fault if this many are on their way already. Each takes 24 bytes |
+| `max_pending_stores` | 4,000,000 | A `store` is a fault if this many are on their way already. Each takes 24 bytes, or 48 with `overlaps_loads` |
 
-Every other instruction takes one cycle. That includes `store`: the core goes on, and nobody sees the
-word until it lands. `load`, `fetch_add`, `add_thread`, `spawn` and the master's `end` first wait for
-the stores of the thread or master that executes them.
+Every other instruction takes one cycle. That includes `store`: the core goes on, and nobody else sees
+the word until it lands. `fetch_add`, `add_thread`, `spawn` and the master's `end` first wait for the
+stores of the thread or master that executes them. So does `load`, unless `overlaps_loads` is on.
 
 In each cycle, the stores that are due land, then idle units claim numbers, and then the units
 execute. The lowest unit always goes first, so a run repeats exactly.
+
+### Overlapping loads
+With `overlaps_loads`, a `load` begins as soon as the instruction before it is done, in the master as
+in a thread. It still takes `memory_cycles`, and a race, a fault or `OutOfCycles` gives its earlier
+cycle or place. If `memory_cycles` is 20, a loop that copies words takes 23 cycles a word instead of
+40. If it's 1, the setting changes nothing.
+
+A thread still sees its own stores: if it has any on their way to the word, the `load` gets the
+latest one's value. Other threads see a store only when it lands, even the next one on the same unit.
+So two threads that each raise a flag and then load the other's can both find it down. Looking with
+`fetch_add` prevents that, since it still waits.
 
 ## Races
 A program can be right on one machine and wrong on another. With `Machine { finds_races: true }`,
@@ -149,10 +161,13 @@ fail.
 - **No leftover registers.** Throughout a thread's life, a register that none of its instructions
   has written holds what the master had at the `spawn`, or the thread's number.
 - **No missed stores.** An executed `store` is sent on its way, and is written to memory as it
-  lands, in the order sent. A `load` or `fetch_add` gets what memory holds, and comes after the
-  stores of the thread or master that executes it have landed. A launch comes after the master's
-  have, and an `add_thread` after the parent's have. Nothing changes memory but a store, a
-  `fetch_add` or an `add_thread`.
+  lands, in the order sent. A `fetch_add`, or a `load` without `overlaps_loads`, gets what memory
+  holds, and comes after the stores of the thread or master that executes it have landed. A launch
+  comes after the master's have, and an `add_thread` after the parent's have. Nothing changes memory
+  but a store, a `fetch_add` or an `add_thread`.
+- **Overlapping loads miss nothing.** With `overlaps_loads`, a `load` gets the value of its own
+  thread's or master's latest store to that word if that hasn't landed, and otherwise what memory
+  holds. It doesn't wait for a store, and it takes `memory_cycles`.
 - **No needless idling.** No unit is idle while a number is waiting. A number waits from the cycle
   after its `spawn` or `add_thread`.
 - **The report adds up.** Work counts each executed instruction once. The thread count, the longest
@@ -181,9 +196,9 @@ fail.
 Where the proofs stop:
 - What an instruction does is proved one step at a time. No claim says what a whole program
   computes.
-- They assume that there's memory enough for the machine that you ask for: about 400 bytes a unit,
-  a few hundred megabytes at the default limits, and what [finding races](#races) takes. That nothing
-  else grows during a run is only tested.
+- They assume that there's memory enough for the machine that you ask for: about 500 bytes a unit
+  (or a kilobyte or two with `overlaps_loads`), a few hundred megabytes at the default limits, and
+  what [finding races](#races) takes. That nothing else grows during a run is only tested.
 - They don't cover how a report or a failure prints.
 
 The rest is only tested: which instruction each call of `Code` builds, what arithmetic and jumps
@@ -192,12 +207,14 @@ do, where labels lead, which programs `Program.new` refuses, exactly how many cy
 which of several faults or mistakes is reported, the default settings, and that each printed figure
 is in its place. Besides examples, random programs are compared with a plain cycle-by-cycle model.
 They use all 32 registers, hundreds of threads, and stores and loops that take over a thousand
-cycles, with and without a trace, and they're also cut short by `max_cycles` at every stage. Random
+cycles, with and without a trace or `overlaps_loads`, and they're also cut short by `max_cycles` at
+every stage. They also test that `overlaps_loads` changes nothing when `memory_cycles` is 1. Random
 code with mistakes is compared with a plain list of them.
 
 The model finds races by comparing every pair of accesses. Random programs also test that looking for
 races changes nothing else, and that one with just loads and stores, and no races, leaves the same
-memory on other machines. test/big_lessons.stet holds large runs to limits on time and memory.
+memory on other machines. test/big_lessons.stet and test/big_overlaps.stet hold large runs to limits
+on time and memory.
 
 `stet add` still counts one panic, one guard and four loops, because it doesn't use the claims. The
 panic is the overflow above, and the claims rule out the others. Your own `stet prove` or release
@@ -206,7 +223,7 @@ checks the package's proofs against panics again, which takes about 30 seconds t
 bench/main.stet times it. On one core, a million five-instruction threads take about 30 ms, and
 threads that mostly use registers run at about 500 million instructions a second. It's made for a
 few units. Each cycle in which one has something to do visits them all, so thousands of idle ones
-slow it down.
+slow it down. With `overlaps_loads`, those five-instruction threads take about half as long again.
 
 Reaching the default `max_cycles` takes a few seconds if one thread is stuck, and about 45 if four
 units never stop starting empty threads. Lower it for a quicker answer.
