@@ -3,7 +3,6 @@
 // No other core can see a core's registers, so it runs ahead of the clock for as long as it only
 // uses those. It pauses before anything that others could notice, until the clock has caught up. It
 // never runs past max_cycles, so a run that fails there finds each core where it really was.
-import hint
 import ./bus { Bus, Store }
 import ./faults { Cause }
 import ./instructions {
@@ -136,7 +135,6 @@ fn Core.run_overlapping(edit self, code: [Instruction], edit memory: [Int], edit
   proved require @overlaps_loads and bus.machine.overlaps_loads
   proved require @due == bus.now < bus.machine.max_cycles and bus.agrees_with(memory)
 
-  hint.no_inline()
   @buffer.drop_landed(bus.now)
   if @could_reach_limit(code, bus) {
     @run_ahead(code, edit memory, edit bus, tests_limit: true, overlaps_loads: true)
