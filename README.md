@@ -150,34 +150,36 @@ master if there was no such thread. Its `position` is that of the next instructi
 or master would have begun.
 
 ## What's proved, and what's tested
-These are proved for every program and machine. All but the last five are about runs that don't
-fail.
+These rules are proved for every program and machine, apart from the gaps listed after them.
+
+In a run that succeeds:
 - **Exactly once.** Each `spawn` that's executed makes a launch. Each of its numbers runs to its end
   exactly once, and no other number runs. The numbers are those that `spawn` asked for, and one more
-  for each `add_thread` that was executed, which also writes its item to the queue. Only a jump
-  skips an instruction.
+  for each `add_thread` that was executed, which also writes its item to the queue.
 - **The master waits.** When it resumes, every thread has ended and no store is still on its way.
   Nor is one when the program ends.
 - **No leftover registers.** Throughout a thread's life, a register that none of its instructions
   has written holds what the master had at the `spawn`, or the thread's number.
-- **No missed stores.** An executed `store` is sent on its way, and is written to memory as it
-  lands, in the order sent. A `fetch_add`, or a `load` without `overlaps_loads`, gets what memory
-  holds, and comes after the stores of the thread or master that executes it have landed. A launch
-  comes after the master's have, and an `add_thread` after the parent's have. Nothing changes memory
-  but a store, a `fetch_add` or an `add_thread`.
-- **Overlapping loads miss nothing.** With `overlaps_loads`, a `load` gets the value of its own
-  thread's or master's latest store to that word if that hasn't landed, and otherwise what memory
-  holds. It doesn't wait for a store, and it takes `memory_cycles`.
+- **No lost stores.** Each executed `store` lands in memory, in the order sent. Nothing else changes
+  memory but a `fetch_add` or an `add_thread`.
+- **No missed stores.** A `spawn`, `add_thread`, `fetch_add` or `load` begins only when the earlier
+  stores of the thread or master that executes it have landed. A `fetch_add` or `load` then gets
+  what memory holds. The one exception is the next rule.
+- **Overlapping loads.** With `overlaps_loads`, a `load` doesn't wait for stores, and takes
+  `memory_cycles`. If the thread or master that executes it has stores on their way to that word, it
+  gets the latest one's value. Otherwise it gets what memory holds.
 - **No needless idling.** No unit is idle while a number is waiting. A number waits from the cycle
   after its `spawn` or `add_thread`.
 - **The report adds up.** Work counts each executed instruction once. The thread count, the longest
   thread and each unit's threads, work and busy time are those of the threads that ran, which are
   what a trace lists. A unit holds one thread at a time, from the cycle in which it claims the
   number until the thread's `end` is done. Its busy and idle cycles add up to the run's.
-- **Races are exact.** Among the accesses that the race finder is given for a launch, a word counts
-  once if two of its accesses race, and otherwise not at all. The two that are named are among those
-  accesses: the first that races with an earlier one, and the latest that it races with. That the
-  finder is given each access as it really happened, and how its races are grouped, are only tested.
+- **The race finder is exact.** Given a launch's accesses, it counts a word once if two accesses to
+  it race, and otherwise not at all. It names the first access that races with an earlier one, and
+  the latest that it races with. It's only tested that the finder is given each access as it really
+  happened, and that its races reach the report, in the right groups.
+
+In any run, even one that fails:
 - **Faults are real.** A division by zero or a bad address in a `load`, `store` or `fetch_add` is
   never passed over. A `Fault` is only raised for a real mistake or at a limit, with its thread,
   instruction and cycle, and it reaches the caller unchanged.
@@ -194,8 +196,12 @@ fail.
   would overflow after 2^63 instructions, which would take centuries.
 
 Where the proofs stop:
-- What an instruction does is proved one step at a time. No claim says what a whole program
-  computes.
+- They take one instruction at a time, so nothing is proved about what a whole program computes.
+- It's only tested that, between two instructions, a thread doesn't skip one, lose track of its own
+  stores, or wait before an overlapping `load`. "No missed stores" and "Overlapping loads" rely on
+  that.
+- It's only tested that a run uses the very settings that you passed, such as `overlaps_loads` and
+  the limits at which it fails.
 - They assume that there's memory enough for the machine that you ask for: about 500 bytes a unit
   (or a kilobyte or two with `overlaps_loads`), a few hundred megabytes at the default limits, and
   what [finding races](#races) takes. That nothing else grows during a run is only tested.
@@ -226,4 +232,5 @@ few units. Each cycle in which one has something to do visits them all, so thous
 slow it down. With `overlaps_loads`, those five-instruction threads take about half as long again.
 
 Reaching the default `max_cycles` takes a few seconds if one thread is stuck, and about 45 if four
-units never stop starting empty threads. Lower it for a quicker answer.
+units never stop starting empty threads. More units take longer: about five minutes if 64 all keep
+loading a flag. Lower it for a quicker answer.
