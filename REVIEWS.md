@@ -41,3 +41,43 @@ rules that they break proved, so it's reworded to say which part is only tested.
 - `Tally.new` halves `max_traced_threads`, and applies it to every run.
 - `spawn.run` passes on a machine with another `overlaps_loads`, `max_cycles` and `max_pending_stores`.
 - `Processor.spawn` drops the finder's races, so every report says `no races`.
+
+## 2027-01-09, at 994dd36
+**No bug found.** The review above compared random programs with a model, so this one tried real
+lessons, changes of shape, and the package as an importer meets it.
+
+### What I tried
+- 8,064 runs of seven algorithms with known answers: prefix sums, list ranking, a histogram, a maximum
+  by equal writes, insertion sort of rows, and quicksort and graph search by `add_thread`. The inputs
+  had many ties and extreme words. Each ran on 48 machines, with 1 to 300 units, `memory_cycles` up to
+  1,500 and `overlaps_loads` both ways. Every answer was right, and every report said `no races`.
+- Changing one thing and comparing times: addresses 1 to 4,096 apart, 400,000 labels, `spawn`s or race
+  groups, a million launches of a long block or in a large memory, bursts of 31 to 100,000 stores, and
+  a trace of threads that end out of order. Only many idle units slowed a run, as README.md says: a
+  chain of 100,000 threads takes 0.3 seconds on 1,024 units, and 22 on 16,384.
+- `stet add`, `run`, `test`, `release` and `prove deps` in another project. All pass.
+- One `Program` shared by 64 tasks, a `Code` that spawns itself, a thread's number in the count's
+  register, limits of 0 and 2^56, and labels that are empty, very long, or differ only by case, a
+  space, a NUL or how an accent is encoded.
+
+### Gaps for the owner to decide
+These follow from the rules as they're written, and I don't count them as bugs.
+1. **One run can miss a race that another machine has.** README.md says of a program that "one run
+   shows its races", but it shows only those of the paths that this run took. Memory is [0, 0], and the
+   master sets r2 to 2 and r3 to 1. It spawns r2 threads, numbered in r1, of `fetch_add(r4, r0, r0)`,
+   `jump_if_not_equal(r4, r0, "e")`, `fetch_add(r4, r3, r0)`, `store(r1, r0, 1)`, the label "e". That's
+   the classic broken lock, which looks and then takes. One unit reports `no races`. Two report that
+   the `store`s race, since both threads got in.
+2. **`add_thread` alone can make the answer depend on the machine, with `no races`.** This is the
+   earlier review's second gap, without a `fetch_add`. Thread 0 executes two `set`s more than thread 1,
+   and then each adds a thread whose item is 10 plus its own number. The queue holds 10, 11 on one
+   unit, and 11, 10 on two.
+3. **No setting limits the memory for finding races.** Two threads that each store their number in all
+   of 10,000,000 words take 76 MB, and 2,350 MB with `finds_races`. That's what README.md says, but
+   it's 30 times the simulated memory, and there's no fault for it as there is for a trace.
+
+### Smaller things
+- The master's share has no commas, though the total beside it does: `2,002 cycles (2002 in the master)`.
+- A `BuildError` prints its label as it is, so one with a newline breaks the message in two.
+- Another thread's earlier `store` to a queue's word can land after an `add_thread` has written its item
+  there, and the added thread then loads the wrong item. `finds_races` reports that as a race.
