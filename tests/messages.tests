@@ -21,6 +21,11 @@ test describe_mistake {
   :add_thread_in_master => "only a thread can add a thread, at instruction 2 of the master"
 }
 
+test "a label's control characters are escaped as in JSON, and others print as they are" {
+  expect describe_mistake(:repeated_label("\t\u{0}\u{1b}\u{1f} /'<😀"))
+    == `the label "\t\u0000\u001b\u001f /'<😀" is in the same code twice, at instruction 2 of the master`
+}
+
 test "a message names the limit and the place" {
   expect "{OutOfCycles { max_cycles: 9, thread: none, position: 2 }}"
     == "the program didn't end within max_cycles, which is 9: the master was at instruction 2"

@@ -1,6 +1,6 @@
 // A program that's refused has to say where its mistake is.
 import random { Rng }
-import spawn { Code, Program }
+import spawn { BuildError, Code, Program }
 
 fn refusal(master: Code) -> Text {
   _ = Program.new(master) catch error { return "{error}" }
@@ -29,6 +29,23 @@ test "a repeated label is at the instruction that it marks the second time" {
   master.label("a")
   expect refusal(master)
     == `the label "a" is in the same code twice, at instruction 2 of the master`
+}
+
+test "a missing label is escaped in the message, and not in the failure's value" {
+  var master = Code.new()
+  master.jump("done\r")
+  master.label("done")
+  expect refusal(master)
+    == `a jump goes to "done\r", and its code has no such label, at instruction 0 of the master`
+  expect Program.new(master) fails BuildError { mistake: :unknown_label("done\r"), .. }
+}
+
+test "so is a repeated label" {
+  var master = Code.new()
+  for _ in 0..2 { master.label("é\n\"\\b") }
+  expect refusal(master)
+    == `the label "é\n\"\\b" is in the same code twice, at instruction 0 of the master`
+  expect Program.new(master) fails BuildError { mistake: :repeated_label("é\n\"\\b"), .. }
 }
 
 test "an add_thread in the master is named" {
