@@ -141,6 +141,7 @@ from 0 in its own code, and labels don't count.
 a thread or an `add_thread` in the master. Its `position` is that of the jump, the misplaced
 instruction, or the one that the label marks the second time. Its `spawn_position` says which block
 that's in, by the position of the block's `spawn` in the master, and is none for the master's code.
+The message quotes a label as a JSON string, as in `"done\r"`, and `mistake` has it unchanged.
 
 `run` fails with a `Fault` that names the thread, instruction and cycle, as for a division by zero,
 an address outside memory, or going past `max_traced_threads` or `max_pending_stores`. Or it fails

@@ -1,4 +1,5 @@
 // Checks code, and turns its labels into positions.
+import json
 import ./code { Code, Mention }
 import ./instructions { Instruction, is_block, is_closed }
 
@@ -27,8 +28,8 @@ pub data BuildError { mistake: Mistake, spawn_position: Int?, position: Int }
 BuildError is Shown {
   fn text(self) -> Text {
     problem = match @mistake {
-      :unknown_label(label) => "a jump goes to \"{label}\", and its code has no such label"
-      :repeated_label(label) => "the label \"{label}\" is in the same code twice"
+      :unknown_label(label) => "a jump goes to {json.quote(label)}, and its code has no such label"
+      :repeated_label(label) => "the label {json.quote(label)} is in the same code twice"
       :spawn_in_thread => "only the master can spawn"
       :add_thread_in_master => "only a thread can add a thread"
     }
