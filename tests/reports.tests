@@ -1,5 +1,5 @@
 import spawn { Code, Machine, Program, Report, ThreadId, ThreadRun, UnitReport }
-import ./helpers { launching }
+import ./helpers { launching, run_alone }
 
 // Runs a thread for each entry, which executes 3 + 2 * entry instructions, or 3 for a zero.
 fn run_loops(passes: [Int], machine: Machine) -> Report {
@@ -52,6 +52,33 @@ test "the printed report tells work from time, when they differ" {
 
     unit  threads  work  busy  idle
        0        1     2    11    13
+    """
+}
+
+// Thread 1000 is the longest of 1,001, and the master then counts down from 1,000.
+fn thousands() -> Program {
+  var block = Code.new(), master = Code.new()
+  block.jump_if_less(:r1, :r3, "e")
+  block.set(:r4, 1)
+  block.label("e")
+  master.set(:r2, 1001)
+  master.set(:r3, 1000)
+  master.spawn(:r1, :r2, block)
+  master.label("a")
+  master.add_constant(:r3, :r3, -1)
+  master.jump_if_less(:r0, :r3, "a")
+  Program.new(master)
+}
+
+test "every count is printed with commas, and a thread's number without" {
+  expect "{run_alone(thousands(), Machine { units: 1 })}" == """
+    time            4,007 cycles (2,004 in the master)
+    work            4,007 instructions (2,004 in the master)
+    threads         1,001 in 1 launch
+    longest thread  3 instructions (thread 1000 of launch 0)
+
+    unit  threads   work   busy   idle
+       0    1,001  2,003  2,003  2,004
     """
 }
 
