@@ -2,6 +2,7 @@
 import random { Rng }
 import spawn { Code, Fault, Machine, OutOfCycles, Program, Register, Report }
 import ./model { Condition, Model, Operator, Step }
+import ./printing { expect_printed_in_place }
 
 test "random programs run exactly as they do on the model" (seed: u32) {
   var rng = random.new(seed)
@@ -215,40 +216,6 @@ fn compare_on(trial: Trial, machine: Machine) -> Ending {
   expect_printed_in_place(report)
   if model.added_threads > 0 { :ended_with_added_threads } else { :ended }
 }
-
-// Each line of the printed report has the figures that README.md shows there, in that order.
-fn expect_printed_in_place(report: Report) {
-  var lines: List<List<Int>> = [
-    [report.cycles, report.master_cycles],
-    [report.work, report.master_work],
-    [report.threads, report.launches],
-    if report.longest_thread is some(run) { [run.work, run.id.number, run.id.launch] } else { [] },
-    [],
-    [],
-  ]
-
-  for index, unit in report.units {
-    lines.push([index, unit.threads, unit.work, unit.busy, unit.idle])
-  }
-
-  if report.races is some(groups) {
-    lines.push([])
-    if groups.is_empty() { lines.push([]) }
-    for group in groups {
-      lines.push([group.count, group.spawn_position, group.first.word, group.first.launch])
-      for access in [group.first.earlier, group.first.later] {
-        lines.push([access.thread, access.position, access.cycle])
-      }
-    }
-  }
-
-  printed = "{report}".replace(",", "")
-  expect printed.lines()
-      .map(line => line.words().filter_map(word => word.trim_chars(punctuation).to_int()))
-    == lines
-}
-
-const punctuation = ascii_set("():")
 
 fn pick<T: Copy + Owned>(edit rng: Rng, choices: [T]) -> T { choices[rng.below(choices.size)] }
 
