@@ -30,6 +30,8 @@ None.
 ## Other rules that a user would notice
 - A unit is idle while the master runs. The report gives the master's share of the cycles too, so
   that a reader can take it out.
+- Every count in a printed report has commas. A number that names a unit, thread, launch, word,
+  instruction or cycle has none, and nor does any number in a failure's message.
 - The longest thread is the one with the most instructions, or the first to start if several tie.
 - Claiming a number takes no time. A launch's first threads start in the cycle after the `spawn`,
   and an added thread can start in the cycle after its `add_thread` begins.

@@ -33,10 +33,10 @@ work            4,003 instructions (3 in the master)
 threads         1,000 in 1 launch
 longest thread  4 instructions (thread 0 of launch 0)
 
-unit  threads  work  busy  idle
-   0      334  1336  1336     3
-   1      333  1332  1332     7
-   2      333  1332  1332     7
+unit  threads   work   busy  idle
+   0      334  1,336  1,336     3
+   1      333  1,332  1,332     7
+   2      333  1,332  1,332     7
 ```
 
 The demo draws a timeline of the units, and searches a maze with added threads. Run it with

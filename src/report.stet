@@ -83,15 +83,16 @@ Report is Shown {
   fn text(self) -> Text {
     longest = @longest_thread.map(run => "{run.work.with_noun("instruction")} ({run.id})")
     totals: List<List<Text>> = [
-      ["time", "{@cycles.with_noun("cycle")} ({@master_cycles} in the master)"],
-      ["work", "{@work.with_noun("instruction")} ({@master_work} in the master)"],
+      ["time", "{@cycles.with_noun("cycle")} ({@master_cycles.with_commas()} in the master)"],
+      ["work", "{@work.with_noun("instruction")} ({@master_work.with_commas()} in the master)"],
       ["threads", "{@threads.with_commas()} in {@launches.with_noun("launch", "launches")}"],
       ["longest thread", longest else "none"],
     ]
 
     var rows: List<List<Text>> = [["unit", "threads", "work", "busy", "idle"]]
     for index, unit in @units {
-      rows.push([index, unit.threads, unit.work, unit.busy, unit.idle].map(n => "{n}"))
+      counts = [unit.threads, unit.work, unit.busy, unit.idle].map(count => count.with_commas())
+      rows.push(["{index}"] + counts)
     }
 
     table_of_units = unicode.format_table(rows, [:right, :right, :right, :right, :right])
