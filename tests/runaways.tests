@@ -1,5 +1,5 @@
 // A program that never ends has to fail before it uses up its importer's memory.
-import spawn { Code, Fault, Machine, Program, ThreadId }
+import spawn { Code, Fault, Machine, Program, ThreadId, UnitCount }
 import tasks
 import ./helpers { launching, run_alone }
 
@@ -16,6 +16,16 @@ test "the default machine is the one in README.md" {
     max_traced_threads: 4_000_000,
     max_pending_stores: 4_000_000,
   }
+}
+
+fn is_allowed(units: Int) -> Bool { UnitCount.of(units) is not none }
+
+test is_allowed {
+  0         => false
+  1         => true
+  1_048_576 => true
+  1_048_577 => false
+  1 << 40   => false
 }
 
 test "a traced launch with a wild count is a fault, and not a crash" {
