@@ -28,6 +28,13 @@ test is_allowed {
   1 << 40   => false
 }
 
+test "no machine that can be asked for uses up its importer's memory" (machine: Machine) {
+  program = Program.new(launching(3, Code.new()))
+  expect tasks.isolated(limits: tasks.Limits { memory: 1 << 30 }, () => {
+    _ = run_alone(program, machine) catch _ {}  // It may fail at one of the machine's own limits.
+  }) succeeds
+}
+
 test "a traced launch with a wild count is a fault, and not a crash" {
   program = Program.new(launching(1 << 40, Code.new()))
   machine = Machine { keeps_trace: true }
