@@ -62,7 +62,7 @@ and `offset` are plain numbers, and an offset can be left out.
 ## Time
 | `Machine` setting | Default | Meaning |
 |-|-|-|
-| `units` | 4 | The units that run threads |
+| `units` | 4 | The units that run threads, from 1 to 1,048,576. `UnitCount.of(n)` is none for any other number |
 | `memory_cycles` | 1 | How long `load`, `fetch_add` and `add_thread` take, and how long a store takes to land |
 | `overlaps_loads` | false | Whether a `load` begins at once, [without waiting](#overlapping-loads) for earlier stores to land |
 | `max_cycles` | 1,000,000,000 | A longer run fails, so an endless program stops. It can be as high as 2^60 |

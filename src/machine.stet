@@ -5,7 +5,8 @@ pub const clock_range = 1 << 60
 
 pub type Cycles = Int where 1 <= it <= clock_range
 
-pub type UnitCount = Size where it >= 1
+// Every unit takes memory, even an idle one. The most take about half a gigabyte.
+pub type UnitCount = Int where 1 <= it <= 1_048_576
 
 pub data Machine {
   // The execution units that run threads. The master isn't one of them.
