@@ -91,14 +91,29 @@ So two threads that each raise a flag and then load the other's can both find it
 
 ## Races
 A program can be right on one machine and wrong on another. With `Machine { finds_races: true }`,
-one run shows its races, even where the answer came out right. If four threads each do
-`load(:r4, :r1)` and `store(:r4, :r1, 1)`, to shift every word up by one, the report ends:
+a run shows the races of the paths that it took, even where the answer came out right. If four threads
+each do `load(:r4, :r1)` and `store(:r4, :r1, 1)`, to shift every word up by one, the report ends:
 
 ```text
 3 races in the block that instruction 1 spawns, first on word 1 in launch 0:
   thread 1: load at instruction 0 in cycle 2
   thread 0: store at instruction 1 in cycle 3
 ```
+
+**`no races` is only about the paths that this run took.** With `fetch_add` or `add_thread`, another
+machine may race, or give another answer without any race. So try several numbers of units, and
+compare the answers as well as the races. Take this broken lock, where r0 is 0 and r3 is 1:
+
+```stet
+thread.fetch_add(:r4, :r0, :r0)  // Looks at the lock, which is word 0.
+thread.jump_if_not_equal(:r4, :r0, "e")
+thread.fetch_add(:r4, :r3, :r0)  // Takes it, though another thread may have done so since.
+thread.store(:r1, :r0, 1)
+thread.label("e")
+```
+
+If two threads run it on one unit, the second finds the lock taken, and the report says `no races`.
+On two units, both find it free, and their `store`s race.
 
 A `load` reads a word. A `store` writes one, and so does an `add_thread`, with its item. A
 `fetch_add` is a third kind of access. Two accesses to one word, by different threads of the same

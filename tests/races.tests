@@ -1,4 +1,6 @@
-import spawn { Access, AccessKind, Code, Fault, Machine, Program, Race, RaceGroup, Report }
+import spawn {
+  Access, AccessKind, Code, Fault, Machine, Program, Race, RaceGroup, Report, UnitCount,
+}
 
 const checking = Machine { finds_races: true }
 const one_unit = Machine { finds_races: true, units: 1 }
@@ -231,4 +233,59 @@ test "only the count has commas" {
       thread 1001: store at instruction 1002 in cycle 1003
       thread 1001: store at instruction 1002 in cycle 1003
     """
+}
+
+// What a program leaves in a memory of zeros, and what its report finds. r3 is 1.
+fn ending(count: Int, block: Code, words: Size, units: UnitCount) -> (List<Int>, Text) {
+  var master = Code.new(), memory = List.filled(words, 0)
+  master.set(:r2, count)
+  master.set(:r3, 1)
+  master.spawn(:r1, :r2, block)
+  report = spawn.run(Program.new(master), edit memory, Machine { ..checking, units })
+  (memory, findings(report))
+}
+
+test "a lock that looks and then takes only races where two threads get in" {
+  var block = Code.new()
+  block.fetch_add(:r4, :r0, :r0)
+  block.jump_if_not_equal(:r4, :r0, "e")
+  block.fetch_add(:r4, :r3, :r0)
+  block.store(:r1, :r0, 1)
+  block.label("e")
+  expect ending(2, block, words: 2, units: 1) == ([1, 0], "no races")
+
+  (memory, found) = ending(2, block, words: 2, units: 2)
+  expect memory == [2, 1]
+  expect found == """
+    1 race in the block that instruction 2 spawns, first on word 1 in launch 0:
+      thread 0: store at instruction 3 in cycle 6
+      thread 1: store at instruction 3 in cycle 6
+    """
+}
+
+test "with fetch_add, the answer can depend on the machine without a race" {
+  var block = Code.new()
+  block.subtract(:r5, :r2, :r1)
+  block.label("a")
+  block.add_constant(:r5, :r5, -1)
+  block.jump_if_less(:r0, :r5, "a")
+  block.fetch_add(:r4, :r3, :r0)
+  block.store(:r1, :r4, 1)
+  expect ending(8, block, words: 9, units: 1) == ([8, 0, 1, 2, 3, 4, 5, 6, 7], "no races")
+  expect ending(8, block, words: 9, units: 8) == ([8, 7, 6, 5, 4, 3, 2, 1, 0], "no races")
+}
+
+test "so it can with add_thread" {
+  var block = Code.new(), first = [0, 0, 0, 0], second = [0, 0, 0, 0]
+  block.jump_if_at_least(:r1, :r2, "e")
+  block.jump_if_not_equal(:r1, :r0, "a")
+  for _ in 0..2 { block.set(:r5, 1) }
+  block.label("a")
+  block.add_constant(:r4, :r1, 10)
+  block.add_thread(:r4, :r0)
+  block.label("e")
+  program = spawning(2, [block])
+  expect findings(spawn.run(program, edit first, one_unit)) == "no races"
+  expect findings(spawn.run(program, edit second, Machine { ..checking, units: 2 })) == "no races"
+  expect first == [0, 0, 10, 11] and second == [0, 0, 11, 10]
 }
