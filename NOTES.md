@@ -26,6 +26,10 @@ None.
 12. With `overlaps_loads`, no store holds up a `load`. A store still lands `memory_cycles` after it
     begins, and no other instruction waits any differently.
 13. With `memory_cycles` 1, `overlaps_loads` changes nothing that a run gives or prints.
+14. No run succeeds with more work than `max_work`, and none is stopped by it that needs no more. The
+    failure names its true place, whatever the other settings are.
+15. A run that stays within `max_cycles` and `max_work` gives the same figures, races and memory
+    whatever they are, and is no slower for them.
 
 ## Other rules that a user would notice
 - A unit is idle while the master runs. The report gives the master's share of the cycles too, so
@@ -52,11 +56,16 @@ None.
 - `OutOfCycles` gives the place after exactly `max_cycles` cycles. A launch is current from the cycle
   after its `spawn`. A `load` that's waiting for memory has begun, so the place is the instruction
   after it, but one that's waiting for earlier stores hasn't. With `overlaps_loads`, none waits so.
+- An instruction counts toward `max_work` in the cycle in which it begins. If the count reaches the
+  limit before the program has ended, the run stops at the end of that cycle, with the place and the
+  memory that `max_cycles` would give there. A fault in that cycle wins, and so does `max_cycles`.
 - The earliest fault ends the whole run, and the lowest unit's wins a tie. After a failure, memory
   has only the stores that had landed.
 - Of several mistakes in a program's code, `Program.new` reports a `spawn` in a block, then an
   `add_thread` in the master, then the master's labels, and then each block's in turn. In one code, a
   repeated label comes before a missing one. Of two that are alike, it reports the first.
+- In a refusal's message, the control characters that are escaped are JSON's, U+0000 to U+001F. So
+  U+007F to U+009F print as they are.
 - An access that waits for its thread's earlier stores begins when that wait is over, and a race
   gives that cycle.
 - Whether two writes race depends only on the values that they write, and not on what the word held.
