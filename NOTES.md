@@ -53,7 +53,7 @@ None.
   the `spawn` or `add_thread` that asks for too many, before any of those runs. It applies with
   `finds_races` just as it does with a trace.
 - Addresses wrap around as other sums do, before they're checked against memory's size.
-- `OutOfCycles` gives the place after exactly `max_cycles` cycles. A launch is current from the cycle
+- `Unfinished` gives the place after exactly `max_cycles` cycles. A launch is current from the cycle
   after its `spawn`. A `load` that's waiting for memory has begun, so the place is the instruction
   after it, but one that's waiting for earlier stores hasn't. With `overlaps_loads`, none waits so.
 - An instruction counts toward `max_work` in the cycle in which it begins. If the count reaches the

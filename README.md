@@ -80,7 +80,7 @@ execute. The lowest unit always goes first, so a run repeats exactly.
 
 ### Overlapping loads
 With `overlaps_loads`, a `load` begins as soon as the instruction before it is done, in the master as
-in a thread. It still takes `memory_cycles`, and a race, a fault or `OutOfCycles` gives its earlier
+in a thread. It still takes `memory_cycles`, and a race, a fault or `Unfinished` gives its earlier
 cycle or place. If `memory_cycles` is 20, a loop that copies words takes 23 cycles a word instead of
 40. If it's 1, the setting changes nothing.
 
@@ -160,7 +160,7 @@ The message quotes a label as a JSON string, as in `"done\r"`, and `mistake` has
 
 `run` fails with a `Fault` that names the thread, instruction and cycle, as for a division by zero,
 an address outside memory, or going past `max_traced_threads` or `max_pending_stores`. Or it fails
-with `OutOfCycles`, which says how things stood after exactly `max_cycles` cycles. Its `thread` is
+with `Unfinished`, which says how things stood after exactly `max_cycles` cycles. Its `thread` is
 the lowest-numbered one of the current launch that hadn't ended, started or not, and is none for the
 master if there was no such thread. Its `position` is that of the next instruction that this thread
 or master would have begun.
@@ -199,7 +199,7 @@ In any run, even one that fails:
 - **Faults are real.** A division by zero or a bad address in a `load`, `store` or `fetch_add` is
   never passed over. A `Fault` is only raised for a real mistake or at a limit, with its thread,
   instruction and cycle, and it reaches the caller unchanged.
-- **`OutOfCycles` has the true place.** It's only raised when the clock has reached `max_cycles`. No
+- **`Unfinished` has the true place.** It's only raised when the clock has reached `max_cycles`. No
   instruction begins after that, and no running thread has one left that was due before. The thread
   that it names hasn't ended, every lower one of its launch has, and the position is that thread's
   next instruction. During a launch, it only names the master if every thread has ended.
@@ -225,7 +225,7 @@ Where the proofs stop:
 
 The rest is only tested: which instruction each call of `Code` builds, what arithmetic and jumps
 do, where labels lead, which programs `Program.new` refuses, exactly how many cycles things take
-(and so `master_cycles`, and when `OutOfCycles` is due), the order of units and of the trace,
+(and so `master_cycles`, and when `Unfinished` is due), the order of units and of the trace,
 which of several faults or mistakes is reported, the default settings, and that each printed figure
 is in its place. Besides examples, random programs are compared with a plain cycle-by-cycle model.
 They use all 32 registers, hundreds of threads, and stores and loops that take over a thousand

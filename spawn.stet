@@ -31,12 +31,13 @@ pub type AccessKind = races.AccessKind
 pub type ThreadId = faults.ThreadId
 pub type Fault = faults.Fault
 pub type Cause = faults.Cause
-pub type OutOfCycles = faults.OutOfCycles
+pub type Unfinished = faults.Unfinished
+pub type Limit = faults.Limit
 
 // Runs a program on a memory of words. The master's registers start at zero. If the run fails,
 // memory has the stores that had landed by then.
 pub fn run(program: Program, edit memory: [Int], machine: Machine = Machine {}) -> Report
-    fails Fault | OutOfCycles {
+    fails Fault | Unfinished {
   // No program can crash its importer, short of executing 2^63 instructions, or outlast max_cycles.
   claim never panics except [master.total]
   claim terminates

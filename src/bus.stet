@@ -4,7 +4,7 @@ import ./machine { Machine }
 
 pub data Store { address: Int, value: Int, lands_at: Int }
 
-// The clock has reached max_cycles. The launch or the master turns this into an OutOfCycles, which
+// The clock has reached max_cycles. The launch or the master turns this into an Unfinished, which
 // has a place.
 pub data TimeUp {}
 

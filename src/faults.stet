@@ -37,15 +37,22 @@ Fault is Shown {
   }
 }
 
-// The program needed more cycles than its machine allows. After exactly that many, thread was the
-// lowest of the current launch that hadn't ended, or none for the master if there was no such
-// thread. The position is that of the next instruction that it would have begun.
-pub data OutOfCycles { max_cycles: Int, thread: ThreadId?, position: Int }
+// The setting that stopped a run, and its value.
+pub type Limit = max_cycles(Int)
 
-OutOfCycles is Shown {
+// The program needed more than its machine allows. When the run stopped, thread was the lowest of
+// the current launch that hadn't ended, or none for the master if there was no such thread. The
+// position is that of the next instruction that it would have begun.
+pub data Unfinished { limit: Limit, thread: ThreadId?, position: Int }
+
+Unfinished is Shown {
   fn text(self) -> Text {
+    limit = match @limit {
+      :max_cycles(cycles) => "max_cycles, which is {cycles}"
+    }
+
     place = "{culprit(@thread)} was at instruction {@position}"
-    "the program didn't end within max_cycles, which is {@max_cycles}: {place}"
+    "the program didn't end within {limit}: {place}"
   }
 }
 

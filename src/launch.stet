@@ -5,7 +5,7 @@ must not panic
 import ./bus { Bus, TimeUp }
 import ./core { Core }
 import ./counter { Counter }
-import ./faults { Cause, Fault, OutOfCycles, ThreadId }
+import ./faults { Cause, Fault, ThreadId, Unfinished }
 import ./finder { RaceFinder }
 import ./instructions { Instruction, Register, Registers, add_threads_in, is_block }
 import ./machine { Machine, clock_range }
@@ -158,21 +158,21 @@ pub inline fn run(
   claim if succeeds { are_tallied(units, tally) and bus.now > old bus.now }
   claim if fails Fault(fault) { fault.thread is some(id) and id.launch == broadcast.launch }
   claim if fails Fault(fault) { Unit.take_turn failed fault } else { Unit.take_turn never failed _ }
-  claim if fails OutOfCycles(_) or fails TimeUp(_) { bus.is_out_of_cycles() }
+  claim if fails Unfinished(_) or fails TimeUp(_) { bus.is_out_of_cycles() }
 
   // When time runs out, the lowest thread that hasn't ended is named, and it has nothing left to do
   // before max_cycles. The master is only left to take the blame if every thread has ended.
-  claim if fails OutOfCycles(stop) {
-    stop.max_cycles == bus.machine.max_cycles
+  claim if fails Unfinished(stop) {
+    stop.limit == :max_cycles(bus.machine.max_cycles)
       and stop.thread is some(id)
       and id.launch == broadcast.launch
       and 0 <= id.number < counter.end
       and tally.times_ended(id) == (old tally).times_ended(id)
       and is_at(id.number, stop.position, counter, units)
-      and every unit in units { not unit.is_overdue(stop.max_cycles) }
+      and every unit in units { not unit.is_overdue(bus.now) }
   }
 
-  claim if fails OutOfCycles(stop) and stop.thread is some(id) {
+  claim if fails Unfinished(stop) and stop.thread is some(id) {
     have_ended(id.number, broadcast, old tally, tally)
   }
 
@@ -205,7 +205,7 @@ pub inline fn run(
     bus.advance(next, edit memory) catch time_up {
       (number, position) = first_unfinished(counter, units) else fail time_up
       thread = ThreadId { launch: broadcast.launch, number }
-      fail OutOfCycles { max_cycles: bus.machine.max_cycles, thread, position }
+      fail Unfinished { limit: :max_cycles(bus.machine.max_cycles), thread, position }
     }
 
     next = run_cycle(

@@ -2,7 +2,7 @@
 import ./bus { Bus, TimeUp }
 import ./core { Core }
 import ./counter { Counter }
-import ./faults { Cause, Fault, OutOfCycles, ThreadId }
+import ./faults { Cause, Fault, ThreadId, Unfinished }
 import ./finder { RaceFinder }
 import ./instructions { spawns_in }
 import ./launch { Broadcast, Unit, are_tallied }
@@ -53,11 +53,11 @@ pub fn run(program: Program, edit memory: [Int], machine: Machine) -> Report {
   claim if succeeds { Processor.run never failed _ }
 
   // So does a thread's place when time runs out. Otherwise the place is the master's.
-  claim if fails OutOfCycles(stop) {
-    Processor.run failed OutOfCycles(stop)
+  claim if fails Unfinished(stop) {
+    Processor.run failed Unfinished(stop)
       or any Processor.run(stopped, _, _) failed TimeUp(_) {
-        stop == OutOfCycles {
-          max_cycles: machine.max_cycles,
+        stop == Unfinished {
+          limit: :max_cycles(machine.max_cycles),
           thread: none,
           position: stopped.master.position,
         }
@@ -73,7 +73,7 @@ pub fn run(program: Program, edit memory: [Int], machine: Machine) -> Report {
 
   processor.run(program, edit memory) catch TimeUp(_) {
     position = processor.master.position
-    fail OutOfCycles { max_cycles: machine.max_cycles, thread: none, position }
+    fail Unfinished { limit: :max_cycles(machine.max_cycles), thread: none, position }
   }
 
   processor.report()
@@ -102,14 +102,14 @@ fn Processor.run(edit self, program: Program, edit memory: [Int]) {
   }
 
   // The run only gives up when the clock has reached max_cycles.
-  claim if fails OutOfCycles(_) or fails TimeUp(_) { @bus.is_out_of_cycles() }
+  claim if fails Unfinished(_) or fails TimeUp(_) { @bus.is_out_of_cycles() }
 
   // A thread's place is passed on unchanged. If the master is named, it has nothing left to do
   // before max_cycles.
-  claim if fails OutOfCycles(stop) {
-    launch.run failed OutOfCycles(stop)
+  claim if fails Unfinished(stop) {
+    launch.run failed Unfinished(stop)
   } else {
-    launch.run never failed OutOfCycles(_)
+    launch.run never failed Unfinished(_)
   }
 
   claim if fails TimeUp(_) { @master.due >= @bus.now or launch.run failed TimeUp(_) }
@@ -202,11 +202,11 @@ inline fn Processor.spawn(edit self, program: Program, edit memory: [Int], finds
     Unit.take_turn never failed _
   }
 
-  claim if fails OutOfCycles(_) or fails TimeUp(_) { @bus.is_out_of_cycles() }
-  claim if fails OutOfCycles(stop) {
-    launch.run failed OutOfCycles(stop)
+  claim if fails Unfinished(_) or fails TimeUp(_) { @bus.is_out_of_cycles() }
+  claim if fails Unfinished(stop) {
+    launch.run failed Unfinished(stop)
   } else {
-    launch.run never failed OutOfCycles(_)
+    launch.run never failed Unfinished(_)
   }
 
   claim if fails TimeUp(_) {

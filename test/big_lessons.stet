@@ -1,5 +1,5 @@
 // Looking for races has to stay quick, and small, on the largest lessons.
-import spawn { Code, Machine, OutOfCycles, Program }
+import spawn { Code, Machine, Program, Unfinished }
 import tasks
 
 // The run's report or failure should end with the text in ending.
@@ -29,7 +29,7 @@ fn main() -> u8 {
 fn run(lesson: Lesson) -> Text {
   var memory = List.filled(lesson.words, 0)
   machine = Machine { finds_races: true, max_cycles: 20_000_000 }
-  report = spawn.run(Program.new(lesson.master), edit memory, machine) catch OutOfCycles(stop) {
+  report = spawn.run(Program.new(lesson.master), edit memory, machine) catch Unfinished(stop) {
     return "{stop}"
   }
 

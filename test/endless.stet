@@ -1,5 +1,5 @@
 // An endless program has to fail by itself on the default machine, and say where it was.
-import spawn { Code, OutOfCycles, Program }
+import spawn { Code, Program, Unfinished }
 import tasks
 
 fn main() -> u8 {
@@ -22,6 +22,6 @@ fn main() -> u8 {
 
 fn ending(program: Program) -> Text {
   var memory = List<Int>()
-  _ = spawn.run(program, edit memory) catch OutOfCycles(stop) { return "{stop}" }
+  _ = spawn.run(program, edit memory) catch Unfinished(stop) { return "{stop}" }
   "it ended"
 }

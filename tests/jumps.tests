@@ -1,4 +1,4 @@
-import spawn { BuildError, Code, Machine, OutOfCycles, Program }
+import spawn { BuildError, Code, Machine, Program, Unfinished }
 import ./helpers { run_alone }
 
 fn does_jump(left: Int, comparison: Str, right: Int) -> Bool {
@@ -49,8 +49,8 @@ test "a loop takes one cycle for each instruction" {
 
 test "a run may take max_cycles, and no more" {
   expect run_alone(triangle(10), Machine { max_cycles: 43 }).cycles == 43
-  expect run_alone(triangle(10), Machine { max_cycles: 42 }) fails OutOfCycles {
-    max_cycles: 42,
+  expect run_alone(triangle(10), Machine { max_cycles: 42 }) fails Unfinished {
+    limit: :max_cycles(42),
     thread: none,
     position: 5,
   }
@@ -60,7 +60,7 @@ test "max_cycles stops an endless loop" {
   var code = Code.new()
   code.label("forever")
   code.jump("forever")
-  expect run_alone(Program.new(code), Machine { max_cycles: 5000 }) fails OutOfCycles { .. }
+  expect run_alone(Program.new(code), Machine { max_cycles: 5000 }) fails Unfinished { .. }
 }
 
 test "a label has to be placed exactly once" {

@@ -1,4 +1,4 @@
-import spawn { BuildError, Code, Fault, Machine, OutOfCycles, Program, ThreadId }
+import spawn { BuildError, Code, Fault, Machine, Program, ThreadId, Unfinished }
 import ./helpers { each_machine, launching, run_alone }
 
 test "every number runs exactly once" {
@@ -132,7 +132,7 @@ test "a count can't be negative, and a huge one takes no memory" {
   negative = Program.new(launching(-1, Code.new()))
   expect run_alone(negative) fails Fault { cause: :negative_count(-1), thread: none, .. }
   huge = Program.new(launching(Int.max_value(), Code.new()))
-  expect run_alone(huge, Machine { max_cycles: 100 }) fails OutOfCycles { .. }
+  expect run_alone(huge, Machine { max_cycles: 100 }) fails Unfinished { .. }
 }
 
 test "a thread can't spawn, or jump out of its block" {

@@ -1,4 +1,4 @@
-import spawn { Code, Fault, Machine, OutOfCycles, Program }
+import spawn { Code, Fault, Machine, Program, Unfinished }
 
 const slow = Machine { memory_cycles: 10 }
 
@@ -72,7 +72,7 @@ test "a run that fails leaves only the stores that had landed" {
   code.store(:r1, :r0, 0)
   code.store(:r1, :r0, 1)
   machine = Machine { ..slow, max_cycles: 11 }
-  expect spawn.run(Program.new(code), edit memory, machine) fails OutOfCycles { .. }
+  expect spawn.run(Program.new(code), edit memory, machine) fails Unfinished { .. }
   expect memory == [5, 0]
 }
 
@@ -88,5 +88,5 @@ test "the slowest memory runs the clock out, and doesn't overflow it" {
     max_cycles: 1 << 60,
   }
 
-  expect spawn.run(Program.new(code), edit memory, machine) fails OutOfCycles { .. }
+  expect spawn.run(Program.new(code), edit memory, machine) fails Unfinished { .. }
 }

@@ -1,4 +1,4 @@
-import spawn { BuildError, Cause, Fault, Mistake, OutOfCycles }
+import spawn { BuildError, Cause, Fault, Mistake, Unfinished }
 
 fn describe(cause: Cause) -> Text { "{Fault { cause, thread: none, position: 2, cycle: 7 }}" }
 
@@ -27,6 +27,6 @@ test "a label's control characters are escaped as in JSON, and others print as t
 }
 
 test "a message names the limit and the place" {
-  expect "{OutOfCycles { max_cycles: 9, thread: none, position: 2 }}"
+  expect "{Unfinished { limit: :max_cycles(9), thread: none, position: 2 }}"
     == "the program didn't end within max_cycles, which is 9: the master was at instruction 2"
 }

@@ -1,8 +1,8 @@
 // A slow, plain processor, written from the rules and sharing no code with the real one. It visits
 // every unit in every cycle, and never runs ahead.
 import spawn {
-  Access, AccessKind, Cause, Fault, Machine, OutOfCycles, RaceGroup, Register, ThreadId, ThreadRun,
-  UnitReport,
+  Access, AccessKind, Cause, Fault, Limit, Machine, RaceGroup, Register, ThreadId, ThreadRun,
+  Unfinished, UnitReport,
 }
 import ./plain_races { Event, add_to_groups, plain_races }
 
@@ -83,7 +83,10 @@ pub fn Model.run(edit self, steps: [Step], machine: Machine) {
   var threads = List<Context?>.filled(machine.units, none)
   @units = List.filled(machine.units, UnitReport { threads: 0, work: 0, busy: 0, idle: 0 })
   while not master.has_ended {
-    if @cycles == machine.max_cycles { fail @out_of_cycles(master, threads, state) }
+    if @cycles == machine.max_cycles {
+      fail @unfinished(:max_cycles(@cycles), master, threads, state)
+    }
+
     if edit state.launch is some(launch) {
       for edit thread in threads {
         if thread is none and not launch.unclaimed.is_empty() {
@@ -122,7 +125,13 @@ pub fn Model.run(edit self, steps: [Step], machine: Machine) {
 }
 
 // Names the lowest thread that hasn't ended, whether or not it has started, or else the master.
-fn Model.out_of_cycles(self, master: Context, threads: [Context?], state: State) -> OutOfCycles {
+fn Model.unfinished(
+  self,
+  limit: Limit,
+  master: Context,
+  threads: [Context?],
+  state: State,
+) -> Unfinished {
   var unfinished = List<(Int, Int)>()
   for thread in threads {
     if thread is some(running) and running.id is some(id) {
@@ -135,9 +144,9 @@ fn Model.out_of_cycles(self, master: Context, threads: [Context?], state: State)
   }
 
   (number, position) = unfinished.min_by(place => place.0)
-    else return OutOfCycles { max_cycles: @cycles, thread: none, position: master.position }
+    else return Unfinished { limit, thread: none, position: master.position }
 
-  OutOfCycles { max_cycles: @cycles, thread: ThreadId { launch: @launches - 1, number }, position }
+  Unfinished { limit, thread: ThreadId { launch: @launches - 1, number }, position }
 }
 
 fn Model.tick_unit(edit self, unit: Int, edit slot: Context?, block: [Step], edit state: State) {

@@ -1,11 +1,11 @@
 // A run that reaches max_cycles has to say where it had got to.
-import spawn { Code, Machine, OutOfCycles, Program }
+import spawn { Code, Machine, Program, Unfinished }
 
 // What the failure's message says after the limit, which has to be the same with a trace.
 fn place(master: Code, machine: Machine) -> Text {
   var memory = [0]
   either = Machine { ..machine, keeps_trace: each(false, true) }
-  _ = spawn.run(Program.new(master), edit memory, either) catch OutOfCycles(stop) {
+  _ = spawn.run(Program.new(master), edit memory, either) catch Unfinished(stop) {
     start = "the program didn't end within max_cycles, which is {machine.max_cycles}: "
     return "{stop}".strip_prefix(start) else "{stop}"
   }

@@ -1,6 +1,6 @@
 // Runs random programs on the processor and on the model, and compares all that they report.
 import random { Rng }
-import spawn { Code, Fault, Machine, OutOfCycles, Program, Register, Report }
+import spawn { Code, Fault, Machine, Program, Register, Report, Unfinished }
 import ./model { Condition, Model, Operator, Step }
 import ./printing { expect_printed_in_place }
 
@@ -186,13 +186,9 @@ fn compare_on(trial: Trial, machine: Machine) -> Ending {
           cycle,
         }
       }
-      OutOfCycles(stop) => {
-        OutOfCycles { max_cycles, thread, position } = stop
-        expect spawn.run(program, edit memory, machine) fails OutOfCycles {
-          max_cycles,
-          thread,
-          position,
-        }
+      Unfinished(stop) => {
+        Unfinished { limit, thread, position } = stop
+        expect spawn.run(program, edit memory, machine) fails Unfinished { limit, thread, position }
       }
     }
 
