@@ -20,6 +20,7 @@ pub type BuildError = programs.BuildError
 pub type Mistake = programs.Mistake
 pub type Machine = machines.Machine
 pub type Cycles = machines.Cycles
+pub type Work = machines.Work
 pub type UnitCount = machines.UnitCount
 pub type Report = report.Report
 pub type UnitReport = report.UnitReport

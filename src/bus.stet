@@ -1,21 +1,26 @@
 // The path from the cores to memory, and the clock that they share. A store stays on the bus, where
 // no other thread can see it, until it lands.
+import ./faults { Limit }
 import ./machine { Machine }
 
 pub data Store { address: Int, value: Int, lands_at: Int }
 
-// The clock has reached max_cycles. The launch or the master turns this into an Unfinished, which
+// The clock has reached its deadline. The launch or the master turns this into an Unfinished, which
 // has a place.
 pub data TimeUp {}
 
 pub type Bus {
   pub readonly machine: Machine,
   pub readonly now: Int = 0,
+  // The clock stops here, and no instruction begins in this cycle or a later one. It's max_cycles,
+  // or an earlier cycle by which the work might have reached max_work. Cores run ahead of the
+  // clock, so it's only at the deadline that their counts add up to the work that has begun.
+  pub readonly deadline: Int = 0,
   stores: Deque<Store> = Deque(),
   // Memory, as this bus last left it.
   contents: ProofOnly<List<Int>>,
 }
-  claim 0 <= @now <= @machine.max_cycles
+  claim 0 <= @now <= @deadline <= @machine.max_cycles
   claim @stores.size <= @machine.max_pending_stores
   // No store stays on the bus once it's due.
   claim every store in @stores.items() { @now < store.lands_at <= @now + @machine.memory_cycles }
@@ -84,13 +89,33 @@ pub fn Bus.write(edit self, address: Int, value: Int, edit memory: [Int]) {
   @contents = proof_only(memory)
 }
 
+// Puts the deadline just after the first cycle that could use up the spare work, if nothing begins
+// before start, and then this many cores each begin an instruction in every cycle. With none to
+// spare, it stays where it is, since the work ran out in the cycle just before it.
+pub inline fn Bus.set_deadline(edit self, start: Int, spare_work: Int, cores: Int) {
+  proved require start >= @now and cores > 0
+
+  if spare_work > 0 {
+    @deadline = start + min(spare_work.ceil_div(cores), @machine.max_cycles - start)
+  }
+}
+
+// The limit that has stopped the clock.
+pub fn Bus.limit(self) -> Limit {
+  if @now == @machine.max_cycles {
+    :max_cycles(@machine.max_cycles)
+  } else {
+    :max_work(@machine.max_work)
+  }
+}
+
 // Moves the clock to the start of a cycle, and lands the stores that are due by then.
 pub inline fn Bus.advance(edit self, cycle: Int, edit memory: [Int]) fails TimeUp {
   proved require cycle >= @now and @agrees_with(memory)
   spec before = (old self).in_flight()
 
   claim @agrees_with(memory)
-  claim @now == min(cycle, @machine.max_cycles) and fails == (cycle >= @machine.max_cycles)
+  claim @now == min(cycle, @deadline) and fails == (cycle >= @deadline)
 
   // Just the stores that were due have left the bus, and memory has changed by just those.
   claim @in_flight().size <= before.size
@@ -101,7 +126,7 @@ pub inline fn Bus.advance(edit self, cycle: Int, edit memory: [Int]) fails TimeU
       and every store in before[..landed] { store.lands_at <= @now }
   }
 
-  @now = min(cycle, @machine.max_cycles)
+  @now = min(cycle, @deadline)
   while @stores.first() is some(store) and store.lands_at <= @now {
     spec landed = before.size - @stores.size
 
@@ -116,10 +141,11 @@ pub inline fn Bus.advance(edit self, cycle: Int, edit memory: [Int]) fails TimeU
   }
 
   @contents = proof_only(memory)
-  if cycle >= @machine.max_cycles { fail TimeUp {} }
+  if cycle >= @deadline { fail TimeUp {} }
 }
 
-// Moves the clock on until every store has landed.
+// Moves the clock on until every store has landed. That takes no work, so only max_cycles can stop
+// it. Whoever runs next has to set a new deadline.
 pub fn Bus.drain(edit self, edit memory: [Int]) fails TimeUp {
   proved require @agrees_with(memory)
 
@@ -127,5 +153,7 @@ pub fn Bus.drain(edit self, edit memory: [Int]) fails TimeUp {
   claim if succeeds { @is_empty() and @now >= old @now } else { @is_out_of_cycles() }
   claim if succeeds { memory == with_stores(old memory, (old self).in_flight()) }
 
+  @deadline = @machine.max_cycles
   if @stores.last() is some(store) { @advance(store.lands_at, edit memory) }
+  @deadline = @now
 }

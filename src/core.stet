@@ -2,7 +2,8 @@
 //
 // No other core can see a core's registers, so it runs ahead of the clock for as long as it only
 // uses those. It pauses before anything that others could notice, until the clock has caught up. It
-// never runs past max_cycles, so a run that fails there finds each core where it really was.
+// never runs past the bus's deadline, so a run that fails there finds each core where it really
+// was.
 import ./bus { Bus, Store }
 import ./faults { Cause }
 import ./instructions {
@@ -114,7 +115,7 @@ pub fn Core.forget_stores(edit self) {
 // Runs a core that's due, as far as it can go without the clock moving.
 pub fn Core.run(edit self, code: [Instruction], edit memory: [Int], edit bus: Bus) -> Stop {
   proved require is_closed(code) and 0 <= @position < code.size
-  proved require @due == bus.now < bus.machine.max_cycles and bus.agrees_with(memory)
+  proved require @due == bus.now < bus.deadline and bus.agrees_with(memory)
   proved require @overlaps_loads == bus.machine.overlaps_loads
 
   // Testing the setting at each load and store slows a short thread by a tenth, so the loop is
@@ -133,7 +134,7 @@ pub fn Core.run(edit self, code: [Instruction], edit memory: [Int], edit bus: Bu
 fn Core.run_overlapping(edit self, code: [Instruction], edit memory: [Int], edit bus: Bus) -> Stop {
   proved require is_closed(code) and 0 <= @position < code.size
   proved require @overlaps_loads and bus.machine.overlaps_loads
-  proved require @due == bus.now < bus.machine.max_cycles and bus.agrees_with(memory)
+  proved require @due == bus.now < bus.deadline and bus.agrees_with(memory)
 
   @buffer.drop_landed(bus.now)
   if @could_reach_limit(code, bus) {
@@ -143,12 +144,12 @@ fn Core.run_overlapping(edit self, code: [Instruction], edit memory: [Int], edit
   }
 }
 
-// Whether this turn might last until max_cycles. At most, a turn has max_lead cycles of loops or
+// Whether this turn might last until the deadline. At most, a turn has max_lead cycles of loops or
 // begins with a wait for memory, and then goes straight through the code.
 fn Core.could_reach_limit(self, code: [Instruction], bus: Bus) -> Bool {
   proved require 0 <= @position < code.size
 
-  spare = bus.machine.max_cycles - bus.now - code.size
+  spare = bus.deadline - bus.now - code.size
   spare <= max_lead
     or (spare <= bus.machine.memory_cycles and code[@position].opcode is :load | :fetch_add)
 }
@@ -162,7 +163,7 @@ inline fn Core.run_ahead(
   overlaps_loads: Bool,
 ) -> Stop {
   proved require is_closed(code) and 0 <= @position < code.size
-  proved require @due == bus.now < bus.machine.max_cycles and bus.agrees_with(memory)
+  proved require @due == bus.now < bus.deadline and bus.agrees_with(memory)
   proved require tests_limit or not @could_reach_limit(code, bus)
   proved require overlaps_loads == @overlaps_loads and overlaps_loads == bus.machine.overlaps_loads
 
@@ -171,7 +172,7 @@ inline fn Core.run_ahead(
   claim match result {
     :spawn => code[@position].opcode is :spawn
     :add_thread => code[@position].opcode is :add_thread and @due == bus.now
-    :end => code[@position].opcode is :end and @due < bus.machine.max_cycles
+    :end => code[@position].opcode is :end and @due < bus.deadline
     :fault(cause) => @mistake(code[@position], memory.size, bus) == cause and @due == bus.now
     :pause => @due > bus.now
   }
@@ -199,13 +200,13 @@ inline fn Core.run_ahead(
       (old self).next_access(code) is not some(:add_thread)
     }
 
-    invariant tests_limit or @due < bus.machine.max_cycles - code.size + @position + 1
+    invariant tests_limit or @due < bus.deadline - code.size + @position + 1
     invariant @due - old @due >= @work - old @work >= 0
     invariant spawns_in(@executed) == spawns_in(old @executed)
     invariant add_threads_in(@executed) == add_threads_in(old @executed)
     invariant if (old self).owns_every_store(old bus) { @owns_every_store(bus) }
 
-    if tests_limit and @due >= bus.machine.max_cycles { return :pause }
+    if tests_limit and @due >= bus.deadline { return :pause }
     if @execute(code, edit memory, edit bus, overlaps_loads) is some(stop) { return stop }
   }
 }
@@ -221,8 +222,8 @@ inline fn Core.execute(
   proved require 0 <= @position < code.size and bus.agrees_with(memory)
   proved require overlaps_loads == @overlaps_loads and overlaps_loads == bus.machine.overlaps_loads
 
-  // No instruction begins once max_cycles have gone by, however far ahead of the clock the core is.
-  proved require bus.now <= @due < bus.machine.max_cycles
+  // No instruction begins at the deadline or after it, however far ahead of the clock the core is.
+  proved require bus.now <= @due < bus.deadline
   spec next = code[old @position]
   spec word = (old @registers)[Int(next.left)] +% next.constant
   spec operand = (old @registers)[Int(next.right)]

@@ -38,7 +38,7 @@ Fault is Shown {
 }
 
 // The setting that stopped a run, and its value.
-pub type Limit = max_cycles(Int)
+pub type Limit = max_cycles(Int) | max_work(Int)
 
 // The program needed more than its machine allows. When the run stopped, thread was the lowest of
 // the current launch that hadn't ended, or none for the master if there was no such thread. The
@@ -49,6 +49,7 @@ Unfinished is Shown {
   fn text(self) -> Text {
     limit = match @limit {
       :max_cycles(cycles) => "max_cycles, which is {cycles}"
+      :max_work(work) => "max_work, which is {work}"
     }
 
     place = "{culprit(@thread)} was at instruction {@position}"

@@ -120,6 +120,7 @@ pub inline fn run(
   edit tally: Tally,
   edit finder: RaceFinder?,
   finds_races: Bool,
+  master_work: Int,
 ) {
   proved require units.size > 0 and is_block(broadcast.block)
   proved require counter.next == 0
@@ -186,6 +187,7 @@ pub inline fn run(
   }
 
   var next = bus.now + 1
+  bus.set_deadline(next, tally.spare_work - master_work, units.size)
   loop {
     decreases clock_range - bus.now
     invariant next > bus.now >= old bus.now and bus.agrees_with(memory)
@@ -202,10 +204,14 @@ pub inline fn run(
     invariant keeps_up(finder, finds_races, counter)
     invariant every unit in units { unit.was_dealt(counter) and unit.suits(bus.machine) }
 
+    if next >= bus.deadline {
+      bus.set_deadline(next, spare_work(master_work, units, tally), units.size)
+    }
+
     bus.advance(next, edit memory) catch time_up {
       (number, position) = first_unfinished(counter, units) else fail time_up
       thread = ThreadId { launch: broadcast.launch, number }
-      fail Unfinished { limit: :max_cycles(bus.machine.max_cycles), thread, position }
+      fail Unfinished { limit: bus.limit(), thread, position }
     }
 
     next = run_cycle(
@@ -223,6 +229,16 @@ pub inline fn run(
   // No unit has a thread, so every add_thread is in the tally.
   prove units.sum(unit => unit.add_threads()) == 0
   bus.drain(edit memory)
+}
+
+// What's left of max_work, if anything, after the master and every thread so far.
+fn spare_work(master_work: Int, units: [Unit], tally: Tally) -> Int {
+  var spare = max(tally.spare_work - master_work, 0)
+  for unit in units {
+    if unit.thread is not none { spare = max(spare - unit.core.work, 0) }
+  }
+
+  spare
 }
 
 // Whether each of the launch's threads below this number has run to its end.
@@ -321,7 +337,7 @@ inline fn run_cycle(
   proved require are_tallied(units, tally)
     and bus.agrees_with(memory)
     and counter.ready == counter.end
-  proved require has_room(counter, units, tally) and bus.now < bus.machine.max_cycles
+  proved require has_room(counter, units, tally) and bus.now < bus.deadline
   proved require keeps_up(finder, finds_races, counter)
   proved require every unit in units { unit.was_dealt(counter) and unit.suits(bus.machine) }
 
@@ -453,7 +469,7 @@ inline fn Unit.take_turn(
 ) {
   proved require @has_thread() and @follows(broadcast) and is_block(broadcast.block)
   proved require @core.due == bus.now and @is_tallied(@index, tally) and bus.agrees_with(memory)
-  proved require tally.room() > 0 and bus.now < bus.machine.max_cycles and @suits(bus.machine)
+  proved require tally.room() > 0 and bus.now < bus.deadline and @suits(bus.machine)
 
   // The thread never has a register but those that it was sent or wrote itself.
   claim @core.started_with == old @core.started_with
@@ -468,8 +484,8 @@ inline fn Unit.take_turn(
       and run.end == @core.due
   }
 
-  // No thread is counted as ended if its end would come after max_cycles.
-  claim if succeeds and not @has_thread() { @core.due <= bus.machine.max_cycles }
+  // No thread is counted as ended if its end would come after the deadline.
+  claim if succeeds and not @has_thread() { @core.due <= bus.deadline }
 
   // The turn takes time, which is tallied for this unit alone.
   claim if succeeds { @core.due > bus.now and @is_tallied(old @index, tally) }

@@ -5,6 +5,8 @@ pub const clock_range = 1 << 60
 
 pub type Cycles = Int where 1 <= it <= clock_range
 
+pub type Work = Int where 1 <= it <= 1 << 60
+
 // Every unit takes memory, even an idle one. The most take about half a gigabyte.
 pub type UnitCount = Int where 1 <= it <= 1_048_576
 
@@ -18,6 +20,9 @@ pub data Machine {
   overlaps_loads: Bool = false,
   // A run that needs more cycles than this fails, so an endless program stops.
   max_cycles: Cycles = 1_000_000_000,
+  // So does one that needs more instructions than this, which stops it sooner if many units are
+  // busy.
+  max_work: Work = 4_000_000_000,
   // Whether the report lists every thread, which takes memory for each.
   keeps_trace: Bool = false,
   // Whether the report lists the run's races. As with a trace, max_traced_threads then applies.

@@ -73,7 +73,7 @@ pub fn run(program: Program, edit memory: [Int], machine: Machine) -> Report {
 
   processor.run(program, edit memory) catch TimeUp(_) {
     position = processor.master.position
-    fail Unfinished { limit: :max_cycles(machine.max_cycles), thread: none, position }
+    fail Unfinished { limit: processor.bus.limit(), thread: none, position }
   }
 
   processor.report()
@@ -129,6 +129,10 @@ fn Processor.run(edit self, program: Program, edit memory: [Int]) {
     invariant 0 <= @master.position < program.master.size
     invariant @is_between_launches() and @master.owns_every_store(@bus)
 
+    if @master.due >= @bus.deadline {
+      @bus.set_deadline(@master.due, @tally.spare_work - @master.work, cores: 1)
+    }
+
     @bus.advance(@master.due, edit memory)
     spec now = @bus.now
     match @master.run(program.master, edit memory, edit @bus) {
@@ -180,7 +184,7 @@ inline fn Processor.spawn(edit self, program: Program, edit memory: [Int], finds
   claim if succeeds { @launches == old @launches + 1 }
 
   // The launch gets the master's registers, and the block and count that the instruction names.
-  claim before launch.run(sent, numbers, _, _, _, _, _, _) {
+  claim before launch.run(sent, numbers, _, _, _, _, _, _, _) {
     asked = program.master[old @master.position]
     sent.registers == old @master.registers
       and sent.number_register == asked.to
@@ -190,7 +194,7 @@ inline fn Processor.spawn(edit self, program: Program, edit memory: [Int], finds
   }
 
   // No unit is kept idle at the start: the launch gets the clock in the spawn's own cycle.
-  claim before launch.run(_, _, _, _, clock, _, _, _) { clock.now == old @master.due }
+  claim before launch.run(_, _, _, _, clock, _, _, _, _) { clock.now == old @master.due }
 
   claim if fails Fault(fault) and fault.thread is none {
     @reports_mistake(fault, program, memory.size)
@@ -253,6 +257,7 @@ inline fn Processor.spawn(edit self, program: Program, edit memory: [Int], finds
     edit @tally,
     edit finder,
     finds_races,
+    @master.work,
   )
   if finder is some(finished) {
     for race in finished.races { add_to_group(race, position, edit @race_groups) }

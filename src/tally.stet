@@ -18,6 +18,8 @@ pub type Tally {
   pub readonly limits_threads: Bool,
   pub readonly max_traced_threads: Size,
   counted: Int = 0,
+  // What the threads that have ended leave of max_work, if anything.
+  pub readonly spare_work: Int,
   pub readonly units: List<UnitTotals>,
   pub readonly longest: ThreadRun? = none,
   pub readonly trace: List<ThreadRun> = [],
@@ -55,6 +57,7 @@ pub fn Tally.new(machine: Machine) -> Tally {
     keeps_trace: machine.keeps_trace,
     limits_threads: machine.keeps_trace or machine.finds_races,
     max_traced_threads: machine.max_traced_threads,
+    spare_work: machine.max_work,
     units: List.filled(machine.units, UnitTotals {}),
   }
 }
@@ -89,6 +92,7 @@ pub fn Tally.record(edit self, run: ThreadRun, executed: ProofOnly<List<Instruct
 
   @ended = proof_only(@ended + [run])
   @executed = proof_only(@executed + executed)
+  @spare_work = max(@spare_work - run.work, 0)
   edit totals = @units[run.unit]
   totals.free_at = proof_only(run.end)
   totals.threads += 1

@@ -42,6 +42,8 @@ pub data Model {
   trace: List<ThreadRun> = [],
   cycles: Int = 0,
   master_cycles: Int = 0,
+  // The instructions that have begun, the master's or a thread's.
+  work: Int = 0,
   master_work: Int = 0,
   launches: Int = 0,
   added_threads: Int = 0,
@@ -85,6 +87,10 @@ pub fn Model.run(edit self, steps: [Step], machine: Machine) {
   while not master.has_ended {
     if @cycles == machine.max_cycles {
       fail @unfinished(:max_cycles(@cycles), master, threads, state)
+    }
+
+    if @work >= machine.max_work {
+      fail @unfinished(:max_work(machine.max_work), master, threads, state)
     }
 
     if edit state.launch is some(launch) {
@@ -175,6 +181,7 @@ fn Model.tick(edit self, edit context: Context, steps: [Step], edit state: State
   position = context.position
   context.position += 1
   context.work += 1
+  @work += 1
   if is_slow { context.stall = state.machine.memory_cycles - 1 }
   @execute(edit context, step, edit state) catch cause {
     fail Fault { cause, thread: context.id, position, cycle: @cycles }

@@ -35,6 +35,24 @@ test "so is a larger one that's stopped anywhere" (seed: u32) {
   }
 }
 
+test "so is one that's stopped after any of its first instructions" (seed: u32) {
+  var rng = random.new(seed)
+  trial = random_trial(edit rng, pick(edit rng, [Scale.small, :cramped]))
+  for max_work in 1..=100 {
+    if compare(trial.limited_to(max_work)) is not :ran_out { break }
+  }
+}
+
+test "and one whose max_work is just enough, or anywhere short of that" (seed: u32) {
+  var rng = random.new(seed)
+  trial = random_trial(edit rng, pick(edit rng, Scale.all))
+  var model = Model { memory: trial.memory }
+  model.run(trial.steps, trial.machine) catch _ {}  // Then this is the work until it failed.
+  for max_work in [model.work, max(model.work - 1, 1), 1 + rng.below(model.work)] {
+    _ = compare(trial.limited_to(max_work))
+  }
+}
+
 // The comparison would show little if nearly every random program crashed at once.
 test "random programs often add threads and end, and fail in both ways too" {
   var rng = random.new(1), endings = Map<Ending, Int>()
@@ -152,6 +170,10 @@ type Trial { steps: List<Step>, memory: List<Int>, machine: Machine }
 
 fn Trial.stopped_at(self, max_cycles: Int) -> Trial {
   Trial { ..self, machine: Machine { ..@machine, max_cycles } }
+}
+
+fn Trial.limited_to(self, max_work: Int) -> Trial {
+  Trial { ..self, machine: Machine { ..@machine, max_work } }
 }
 
 fn random_trial(edit rng: Rng, scale: Scale) -> Trial {

@@ -11,6 +11,7 @@ test "the default machine is the one in README.md" {
     memory_cycles: 1,
     overlaps_loads: false,
     max_cycles: 1_000_000_000,
+    max_work: 4_000_000_000,
     keeps_trace: false,
     finds_races: false,
     max_traced_threads: 4_000_000,

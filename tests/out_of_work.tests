@@ -1,0 +1,122 @@
+// A run that reaches max_work stops at the end of that cycle, and says where it had got to.
+import spawn { Code, Machine, Program, ThreadId, Unfinished, Work }
+import ./helpers { launching }
+
+// How the run ended, without the words that a failure at max_work starts with, and its one word of
+// memory. Neither depends on a trace, or on looking for races.
+fn ending(master: Code, machine: Machine) -> (Text, Int) {
+  var memory = [0]
+  either = Machine { ..machine, keeps_trace: each(false, true), finds_races: each(false, true) }
+  report = spawn.run(Program.new(master), edit memory, either) catch failure {
+    start = "the program didn't end within max_work, which is {machine.max_work}: "
+    return ("{failure}".trim_prefix(start), memory[0])
+  }
+
+  ("{report.work} instructions in {report.cycles} cycles", memory[0])
+}
+
+// Each thread counts itself in, and waits for all the others.
+fn barrier(threads: Int) -> Code {
+  var block = Code.new(), master = Code.new()
+  block.fetch_add(:r4, :r3, :r0)
+  block.label("w")
+  block.fetch_add(:r4, :r0, :r0)
+  block.jump_if_less(:r4, :r2, "w")
+  master.set(:r2, threads)
+  master.set(:r3, 1)
+  master.spawn(:r1, :r2, block)
+  master
+}
+
+fn barrier_on_64_units(threads: Int, max_work: Work) -> (Text, Int) {
+  ending(barrier(threads), Machine { units: 64, max_work })
+}
+
+test barrier_on_64_units {
+  65, 9987   => ("thread 0 of launch 0 was at instruction 2", 64)
+  65, 9988   => ("thread 0 of launch 0 was at instruction 1", 64)
+  65, 10_000 => ("thread 0 of launch 0 was at instruction 1", 64)
+  64, 260    => ("260 instructions in 8 cycles", 64)
+  64, 259    => ("the master was at instruction 3", 64)
+  64, 3      => ("thread 0 of launch 0 was at instruction 0", 0)
+}
+
+test "the failure has the limit and the place, as values and in its message" {
+  var memory = [0]
+  stop = Unfinished {
+    limit: :max_work(9987),
+    thread: ThreadId { launch: 0, number: 0 },
+    position: 2,
+  }
+
+  Unfinished { limit, thread, position } = stop
+  expect spawn.run(Program.new(barrier(65)), edit memory, Machine {
+    units: 64,
+    max_work: 9987,
+  }) fails Unfinished { limit, thread, position }
+
+  expect "{stop}"
+    == "the program didn't end within max_work, which is 9987: "
+      + "thread 0 of launch 0 was at instruction 2"
+}
+
+fn endless_master(max_work: Work) -> Text {
+  var master = Code.new()
+  master.label("a")
+  master.jump("a")
+  ending(master, Machine { max_cycles: 100, max_work }).0
+}
+
+test endless_master {
+  99  => "the master was at instruction 0"
+  100 => "the program didn't end within max_cycles, which is 100: the master was at instruction 0"
+}
+
+// The store is in cycle 1, so the load begins in cycle 11.
+fn store_and_load(max_work: Work) -> (Text, Int) {
+  var master = Code.new()
+  master.set(:r3, 5)
+  master.store(:r3, :r0)
+  master.load(:r4, :r0)
+  ending(master, Machine { memory_cycles: 10, max_work })
+}
+
+test store_and_load {
+  2 => ("the master was at instruction 2", 0)
+  3 => ("the master was at instruction 3", 5)
+  4 => ("4 instructions in 22 cycles", 5)
+}
+
+// Thread 0 loops, and thread 1 divides by zero in the cycle of the seventh and eighth instructions.
+fn loop_and_fault(max_work: Work) -> Text {
+  var block = Code.new()
+  block.jump_if_equal(:r1, :r0, "a")
+  block.set(:r4, 1)
+  block.divide(:r4, :r4, :r0)
+  block.label("a")
+  block.jump("a")
+  ending(launching(2, block), Machine { max_work }).0
+}
+
+test loop_and_fault {
+  6 => "thread 0 of launch 0 was at instruction 3"
+  7 => "thread 1 of launch 0 divided by zero, at instruction 2 in cycle 4"
+}
+
+test "a long run with little work succeeds on a wide machine" {
+  var block = Code.new(), memory = [0]
+  block.load(:r4, :r0)
+  block.store(:r4, :r0)
+  machine = Machine { units: 1000, memory_cycles: 1 << 58, max_cycles: 1 << 60, max_work: 6 }
+  report = spawn.run(Program.new(launching(1, block)), edit memory, machine)
+  expect report.work == 6 and report.cycles == (1 << 59) + 3
+}
+
+fn is_allowed(max_work: Int) -> Bool { Work.of(max_work) is not none }
+
+test is_allowed {
+  0             => false
+  1             => true
+  1 << 60       => true
+  (1 << 60) + 1 => false
+}
