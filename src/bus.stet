@@ -96,7 +96,7 @@ pub inline fn Bus.set_deadline(edit self, start: Int, spare_work: Int, cores: In
   proved require start >= @now and cores > 0
 
   if spare_work > 0 {
-    @deadline = start + min(spare_work.ceil_div(cores), @machine.max_cycles - start)
+    @deadline = start + min((spare_work - 1) / cores + 1, @machine.max_cycles - start)
   }
 }
 

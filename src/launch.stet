@@ -18,6 +18,8 @@ pub data Broadcast {
   // Counts the run's launches from 0.
   launch: Int,
   block: [Instruction],
+  // Whether the block has an add_thread.
+  adds_threads: Bool,
   registers: Registers,
   number_register: Register,
 }
@@ -204,8 +206,12 @@ pub inline fn run(
     invariant keeps_up(finder, finds_races, counter)
     invariant every unit in units { unit.was_dealt(counter) and unit.suits(bus.machine) }
 
+    // Allowing for units that can't get a thread would bring the deadlines closer together, and
+    // slow a run that's near max_work on a wide machine.
     if next >= bus.deadline {
-      bus.set_deadline(next, spare_work(master_work, units, tally), units.size)
+      used = units[..min(counter.next, units.size)]
+      cores = if broadcast.adds_threads { units.size } else { unfinished_count(counter, used) }
+      bus.set_deadline(next, spare_work(master_work, used, tally), cores.clamp(1, units.size))
     }
 
     bus.advance(next, edit memory) catch time_up {
@@ -239,6 +245,11 @@ fn spare_work(master_work: Int, units: [Unit], tally: Tally) -> Int {
   }
 
   spare
+}
+
+// How many threads are running or waiting.
+fn unfinished_count(counter: Counter, units: [Unit]) -> Int {
+  counter.end - counter.next + units.count(unit => unit.thread is not none)
 }
 
 // Whether each of the launch's threads below this number has run to its end.
@@ -422,7 +433,12 @@ inline fn run_cycle(
 
     if unit.core.due <= now {
       if unit.thread is none {
-        number = counter.deal() else continue
+        number = counter.deal() else {
+          // The lowest idle unit takes each number, so those from here on have never had one.
+          if at >= counter.next { break }
+          continue
+        }
+
         unit.start(number, broadcast, now)
       }
 

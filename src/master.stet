@@ -241,6 +241,7 @@ inline fn Processor.spawn(edit self, program: Program, edit memory: [Int], finds
   broadcast = Broadcast {
     launch: @launches,
     block: program.blocks[instruction.constant],
+    adds_threads: program.adds_threads[instruction.constant],
     registers: @master.registers,
     number_register: instruction.to,
   }

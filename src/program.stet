@@ -7,7 +7,10 @@ import ./instructions { Instruction, is_block, is_closed }
 pub type Program {
   internal readonly master: List<Instruction>,
   internal readonly blocks: List<List<Instruction>>,
+  // Whether each block has an add_thread.
+  internal readonly adds_threads: List<Bool>,
 }
+  claim @adds_threads.size == @blocks.size
   claim is_closed(@master) and every block in @blocks { is_block(block) }
   claim every each in @master { each.opcode is not :add_thread }
   claim every each in @master {
@@ -86,6 +89,9 @@ pub fn Program.new(master: Code) -> Program fails BuildError {
   Program {
     master: assemble(master, none),
     blocks: master.blocks.map(block => assemble(block.code, block.spawn_position)),
+    adds_threads: master.blocks.map(
+      block => block.code.instructions.any(each => each.opcode is :add_thread)
+    ),
   }
 }
 

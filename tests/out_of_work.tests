@@ -112,6 +112,29 @@ test "a long run with little work succeeds on a wide machine" {
   expect report.work == 6 and report.cycles == (1 << 59) + 3
 }
 
+test "threads that are added stop one that's in a long loop" {
+  // From cycle 3, thread 0 goes round a loop of ten. Each of the others adds two more, and spins.
+  var block = Code.new(), memory = List.filled(1000, 0)
+  block.jump_if_not_equal(:r1, :r0, "add")
+  block.label("loop")
+  for _ in 0..9 { block.set(:r4, 1) }
+  block.jump("loop")
+  block.label("add")
+  for _ in 0..2 { block.add_thread(:r0, :r0) }
+  block.label("spin")
+  block.jump("spin")
+
+  // Cycles 2 to 9 begin 2, 2, 3, 4, 5, 7, 9 and 12 instructions, after the master's two.
+  (max_work, position) = each((34, 7), (35, 8), (46, 8), (47, 9))
+  machine = Machine { units: 100, max_work }
+  thread = ThreadId { launch: 0, number: 0 }
+  expect spawn.run(Program.new(launching(2, block)), edit memory, machine) fails Unfinished {
+    thread: some(thread),
+    position,
+    ..,
+  }
+}
+
 fn is_allowed(max_work: Int) -> Bool { Work.of(max_work) is not none }
 
 test is_allowed {
