@@ -44,7 +44,10 @@ pub fn run(program: Program, edit memory: [Int], machine: Machine = Machine {}) 
   claim terminates
 
   claim if succeeds { result.adds_up() and result.units.size == machine.units }
-  claim if succeeds { result.cycles <= machine.max_cycles }
+  claim if succeeds {
+    result.cycles <= machine.max_cycles and result.work <= machine.max_work
+  }
+
   claim if succeeds and machine.keeps_trace { result.summarizes(result.trace) }
   claim if succeeds { result.trace.size <= machine.max_traced_threads }
   claim if succeeds { (result.races is not none) == machine.finds_races }

@@ -42,7 +42,14 @@ pub spec fn Bus.in_flight(self) -> [Store] { @stores.items() }
 
 pub spec fn Bus.is_empty(self) -> Bool { @in_flight().is_empty() }
 
-pub spec fn Bus.is_out_of_cycles(self) -> Bool { @now == @machine.max_cycles }
+// Whether the clock has stopped, and the limit that it gives has really been reached, in a run that
+// has executed this many instructions.
+pub spec fn Bus.is_at_limit(self, work: Int) -> Bool {
+  @now == @deadline and match @limit() {
+    :max_cycles(most) => @now == most == @machine.max_cycles
+    :max_work(most) => work >= most == @machine.max_work and @now < @machine.max_cycles
+  }
+}
 
 // Nothing but the bus has changed memory, and each store on its way has a word to land in.
 pub spec fn Bus.agrees_with(self, memory: [Int]) -> Bool {
@@ -150,7 +157,8 @@ pub fn Bus.drain(edit self, edit memory: [Int]) fails TimeUp {
   proved require @agrees_with(memory)
 
   claim @agrees_with(memory)
-  claim if succeeds { @is_empty() and @now >= old @now } else { @is_out_of_cycles() }
+  claim @deadline == @now
+  claim if succeeds { @is_empty() and @now >= old @now } else { @now == @machine.max_cycles }
   claim if succeeds { memory == with_stores(old memory, (old self).in_flight()) }
 
   @deadline = @machine.max_cycles

@@ -128,7 +128,8 @@ pub inline fn run(
   proved require counter.next == 0
     and counter.ready == counter.end
     and counter.limit == tally.room()
-  proved require are_tallied(units, tally) and every unit in units { not unit.has_thread() }
+  proved require are_tallied(units, tally) and every unit in units { unit.is_idle(bus.now) }
+  proved require master_work >= 0 and tally.max_work == bus.machine.max_work
   proved require keeps_up(finder, finds_races, counter)
   proved require every unit in units { unit.suits(bus.machine) }
 
@@ -158,15 +159,20 @@ pub inline fn run(
     every unit in units { unit.is_idle(bus.now) and unit.suits(bus.machine) }
   }
 
-  claim if succeeds { are_tallied(units, tally) and bus.now > old bus.now }
+  claim if succeeds {
+    are_tallied(units, tally) and bus.deadline == bus.now > old bus.now
+  }
+
   claim if fails Fault(fault) { fault.thread is some(id) and id.launch == broadcast.launch }
   claim if fails Fault(fault) { Unit.take_turn failed fault } else { Unit.take_turn never failed _ }
-  claim if fails Unfinished(_) or fails TimeUp(_) { bus.is_out_of_cycles() }
+  claim if fails Unfinished(_) or fails TimeUp(_) {
+    bus.is_at_limit(master_work + work_so_far(units, tally))
+  }
 
   // When time runs out, the lowest thread that hasn't ended is named, and it has nothing left to do
-  // before max_cycles. The master is only left to take the blame if every thread has ended.
+  // before the clock stopped. The master is only left to take the blame if every thread has ended.
   claim if fails Unfinished(stop) {
-    stop.limit == :max_cycles(bus.machine.max_cycles)
+    stop.limit == bus.limit()
       and stop.thread is some(id)
       and id.launch == broadcast.launch
       and 0 <= id.number < counter.end
@@ -205,6 +211,7 @@ pub inline fn run(
     invariant tally.has_all_of(old tally)
     invariant keeps_up(finder, finds_races, counter)
     invariant every unit in units { unit.was_dealt(counter) and unit.suits(bus.machine) }
+    invariant are_unused(units, counter, bus.now)
 
     // Allowing for units that can't get a thread would bring the deadlines closer together, and
     // slow a run that's near max_work on a wide machine.
@@ -239,16 +246,34 @@ pub inline fn run(
 
 // What's left of max_work, if anything, after the master and every thread so far.
 fn spare_work(master_work: Int, units: [Unit], tally: Tally) -> Int {
+  proved require master_work >= 0
+
+  claim result == max(tally.max_work - master_work - work_so_far(units, tally), 0)
+
   var spare = max(tally.spare_work - master_work, 0)
-  for unit in units {
+  for at, unit in units {
+    invariant spare == max(tally.max_work - master_work - work_so_far(units[..at], tally), 0)
+
     if unit.thread is not none { spare = max(spare - unit.core.work, 0) }
   }
 
   spare
 }
 
+// The instructions that have been executed, by threads that have ended or are running.
+pub spec fn work_so_far(units: [Unit], tally: Tally) -> Int {
+  tally.executed.size + units.sum(unit => if unit.has_thread() { unit.core.work } else { 0 })
+}
+
+// The lowest idle unit takes each number, so a launch only uses as many as it has dealt numbers.
+spec fn are_unused(units: [Unit], counter: Counter, now: Int) -> Bool {
+  every index, unit in units { index < counter.next or unit.is_idle(now) }
+}
+
 // How many threads are running or waiting.
 fn unfinished_count(counter: Counter, units: [Unit]) -> Int {
+  proved require units.size <= counter.next
+
   counter.end - counter.next + units.count(unit => unit.thread is not none)
 }
 
@@ -351,8 +376,10 @@ inline fn run_cycle(
   proved require has_room(counter, units, tally) and bus.now < bus.deadline
   proved require keeps_up(finder, finds_races, counter)
   proved require every unit in units { unit.was_dealt(counter) and unit.suits(bus.machine) }
+  proved require are_unused(units, counter, bus.now)
 
   // The next cycle can rely on the same.
+  claim if succeeds { are_unused(units, counter, bus.now) }
   claim if succeeds {
     keeps_up(finder, finds_races, counter) and every unit in units { unit.was_dealt(counter) }
   }
@@ -424,6 +451,8 @@ inline fn run_cycle(
       units[i].was_dealt(counter) and units[i].suits(bus.machine)
     }
 
+    invariant are_unused(units, counter, now)
+      and (counter.next == counter.ready or at <= counter.next)
     invariant counter.next == counter.ready or every i in 0..at { units[i].core.due >= next_due }
     invariant any_busy
       or every i in 0..at { units[i].is_idle(now) and counter.next == counter.ready }

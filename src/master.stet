@@ -5,7 +5,7 @@ import ./counter { Counter }
 import ./faults { Cause, Fault, ThreadId, Unfinished }
 import ./finder { RaceFinder }
 import ./instructions { spawns_in }
-import ./launch { Broadcast, Unit, are_tallied }
+import ./launch { Broadcast, Unit, are_tallied, work_so_far }
 import ./machine { Machine, clock_range }
 import ./program { Program }
 import ./races { Race, RaceGroup }
@@ -36,7 +36,13 @@ spec fn Processor.is_between_launches(self) -> Bool {
     and @bus.now <= @master.due
     and (@tally.limits_threads or not @bus.machine.finds_races)
     and @master.overlaps_loads == @bus.machine.overlaps_loads
+    and @tally.max_work == @bus.machine.max_work
     and every unit in @units { unit.is_idle(@bus.now) and unit.suits(@bus.machine) }
+}
+
+// Whether the run has really reached the limit that has stopped it.
+spec fn Processor.is_at_limit(self) -> Bool {
+  @bus.is_at_limit(@master.work + work_so_far(@units, @tally))
 }
 
 pub fn run(program: Program, edit memory: [Int], machine: Machine) -> Report {
@@ -44,6 +50,7 @@ pub fn run(program: Program, edit memory: [Int], machine: Machine) -> Report {
     result.adds_up() and result.units.size == machine.units and result.cycles <= machine.max_cycles
   }
 
+  claim if succeeds { result.work <= machine.max_work }
   claim if succeeds and machine.keeps_trace { result.summarizes(result.trace) }
   claim if succeeds { result.trace.size <= machine.max_traced_threads }
   claim if succeeds { (result.races is not none) == machine.finds_races }
@@ -57,11 +64,15 @@ pub fn run(program: Program, edit memory: [Int], machine: Machine) -> Report {
     Processor.run failed Unfinished(stop)
       or any Processor.run(stopped, _, _) failed TimeUp(_) {
         stop == Unfinished {
-          limit: :max_cycles(machine.max_cycles),
+          limit: stopped.bus.limit(),
           thread: none,
           position: stopped.master.position,
         }
       }
+  }
+
+  claim if fails Unfinished(stop) {
+    stop.limit == :max_cycles(machine.max_cycles) or stop.limit == :max_work(machine.max_work)
   }
 
   var processor = Processor {
@@ -81,12 +92,13 @@ pub fn run(program: Program, edit memory: [Int], machine: Machine) -> Report {
 
 fn Processor.run(edit self, program: Program, edit memory: [Int]) {
   proved require @is_between_launches() and @bus.is_empty() and @master.position == 0
-  proved require @bus.agrees_with(memory)
+  proved require @bus.agrees_with(memory) and @bus.deadline == 0
 
   claim if succeeds {
     @is_between_launches()
       and @launches < @master.work
       and @bus.now < @master.due <= @bus.machine.max_cycles
+      and @master.work + @tally.executed.size <= @bus.machine.max_work
   }
 
   // The master's own fault names the instruction and the cycle, and is a real mistake.
@@ -101,11 +113,13 @@ fn Processor.run(edit self, program: Program, edit memory: [Int]) {
     Unit.take_turn never failed _
   }
 
-  // The run only gives up when the clock has reached max_cycles.
-  claim if fails Unfinished(_) or fails TimeUp(_) { @bus.is_out_of_cycles() }
+  // The run only gives up when the clock has reached max_cycles, or the work has reached max_work
+  // with the master's end still to come.
+  claim if fails Unfinished(_) or fails TimeUp(_) { @is_at_limit() }
+  claim if fails Unfinished(stop) { stop.limit == @bus.limit() }
 
   // A thread's place is passed on unchanged. If the master is named, it has nothing left to do
-  // before max_cycles.
+  // before the clock stopped.
   claim if fails Unfinished(stop) {
     launch.run failed Unfinished(stop)
   } else {
@@ -129,12 +143,18 @@ fn Processor.run(edit self, program: Program, edit memory: [Int]) {
     invariant 0 <= @master.position < program.master.size
     invariant @is_between_launches() and @master.owns_every_store(@bus)
 
+    // There's work to spare for an instruction in each cycle before the deadline.
+    invariant @master.due >= @bus.deadline
+      or @bus.deadline - @master.due <= @tally.spare_work - @master.work
+
     if @master.due >= @bus.deadline {
       @bus.set_deadline(@master.due, @tally.spare_work - @master.work, cores: 1)
     }
 
     @bus.advance(@master.due, edit memory)
     spec now = @bus.now
+    prove @bus.deadline - now <= @tally.spare_work - @master.work
+    prove @is_between_launches()
     match @master.run(program.master, edit memory, edit @bus) {
       :pause => {}
       :spawn => if not @master_waits() {
@@ -153,6 +173,7 @@ fn Processor.run(edit self, program: Program, edit memory: [Int]) {
 
     // Each pass takes time, and so the run ends.
     prove now < clock_range and @master.due > now
+    prove @is_between_launches()
   }
 
   @master.step(program.master, 1)
@@ -206,7 +227,8 @@ inline fn Processor.spawn(edit self, program: Program, edit memory: [Int], finds
     Unit.take_turn never failed _
   }
 
-  claim if fails Unfinished(_) or fails TimeUp(_) { @bus.is_out_of_cycles() }
+  claim if fails Unfinished(_) or fails TimeUp(_) { @is_at_limit() }
+  claim if fails Unfinished(stop) { stop.limit == @bus.limit() }
   claim if fails Unfinished(stop) {
     launch.run failed Unfinished(stop)
   } else {
@@ -222,7 +244,7 @@ inline fn Processor.spawn(edit self, program: Program, edit memory: [Int], finds
     every unit in @units { unit.is_idle(@master.due) }
   }
 
-  claim if succeeds { @bus.is_empty() and @bus.now <= @master.due }
+  claim if succeeds { @bus.is_empty() and @bus.deadline == @bus.now <= @master.due }
 
   // The numbers that the instruction asked for each ran once. launch.run covers added ones too.
   claim if succeeds {

@@ -18,7 +18,8 @@ pub type Tally {
   pub readonly limits_threads: Bool,
   pub readonly max_traced_threads: Size,
   counted: Int = 0,
-  // What the threads that have ended leave of max_work, if anything.
+  // The machine's max_work, and what the threads that have ended leave of it, if anything.
+  pub readonly max_work: ProofOnly<Int>,
   pub readonly spare_work: Int,
   pub readonly units: List<UnitTotals>,
   pub readonly longest: ThreadRun? = none,
@@ -44,6 +45,7 @@ pub type Tally {
   // Each of their instructions counts once.
   claim @units.sum(unit => unit.work) == @executed.size
   claim @ended.sum(run => run.work) == @executed.size
+  claim @spare_work == max(@max_work - @executed.size, 0)
 
 pub spec fn Tally.times_ended(self, id: ThreadId) -> Int { @ended.count(run => run.id == id) }
 
@@ -57,6 +59,7 @@ pub fn Tally.new(machine: Machine) -> Tally {
     keeps_trace: machine.keeps_trace,
     limits_threads: machine.keeps_trace or machine.finds_races,
     max_traced_threads: machine.max_traced_threads,
+    max_work: proof_only(machine.max_work),
     spare_work: machine.max_work,
     units: List.filled(machine.units, UnitTotals {}),
   }
