@@ -267,7 +267,7 @@ pub spec fn work_so_far(units: [Unit], tally: Tally) -> Int {
 
 // The lowest idle unit takes each number, so a launch only uses as many as it has dealt numbers.
 spec fn are_unused(units: [Unit], counter: Counter, now: Int) -> Bool {
-  every index, unit in units { index < counter.next or unit.is_idle(now) }
+  every i in counter.next..units.size { units[i].is_idle(now) }
 }
 
 // How many threads are running or waiting.
@@ -434,6 +434,8 @@ inline fn run_cycle(
   var any_busy = false, next_due = Int.max_value()
   for at, edit unit in units {
     invariant bus.now == now and next_due > now and bus.agrees_with(memory)
+    invariant bus.deadline == old bus.deadline and bus.machine == old bus.machine
+    invariant tally.max_work == old tally.max_work
     invariant every i in 0..units.size { units[i].follows(broadcast) }
     invariant every i in at..units.size { not units[i].is_overdue(now) }
     invariant every i in 0..at { not units[i].is_overdue(next_due) }
@@ -451,8 +453,8 @@ inline fn run_cycle(
       units[i].was_dealt(counter) and units[i].suits(bus.machine)
     }
 
-    invariant are_unused(units, counter, now)
-      and (counter.next == counter.ready or at <= counter.next)
+    invariant every i in counter.next..units.size { units[i].is_idle(now) }
+    invariant counter.next == counter.ready or at <= counter.next
     invariant counter.next == counter.ready or every i in 0..at { units[i].core.due >= next_due }
     invariant any_busy
       or every i in 0..at { units[i].is_idle(now) and counter.next == counter.ready }
@@ -540,6 +542,8 @@ inline fn Unit.take_turn(
   }
 
   claim bus.now == old bus.now and bus.agrees_with(memory)
+  claim bus.deadline == old bus.deadline and bus.machine == old bus.machine
+  claim tally.max_work == old tally.max_work
 
   // The counter only changes by a number for each add_thread that's executed.
   claim counter.next == old counter.next and counter.ready == old counter.ready
