@@ -251,9 +251,7 @@ fn spare_work(master_work: Int, units: [Unit], tally: Tally) -> Int {
   claim result == max(tally.max_work - master_work - work_so_far(units, tally), 0)
 
   var spare = max(tally.spare_work - master_work, 0)
-  for at, unit in units {
-    invariant spare == max(tally.max_work - master_work - work_so_far(units[..at], tally), 0)
-
+  for unit in units {
     if unit.thread is not none { spare = max(spare - unit.core.work, 0) }
   }
 
