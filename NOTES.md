@@ -1,7 +1,10 @@
 # Notes
 
 ## Open questions about the spec
-None.
+- Does "thousands of idle units may stay slow" excuse them from rule 15's "no slower"? It's taken to,
+  in one case: a block with an `add_thread` has used thousands of units, most are idle again, and the
+  run comes within about 1,000 instructions a unit of `max_work`. New threads could then use up the
+  work at any time, so the rest go in short steps to keep rule 14's true place.
 
 ## Rules that must always hold
 1. Every thread number in a launch runs exactly once, including those added along the way.
@@ -53,12 +56,10 @@ None.
   the `spawn` or `add_thread` that asks for too many, before any of those runs. It applies with
   `finds_races` just as it does with a trace.
 - Addresses wrap around as other sums do, before they're checked against memory's size.
-- `Unfinished` gives the place after exactly `max_cycles` cycles. A launch is current from the cycle
-  after its `spawn`. A `load` that's waiting for memory has begun, so the place is the instruction
-  after it, but one that's waiting for earlier stores hasn't. With `overlaps_loads`, none waits so.
-- An instruction counts toward `max_work` in the cycle in which it begins. If the count reaches the
-  limit before the program has ended, the run stops at the end of that cycle, with the place and the
-  memory that `max_cycles` would give there. A fault in that cycle wins, and so does `max_cycles`.
+- For the place in an `Unfinished`, a launch is current from the cycle after its `spawn`. A `load`
+  that's waiting for memory has begun, so it counts toward `max_work`, and the place is the
+  instruction after it. One that's waiting for earlier stores hasn't. With `overlaps_loads`, none
+  waits so.
 - The earliest fault ends the whole run, and the lowest unit's wins a tie. After a failure, memory
   has only the stores that had landed.
 - Of several mistakes in a program's code, `Program.new` reports a `spawn` in a block, then an

@@ -66,6 +66,7 @@ and `offset` are plain numbers, and an offset can be left out.
 | `memory_cycles` | 1 | How long `load`, `fetch_add` and `add_thread` take, and how long a store takes to land |
 | `overlaps_loads` | false | Whether a `load` begins at once, [without waiting](#overlapping-loads) for earlier stores to land |
 | `max_cycles` | 1,000,000,000 | A longer run fails, so an endless program stops. It can be as high as 2^60 |
+| `max_work` | 4,000,000,000 | A run that needs more instructions fails, so a wide machine stops one sooner. It can be from 1 to 2^60 |
 | `keeps_trace` | false | Whether the report's `trace` lists each thread's unit, start, end and work |
 | `finds_races` | false | Whether the report lists the run's [races](#races) |
 | `max_traced_threads` | 4,000,000 | With a trace or `finds_races`, asking for more threads in one run is a fault. Each takes 48 bytes of a trace |
@@ -160,10 +161,15 @@ The message quotes a label as a JSON string, as in `"done\r"`, and `mistake` has
 
 `run` fails with a `Fault` that names the thread, instruction and cycle, as for a division by zero,
 an address outside memory, or going past `max_traced_threads` or `max_pending_stores`. Or it fails
-with `Unfinished`, which says how things stood after exactly `max_cycles` cycles. Its `thread` is
-the lowest-numbered one of the current launch that hadn't ended, started or not, and is none for the
-master if there was no such thread. Its `position` is that of the next instruction that this thread
-or master would have begun.
+with `Unfinished`, whose `limit` is `:max_cycles(n)` or `:max_work(n)`, and which says how things
+stood when the run stopped. Its `thread` is the lowest-numbered one of the current launch that hadn't
+ended, started or not, and is none for the master if there was no such thread. Its `position` is that
+of the next instruction that this thread or master would have begun.
+
+`max_cycles` stops a run after exactly that many cycles. An instruction counts toward `max_work` in
+the cycle in which it begins. If the count reaches the limit before the program has ended, the run
+stops at the end of that cycle, with the place and memory that `max_cycles` would give there. A fault
+in that cycle wins, and so does `max_cycles` if both limits stop the run after the same cycle.
 
 ## What's proved, and what's tested
 These rules are proved for every program and machine, apart from the gaps listed after them.
@@ -190,6 +196,7 @@ In a run that succeeds:
   thread and each unit's threads, work and busy time are those of the threads that ran, which are
   what a trace lists. A unit holds one thread at a time, from the cycle in which it claims the
   number until the thread's `end` is done. Its busy and idle cycles add up to the run's.
+- **Within the limits.** It took no more than `max_cycles` cycles and `max_work` instructions.
 - **The race finder is exact.** Given a launch's accesses, it counts a word once if two accesses to
   it race, and otherwise not at all. It names the first access that races with an earlier one, and
   the latest that it races with. It's only tested that the finder is given each access as it really
@@ -199,10 +206,13 @@ In any run, even one that fails:
 - **Faults are real.** A division by zero or a bad address in a `load`, `store` or `fetch_add` is
   never passed over. A `Fault` is only raised for a real mistake or at a limit, with its thread,
   instruction and cycle, and it reaches the caller unchanged.
-- **`Unfinished` has the true place.** It's only raised when the clock has reached `max_cycles`. No
-  instruction begins after that, and no running thread has one left that was due before. The thread
-  that it names hasn't ended, every lower one of its launch has, and the position is that thread's
-  next instruction. During a launch, it only names the master if every thread has ended.
+- **No needless stop.** `Unfinished` only names a limit that was reached. Either the clock is at
+  `max_cycles`, or `max_work` instructions have been executed and the master's `end` is still to come.
+- **`Unfinished` has the true place.** No instruction begins after `max_cycles` cycles, and no running
+  thread has one left that was due before the stop. The thread that it names hasn't ended, every
+  lower one of its launch has, and the position is that thread's next instruction. During a launch,
+  it only names the master if every thread has ended. It's only tested that `max_work` stops every
+  thread at the end of just the right cycle.
 - **Refusals have the true place.** A `BuildError` names the master or one of its blocks, and that
   code has that mistake at that position. That `Code` notes each label and jump at the right
   position is only tested.
@@ -229,14 +239,14 @@ do, where labels lead, which programs `Program.new` refuses, exactly how many cy
 which of several faults or mistakes is reported, the default settings, and that each printed figure
 is in its place. Besides examples, random programs are compared with a plain cycle-by-cycle model.
 They use all 32 registers, hundreds of threads, and stores and loops that take over a thousand
-cycles, with and without a trace or `overlaps_loads`, and they're also cut short by `max_cycles` at
-every stage. They also test that `overlaps_loads` changes nothing when `memory_cycles` is 1. Random
-code with mistakes is compared with a plain list of them.
+cycles, with and without a trace or `overlaps_loads`, and they're also cut short by `max_cycles` or
+`max_work` at every stage. They also test that `overlaps_loads` changes nothing when `memory_cycles`
+is 1. Random code with mistakes is compared with a plain list of them.
 
 The model finds races by comparing every pair of accesses. Random programs also test that looking for
 races changes nothing else, and that one with just loads and stores, and no races, leaves the same
-memory on other machines. test/big_lessons.stet and test/big_overlaps.stet hold large runs to limits
-on time and memory.
+memory on other machines. test/big_lessons.stet, test/big_overlaps.stet and test/wide_machines.stet
+hold large runs to limits on time and memory.
 
 `stet add` still counts one panic, one guard and four loops, because it doesn't use the claims. The
 panic is the overflow above, and the claims rule out the others. Your own `stet prove` or release
@@ -244,9 +254,11 @@ checks the package's proofs against panics again, which takes about 30 seconds t
 
 bench/main.stet times it. On one core, a million five-instruction threads take about 30 ms, and
 threads that mostly use registers run at about 500 million instructions a second. It's made for a
-few units. Each cycle in which one has something to do visits them all, so thousands of idle ones
-slow it down. With `overlaps_loads`, those five-instruction threads take about half as long again.
+few units. Each cycle in which one has something to do visits all that the launch has used, so
+thousands of idle ones slow it down. They slow it more if the block has an `add_thread`, and the run
+comes within about 1,000 instructions a unit of `max_work`. With `overlaps_loads`, those
+five-instruction threads take about half as long again.
 
-Reaching the default `max_cycles` takes a few seconds if one thread is stuck, and about 45 if four
-units never stop starting empty threads. More units take longer: about five minutes if 64 all keep
-loading a flag. Lower it for a quicker answer.
+Reaching a default limit takes a few seconds if one thread is stuck, and about a minute if the units
+never stop starting empty threads. If they all keep looking at a flag, it takes about 25 seconds on 4
+to 1,024 units, and nearly two minutes on 1,048,576. Lower `max_work` for a quicker answer.
