@@ -246,7 +246,8 @@ is 1. Random code with mistakes is compared with a plain list of them.
 The model finds races by comparing every pair of accesses. Random programs also test that looking for
 races changes nothing else, and that one with just loads and stores, and no races, leaves the same
 memory on other machines. test/big_lessons.stet, test/big_overlaps.stet and test/wide_machines.stet
-hold large runs to limits on time and memory.
+hold large runs to limits on time and memory, and slow/deadlock.stet, which is run by hand, holds a
+deadlock at the default limits to a minute.
 
 `stet add` still counts one panic, one guard and four loops, because it doesn't use the claims. The
 panic is the overflow above, and the claims rule out the others. Your own `stet prove` or release

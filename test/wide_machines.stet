@@ -3,14 +3,14 @@ import spawn { Code, Machine, Program }
 import tasks
 
 // The run's report or failure should start with the text in start.
-type Lesson { name: Text, master: Code, machine: Machine, time: Duration = 10s, start: Text }
+type Lesson { name: Text, master: Code, machine: Machine, start: Text }
 
 const most_units = 1_048_576
 
 fn main() -> u8 {
   for lesson in [deadlock(), unit_for_each(), long_master(), straggler(), late_child()] {
     start = Clock.monotonic()
-    limits = tasks.Limits { cpu: :total(lesson.time), memory: 1 << 30 }
+    limits = tasks.Limits { cpu: :total(30s), memory: 1 << 30 }
     printed = tasks.isolated(limits: limits, () => run(lesson))
     Console.print("{lesson.name}: {(Clock.monotonic() - start).ms()} ms")
     if not printed.starts_with(lesson.start) {
@@ -44,18 +44,17 @@ fn count_down(edit code: Code) {
   code.jump_if_less(:r0, :r3, "a")
 }
 
-// A barrier for more threads than there are units. It takes under half a minute, and the limit
-// leaves room for a slow or busy computer. Reaching max_cycles would take 16 times as long.
+// A barrier for more threads than there are units. slow/deadlock.stet has the default max_work.
 fn deadlock() -> Lesson {
   var block = Code.new()
   block.fetch_add(:r4, :r3, :r0)
   block.label("w")
   block.fetch_add(:r4, :r0, :r0)
   block.jump_if_less(:r4, :r2, "w")
-  start = "the program didn't end within max_work, which is 4000000000: "
+  start = "the program didn't end within max_work, which is 40000000: "
     + "thread 0 of launch 0 was at instruction 2"
-  master = launching(65, 1, block)
-  Lesson { name: "deadlock", master, machine: Machine { units: 64 }, time: 120s, start }
+  machine = Machine { units: 64, max_work: 40_000_000 }
+  Lesson { name: "deadlock", master: launching(65, 1, block), machine, start }
 }
 
 fn unit_for_each() -> Lesson {

@@ -1,0 +1,28 @@
+// With the default limits, a barrier for more threads than units has to fail within a minute. That
+// takes an optimized build: `stet build slow/deadlock.stet -o tmp/deadlock && tmp/deadlock`.
+import spawn { Code, Machine, Program }
+import tasks
+
+fn main() -> u8 {
+  var block = Code.new(), master = Code.new()
+  block.fetch_add(:r4, :r3, :r0)
+  block.label("w")
+  block.fetch_add(:r4, :r0, :r0)
+  block.jump_if_less(:r4, :r2, "w")
+  master.set(:r2, 65)
+  master.set(:r3, 1)
+  master.spawn(:r1, :r2, block)
+  program = Program.new(master)
+
+  message = tasks.isolated(limits: tasks.Limits { cpu: :total(60s) }, () => ending(program))
+  Console.print(message)
+  expected = "the program didn't end within max_work, which is 4000000000: "
+    + "thread 0 of launch 0 was at instruction 2"
+  if message == expected { 0 } else { 1 }
+}
+
+fn ending(program: Program) -> Text {
+  var memory = [0]
+  _ = spawn.run(program, edit memory, Machine { units: 64 }) catch failure { return "{failure}" }
+  "it ended"
+}
