@@ -257,8 +257,8 @@ bench/main.stet times it. On one core, a million five-instruction threads take a
 threads that mostly use registers run at about 500 million instructions a second. It's made for a
 few units. Each cycle in which one has something to do visits all that the launch has used, so
 thousands of idle ones slow it down. They slow it more if the block has an `add_thread`, and the run
-comes within about 1,000 instructions a unit of `max_work`. With `overlaps_loads`, those
-five-instruction threads take about half as long again.
+comes within about 1,000 instructions a unit of `max_work`, because the true place of a stop comes
+first. With `overlaps_loads`, those five-instruction threads take about half as long again.
 
 Reaching a default limit takes a few seconds if one thread is stuck, and about a minute if the units
 never stop starting empty threads. If they all keep looking at a flag, it takes about 25 seconds on 4
