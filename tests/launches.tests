@@ -128,6 +128,16 @@ test "a thread's fault is reported, even while another loops forever" {
   expect false
 }
 
+test "a launch of no threads still takes a number" {
+  var block = Code.new(), master = Code.new()
+  block.divide(:r4, :r1, :r0)
+  master.spawn(:r1, :r2, Code.new())
+  master.set(:r2, 1)
+  master.spawn(:r1, :r2, block)
+  message = "{run_alone(Program.new(master))}" catch failure { "{failure}" }
+  expect message == "thread 0 of launch 1 divided by zero, at instruction 0 in cycle 3"
+}
+
 test "a count can't be negative, and a huge one takes no memory" {
   negative = Program.new(launching(-1, Code.new()))
   expect run_alone(negative) fails Fault { cause: :negative_count(-1), thread: none, .. }

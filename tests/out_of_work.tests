@@ -87,6 +87,49 @@ test store_and_load {
   4 => ("4 instructions in 22 cycles", 5)
 }
 
+test "a load that overlaps uses up the work before the store has landed" {
+  var master = Code.new()
+  master.set(:r3, 5)
+  master.store(:r3, :r0)
+  master.load(:r4, :r0)
+  (overlaps_loads, word) = each((true, 0), (false, 5))
+  expect ending(master, Machine { memory_cycles: 10, overlaps_loads, max_work: 3 })
+    == ("the master was at instruction 3", word)
+}
+
+// The thread stores in cycle 2 and ends in cycle 3, but its store doesn't land until cycle 52.
+fn store_that_outlasts_its_thread(max_work: Work) -> (Text, Int) {
+  var block = Code.new(), master = Code.new()
+  block.store(:r2, :r0)
+  master.set(:r2, 1)
+  master.spawn(:r1, :r2, block)
+  ending(master, Machine { memory_cycles: 50, max_work })
+}
+
+test store_that_outlasts_its_thread {
+  3 => ("thread 0 of launch 0 was at instruction 1", 0)
+  4 => ("the master was at instruction 2", 0)
+  5 => ("5 instructions in 53 cycles", 1)
+}
+
+// The second launch's two threads begin instructions 9 and 10, and end with 11 and 12.
+fn endless_launches(max_work: Work) -> (Text, Int) {
+  var block = Code.new(), master = Code.new()
+  block.fetch_add(:r4, :r2, :r0)
+  master.set(:r2, 2)
+  master.label("a")
+  master.spawn(:r1, :r2, block)
+  master.jump("a")
+  ending(master, Machine { max_work })
+}
+
+test endless_launches {
+  10 => ("thread 0 of launch 1 was at instruction 1", 8)
+  11 => ("the master was at instruction 2", 8)
+  12 => ("the master was at instruction 2", 8)
+  13 => ("the master was at instruction 1", 8)
+}
+
 // Thread 0 loops, and thread 1 divides by zero in the cycle of the seventh and eighth instructions.
 fn loop_and_fault(max_work: Work) -> Text {
   var block = Code.new()

@@ -109,6 +109,29 @@ test "a group has the races of every launch of its spawn" {
     """
 }
 
+test "groups are listed in the order that they raced, and not that of their spawns" {
+  var block = Code.new(), master = Code.new(), memory = [0]
+  block.store(:r1, :r0)
+  master.set(:r2, 2)
+  master.jump("b")
+  master.label("a")
+  master.spawn(:r1, :r2, block)
+  master.end()
+  master.label("b")
+  master.spawn(:r1, :r2, block)
+  master.jump("a")
+  report = spawn.run(Program.new(master), edit memory, checking)
+  expect memory == [1]
+  expect findings(report) == """
+    1 race in the block that instruction 4 spawns, first on word 0 in launch 0:
+      thread 0: store at instruction 0 in cycle 3
+      thread 1: store at instruction 0 in cycle 3
+    1 race in the block that instruction 2 spawns, first on word 0 in launch 1:
+      thread 0: store at instruction 0 in cycle 7
+      thread 1: store at instruction 0 in cycle 7
+    """
+}
+
 test "threads of different launches don't race" {
   var memory = [1, 2, 3, 4, 5, 0, 0, 0, 0]
   report = spawn.run(spawning(4, [copying(0, 5), copying(5, 1)]), edit memory, checking)
