@@ -3,113 +3,13 @@
 must not panic
 
 import ./bus { Bus, TimeUp }
-import ./core { Core }
 import ./counter { Counter }
-import ./faults { Cause, Fault, ThreadId, Unfinished }
+import ./faults { Fault, ThreadId, Unfinished }
 import ./finder { RaceFinder }
-import ./instructions { Instruction, Register, Registers, add_threads_in, is_block }
-import ./machine { Machine, clock_range }
-import ./races { Access }
-import ./report { ThreadRun }
+import ./instructions { add_threads_in, is_block }
+import ./machine { clock_range }
 import ./tally { Tally }
-
-// What the master sends to every unit.
-pub data Broadcast {
-  // Counts the run's launches from 0.
-  launch: Int,
-  block: [Instruction],
-  // Whether the block has an add_thread.
-  adds_threads: Bool,
-  registers: Registers,
-  number_register: Register,
-}
-
-// The registers that the thread with this number starts with.
-spec fn Broadcast.registers_for(self, number: Int) -> [Int] {
-  @registers.with_item_at(Int(@number_register), number)
-}
-
-pub type Unit {
-  index: Int,
-  core: Core,
-  // The number of the thread that it's running.
-  thread: Int? = none,
-  started_at: Int = 0,
-}
-
-pub fn Unit.new(index: Int, overlaps_loads: Bool) -> Unit {
-  Unit { index, core: Core.new(overlaps_loads) }
-}
-
-pub spec fn Unit.has_thread(self) -> Bool { @thread is not none }
-
-// Any thread that it has is somewhere in the block, and started with just what was broadcast.
-spec fn Unit.follows(self, broadcast: Broadcast) -> Bool {
-  if @thread is some(number) {
-    0 <= @core.position < broadcast.block.size
-      and @core.started_with == broadcast.registers_for(number)
-  } else {
-    true
-  }
-}
-
-// Its core is set up for this machine, and keeps no stores of a thread that has ended.
-pub spec fn Unit.suits(self, machine: Machine) -> Bool {
-  @core.overlaps_loads == machine.overlaps_loads and (@has_thread() or @core.has_no_stores())
-}
-
-// The tally agrees on when its last thread ended. Any that it's running began after that, and has
-// taken a cycle or more for each instruction.
-spec fn Unit.is_tallied(self, index: Int, tally: Tally) -> Bool {
-  @index == index
-    and 0 <= index < tally.units.size
-    and if @has_thread() {
-      tally.units[index].free_at <= @started_at <= @core.due - @core.work
-    } else {
-      tally.units[index].free_at == @core.due
-    }
-}
-
-pub spec fn are_tallied(units: [Unit], tally: Tally) -> Bool {
-  units.size == tally.units.size and every index, unit in units { unit.is_tallied(index, tally) }
-}
-
-// Whether the clock has gone past the cycle of its thread's next instruction.
-spec fn Unit.is_overdue(self, now: Int) -> Bool { @has_thread() and @core.due < now }
-
-pub spec fn Unit.is_idle(self, now: Int) -> Bool { @thread is none and @core.due <= now }
-
-fn Unit.start(edit self, number: Int, broadcast: Broadcast, now: Int) {
-  proved require now >= 0 and @core.has_no_stores()
-
-  // The thread sees its own number and the master's registers, whatever the unit held before.
-  claim every register: Register {
-    @core.registers[Int(register)]
-      == if register == broadcast.number_register {
-        number
-      } else {
-        broadcast.registers[Int(register)]
-      }
-  }
-
-  claim @thread == number and @core.position == 0 and @started_at == now
-
-  @core.reset(broadcast.registers, broadcast.number_register, number, now)
-  @thread = number
-  @started_at = now
-}
-
-// Executes a thread's end. Its stores may still be on the bus when the unit starts another.
-fn Unit.finish(edit self, broadcast: Broadcast) -> ThreadRun {
-  proved require @has_thread() and @follows(broadcast) and @core.due <= 3 * clock_range
-  proved require broadcast.block[@core.position].opcode is :end
-
-  id = @thread_id(broadcast)
-  @core.step(broadcast.block, 1)
-  @core.forget_stores()
-  @thread = none
-  ThreadRun { id, unit: @index, start: @started_at, end: @core.due, work: @core.work }
-}
+import ./unit { Broadcast, Unit, are_tallied }
 
 // Runs the counter's threads, and those that they add, from the next cycle on. It returns with the
 // clock at the first cycle in which all of them have ended and all of their stores have landed.
@@ -341,17 +241,9 @@ spec fn keeps_up(finder: RaceFinder?, finds_races: Bool, counter: Counter) -> Bo
   finds_races and watching.family.size() == counter.end
 }
 
-spec fn Unit.was_dealt(self, counter: Counter) -> Bool {
-  if @thread is some(number) { 0 <= number < counter.next } else { true }
-}
-
 // The add_thread instructions that have been executed, by threads that have ended or are running.
 spec fn add_threads_so_far(units: [Unit], tally: Tally) -> Int {
   add_threads_in(tally.executed) + units.sum(unit => unit.add_threads())
-}
-
-spec fn Unit.add_threads(self) -> Int {
-  if @has_thread() { add_threads_in(@core.executed) } else { 0 }
 }
 
 // Gives a turn to each unit that's due, in order. Returns the next cycle in which one will be, or
@@ -483,188 +375,4 @@ inline fn run_cycle(
   }
 
   if counter.release_added() { now + 1 } else if any_busy { next_due } else { none }
-}
-
-// Tells the finder of the access that this turn will make, if any. Only a turn's first instruction
-// can use memory, since the core is ahead of the clock after that. If the access is a fault, the
-// run fails and nobody reads the races.
-fn Unit.announce_access(self, broadcast: Broadcast, counter: Counter, edit finder: RaceFinder) {
-  proved require @has_thread() and @follows(broadcast)
-  proved require @was_dealt(counter) and finder.family.size() == counter.end
-
-  claim finder.family.size()
-    == counter.end + Int(@core.next_access(broadcast.block) is some(:add_thread))
-
-  kind = @core.next_access(broadcast.block) else return
-  instruction = broadcast.block[@core.position]
-  thread = @thread else never
-  address = @core.registers[Int(instruction.left)] +% instruction.constant
-  word = if kind is :add_thread { address +% counter.end } else { address }
-  access = Access { thread, kind, position: @core.position, cycle: @core.due }
-  finder.record(word, access, @core.registers[Int(instruction.right)])
-}
-
-inline fn Unit.take_turn(
-  edit self,
-  broadcast: Broadcast,
-  edit counter: Counter,
-  edit memory: [Int],
-  edit bus: Bus,
-  edit tally: Tally,
-) {
-  proved require @has_thread() and @follows(broadcast) and is_block(broadcast.block)
-  proved require @core.due == bus.now and @is_tallied(@index, tally) and bus.agrees_with(memory)
-  proved require tally.room() > 0 and bus.now < bus.deadline and @suits(bus.machine)
-
-  // The thread never has a register but those that it was sent or wrote itself.
-  claim @core.started_with == old @core.started_with
-  claim if succeeds { @follows(broadcast) and @suits(bus.machine) }
-
-  // The unit is counted as busy from the thread's start to its end, and no longer.
-  claim @started_at == old @started_at
-  claim if succeeds and not @has_thread() {
-    tally.ended.last() is some(run)
-      and run.unit == @index
-      and run.start == @started_at
-      and run.end == @core.due
-  }
-
-  // No thread is counted as ended if its end would come after the deadline.
-  claim if succeeds and not @has_thread() { @core.due <= bus.deadline }
-
-  // The turn takes time, which is tallied for this unit alone.
-  claim if succeeds { @core.due > bus.now and @is_tallied(old @index, tally) }
-  claim tally.units.size == old tally.units.size
-  claim every index, other in tally.units {
-    index == @index or other.free_at == (old tally.units)[index].free_at
-  }
-
-  claim bus.now == old bus.now and bus.agrees_with(memory)
-  claim bus.deadline == old bus.deadline and bus.machine == old bus.machine
-  claim tally.max_work == old tally.max_work
-
-  // The counter only changes by a number for each add_thread that's executed.
-  claim counter.next == old counter.next and counter.ready == old counter.ready
-  claim counter.end >= old counter.end and counter.limit == old counter.limit
-  claim if succeeds {
-    counter.end - old counter.end
-      == Int((old @core).next_access(broadcast.block) is some(:add_thread))
-  }
-
-  claim if succeeds {
-    counter.end - old counter.end
-      == @add_threads()
-        + add_threads_in(tally.executed)
-        - (old self).add_threads()
-        - add_threads_in(old tally.executed)
-  }
-
-  // The thread is either still running, or recorded as ended.
-  claim @thread is none or @thread == old @thread
-  claim if succeeds {
-    tally.ended.size == old tally.ended.size + Int(not @has_thread())
-  }
-
-  claim if succeeds {
-    every id: ThreadId {
-      tally.times_ended(id) - (old tally).times_ended(id)
-        == Int(not @has_thread() and id.launch == broadcast.launch and old @thread == id.number)
-    }
-  }
-
-  // An added thread can't miss a store of its parent's, and its item is in the queue.
-  claim if counter.end > old counter.end { @core.stores_have_landed(bus) }
-  claim if succeeds and counter.end > old counter.end {
-    @core.executed.last() is some(adding)
-      and adding.opcode is :add_thread
-      and memory.get(@core.registers[Int(adding.left)] +% adding.constant +% old counter.end)
-        == @core.registers[Int(adding.right)]
-  }
-
-  // A fault names the thread, the instruction and the cycle, and is a real mistake of the
-  // program's.
-  claim if fails Fault(fault) {
-    fault.thread is some(id)
-      and id.launch == broadcast.launch
-      and old @thread == id.number
-      and fault.position == @core.position
-      and fault.cycle == bus.now
-      and fault.cause
-        == @mistake(broadcast.block[fault.position], old counter, memory.size, bus, tally)
-  }
-
-  match @core.run(broadcast.block, edit memory, edit bus) {
-    :pause => {}
-    :add_thread => @add_thread(broadcast, edit counter, edit memory, edit bus, tally)
-    :end => {
-      ended = @finish(broadcast)
-      tally.record(ended, @core.executed)
-    }
-    :spawn => never  // Program.new refuses one in a block.
-    :fault(cause) => fail @fault(cause, broadcast)
-  }
-}
-
-// Executes the add_thread that its thread has stopped at.
-inline fn Unit.add_thread(
-  edit self,
-  broadcast: Broadcast,
-  edit counter: Counter,
-  edit memory: [Int],
-  edit bus: Bus,
-  tally: Tally,
-) {
-  proved require @has_thread() and @follows(broadcast) and @core.due == bus.now
-  proved require broadcast.block[@core.position].opcode is :add_thread and bus.agrees_with(memory)
-  spec adding = broadcast.block[old @core.position]
-  spec registers = old @core.registers
-
-  // The item is all that it writes.
-  claim memory
-    == if succeeds {
-      (old memory).with_item_at(
-        registers[Int(adding.left)] +% adding.constant +% old counter.end,
-        registers[Int(adding.right)],
-      )
-    } else {
-      old memory
-    }
-
-  instruction = broadcast.block[@core.position]
-  number = counter.add() else fail @fault(tally.lack_of_room(), broadcast)
-  address = @core.registers[Int(instruction.left)] +% instruction.constant +% number
-  if not 0 <= address < memory.size { fail @fault(:outside_memory(address), broadcast) }
-  bus.write(address, @core.registers[Int(instruction.right)], edit memory)
-  @core.step(broadcast.block, bus.machine.memory_cycles)
-}
-
-// What's wrong with its thread executing this instruction now, if anything.
-spec fn Unit.mistake(
-  self,
-  instruction: Instruction,
-  counter: Counter,
-  words: Int,
-  bus: Bus,
-  tally: Tally,
-) -> Cause? {
-  if instruction.opcode is not :add_thread { return @core.mistake(instruction, words, bus) }
-  if counter.end == counter.limit {
-    return if tally.limits_threads { :trace_full(tally.max_traced_threads) } else { :counter_full }
-  }
-
-  address = @core.registers[Int(instruction.left)] +% instruction.constant +% counter.end
-  if 0 <= address < words { none } else { some(Cause.outside_memory(address)) }
-}
-
-fn Unit.fault(self, cause: Cause, broadcast: Broadcast) -> Fault {
-  proved require @has_thread()
-
-  Fault { cause, thread: @thread_id(broadcast), position: @core.position, cycle: @core.due }
-}
-
-fn Unit.thread_id(self, broadcast: Broadcast) -> ThreadId {
-  proved require @has_thread()
-
-  number = @thread else never
-  ThreadId { launch: broadcast.launch, number }
 }

@@ -5,12 +5,13 @@ import ./counter { Counter }
 import ./faults { Cause, Fault, ThreadId, Unfinished }
 import ./finder { RaceFinder }
 import ./instructions { spawns_in }
-import ./launch { Broadcast, Unit, are_tallied, work_so_far }
+import ./launch { work_so_far }
 import ./machine { Machine, clock_range }
 import ./program { Program }
 import ./races { Race, RaceGroup }
 import ./report { Report, UnitReport }
 import ./tally { Tally }
+import ./unit { Broadcast, Unit, are_tallied }
 
 type Processor {
   master: Core,
