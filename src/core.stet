@@ -122,12 +122,12 @@ pub fn Core.run(edit self, code: [Instruction], edit memory: [Int], edit bus: Bu
   // compiled for each value.
   if @overlaps_loads { return @run_overlapping(code, edit memory, edit bus) }
 
-  // Testing the limit at each instruction slows a loop by a quarter. So most turns use a copy of
+  // Testing the deadline at each instruction slows a loop by a quarter. So most turns use a copy of
   // the loop that's compiled without that test.
-  if @could_reach_limit(code, bus) {
-    @run_ahead(code, edit memory, edit bus, tests_limit: true, overlaps_loads: false)
+  if @could_reach_deadline(code, bus) {
+    @run_ahead(code, edit memory, edit bus, tests_deadline: true, overlaps_loads: false)
   } else {
-    @run_ahead(code, edit memory, edit bus, tests_limit: false, overlaps_loads: false)
+    @run_ahead(code, edit memory, edit bus, tests_deadline: false, overlaps_loads: false)
   }
 }
 
@@ -137,21 +137,21 @@ fn Core.run_overlapping(edit self, code: [Instruction], edit memory: [Int], edit
   proved require @due == bus.now < bus.deadline and bus.agrees_with(memory)
 
   @buffer.drop_landed(bus.now)
-  if @could_reach_limit(code, bus) {
-    @run_ahead(code, edit memory, edit bus, tests_limit: true, overlaps_loads: true)
+  if @could_reach_deadline(code, bus) {
+    @run_ahead(code, edit memory, edit bus, tests_deadline: true, overlaps_loads: true)
   } else {
-    @run_ahead(code, edit memory, edit bus, tests_limit: false, overlaps_loads: true)
+    @run_ahead(code, edit memory, edit bus, tests_deadline: false, overlaps_loads: true)
   }
 }
 
 // Whether this turn might last until the deadline. At most, a turn has max_lead cycles of loops or
 // begins with a wait for memory, and then goes straight through the code.
-fn Core.could_reach_limit(self, code: [Instruction], bus: Bus) -> Bool {
+fn Core.could_reach_deadline(self, code: [Instruction], bus: Bus) -> Bool {
   proved require 0 <= @position < code.size
 
-  spare = bus.deadline - bus.now - code.size
-  spare <= max_lead
-    or (spare <= bus.machine.memory_cycles and code[@position].opcode is :load | :fetch_add)
+  margin = bus.deadline - bus.now - code.size
+  margin <= max_lead
+    or (margin <= bus.machine.memory_cycles and code[@position].opcode is :load | :fetch_add)
 }
 
 inline fn Core.run_ahead(
@@ -159,12 +159,12 @@ inline fn Core.run_ahead(
   code: [Instruction],
   edit memory: [Int],
   edit bus: Bus,
-  tests_limit: Bool,
+  tests_deadline: Bool,
   overlaps_loads: Bool,
 ) -> Stop {
   proved require is_closed(code) and 0 <= @position < code.size
   proved require @due == bus.now < bus.deadline and bus.agrees_with(memory)
-  proved require tests_limit or not @could_reach_limit(code, bus)
+  proved require tests_deadline or not @could_reach_deadline(code, bus)
   proved require overlaps_loads == @overlaps_loads and overlaps_loads == bus.machine.overlaps_loads
 
   // It stops in its code, for the reason that it gives.
@@ -200,13 +200,13 @@ inline fn Core.run_ahead(
       (old self).next_access(code) is not some(:add_thread)
     }
 
-    invariant tests_limit or @due < bus.deadline - code.size + @position + 1
+    invariant tests_deadline or @due < bus.deadline - code.size + @position + 1
     invariant @due - old @due >= @work - old @work >= 0
     invariant spawns_in(@executed) == spawns_in(old @executed)
     invariant add_threads_in(@executed) == add_threads_in(old @executed)
     invariant if (old self).owns_every_store(old bus) { @owns_every_store(bus) }
 
-    if tests_limit and @due >= bus.deadline { return :pause }
+    if tests_deadline and @due >= bus.deadline { return :pause }
     if @execute(code, edit memory, edit bus, overlaps_loads) is some(stop) { return stop }
   }
 }

@@ -6,15 +6,15 @@ pub type Counter {
   pub readonly next: Int,
   pub readonly ready: Int,
   pub readonly end: Int,
-  // The most threads that the launch may have.
-  pub readonly limit: Int,
+  // The most threads that the launch may have, as Tally.room gave it.
+  pub readonly room: Int,
 }
-  claim 0 <= @next <= @ready <= @end <= @limit
+  claim 0 <= @next <= @ready <= @end <= @room
 
-pub fn Counter.new(count: Int, limit: Int) -> Counter {
-  require 0 <= count <= limit
+pub fn Counter.new(count: Int, room: Int) -> Counter {
+  require 0 <= count <= room
 
-  Counter { next: 0, ready: count, end: count, limit }
+  Counter { next: 0, ready: count, end: count, room }
 }
 
 // Hands out the lowest number that's waiting.
@@ -26,10 +26,10 @@ pub fn Counter.deal(edit self) -> Int? {
 
 // Adds a thread, and returns its number, or none if the counter can't go any higher.
 pub fn Counter.add(edit self) -> Int? {
-  claim result == if old @end < @limit { some(old @end) } else { none }
+  claim result == if old @end < @room { some(old @end) } else { none }
   claim @end == old @end + Int(result is not none)
 
-  if @end == @limit { return none }
+  if @end == @room { return none }
   @end += 1
   @end - 1
 }

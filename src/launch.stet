@@ -25,9 +25,7 @@ pub inline fn run(
   master_work: Int,
 ) {
   proved require units.size > 0 and is_block(broadcast.block)
-  proved require counter.next == 0
-    and counter.ready == counter.end
-    and counter.limit == tally.room()
+  proved require counter.next == 0 and counter.ready == counter.end and counter.room == tally.room()
   proved require are_tallied(units, tally) and every unit in units { unit.is_idle(bus.now) }
   proved require master_work >= 0 and tally.max_work == bus.machine.max_work
   proved require keeps_up(finder, finds_races, counter)
@@ -228,11 +226,10 @@ spec fn surplus(
   tally.times_ended(id) + running - Int(0 <= id.number < counter.next)
 }
 
-// The limit leaves room for the running threads, and every number that the counter could still
-// deal.
+// The tally has room for the running threads, and every number that the counter could still deal.
 spec fn has_room(counter: Counter, units: [Unit], tally: Tally) -> Bool {
   not tally.limits_threads
-    or tally.room() == units.count(unit => unit.has_thread()) + counter.limit - counter.next
+    or tally.room() == units.count(unit => unit.has_thread()) + counter.room - counter.next
 }
 
 // There's a finder if one is wanted, and it knows of just the threads that the counter does.
@@ -350,7 +347,7 @@ inline fn run_cycle(
       or every i in 0..at { units[i].is_idle(now) and counter.next == counter.ready }
 
     // Without this step, the proof takes several times as long.
-    prove if unit.has_thread() or counter.next < counter.limit { tally.room() > 0 }
+    prove if unit.has_thread() or counter.next < counter.room { tally.room() > 0 }
 
     if unit.core.due <= now {
       if unit.thread is none {

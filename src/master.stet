@@ -212,7 +212,7 @@ inline fn Processor.spawn(edit self, program: Program, edit memory: [Int], finds
       and sent.number_register == asked.to
       and sent.block == program.blocks[asked.constant]
       and numbers.end == (old @master.registers)[Int(asked.left)]
-      and numbers.limit == (old @tally).room()
+      and numbers.room == (old @tally).room()
   }
 
   // No unit is kept idle at the start: the launch gets the clock in the spawn's own cycle.

@@ -167,7 +167,7 @@ pub inline fn Unit.take_turn(
 
   // The counter only changes by a number for each add_thread that's executed.
   claim counter.next == old counter.next and counter.ready == old counter.ready
-  claim counter.end >= old counter.end and counter.limit == old counter.limit
+  claim counter.end >= old counter.end and counter.room == old counter.room
   claim if succeeds {
     counter.end - old counter.end
       == Int((old @core).next_access(broadcast.block) is some(:add_thread))
@@ -282,7 +282,7 @@ spec fn Unit.mistake(
   tally: Tally,
 ) -> Cause? {
   if instruction.opcode is not :add_thread { return @core.mistake(instruction, words, bus) }
-  if counter.end == counter.limit {
+  if counter.end == counter.room {
     return if tally.limits_threads { :trace_full(tally.max_traced_threads) } else { :counter_full }
   }
 
