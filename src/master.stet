@@ -210,7 +210,7 @@ inline fn Processor.spawn(edit self, program: Program, edit memory: [Int], finds
     asked = program.master[old @master.position]
     sent.registers == old @master.registers
       and sent.number_register == asked.to
-      and sent.block == program.blocks[asked.constant]
+      and sent.block == program.blocks[asked.constant].instructions
       and numbers.end == (old @master.registers)[Int(asked.left)]
       and numbers.room == (old @tally).room()
   }
@@ -261,10 +261,11 @@ inline fn Processor.spawn(edit self, program: Program, edit memory: [Int], finds
   if count < 0 { fail @fault(:negative_count(count)) }
   if count > @tally.room() { fail @fault(@tally.lack_of_room()) }
 
+  block = program.blocks[instruction.constant]
   broadcast = Broadcast {
     launch: @launches,
-    block: program.blocks[instruction.constant],
-    adds_threads: program.adds_threads[instruction.constant],
+    block: block.instructions,
+    adds_threads: block.adds_threads,
     registers: @master.registers,
     number_register: instruction.to,
   }

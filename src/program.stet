@@ -6,16 +6,21 @@ import ./instructions { Instruction, is_block, is_closed }
 // Code that's ready to run, as often as you like.
 pub type Program {
   internal readonly master: List<Instruction>,
-  internal readonly blocks: List<List<Instruction>>,
-  // Whether each block has an add_thread.
-  internal readonly adds_threads: List<Bool>,
+  internal readonly blocks: List<AssembledBlock>,
 }
-  claim @adds_threads.size == @blocks.size
-  claim is_closed(@master) and every block in @blocks { is_block(block) }
+  claim is_closed(@master) and every block in @blocks { is_block(block.instructions) }
   claim every each in @master { each.opcode is not :add_thread }
   claim every each in @master {
     if each.opcode is :spawn { 0 <= each.constant < @blocks.size }
   }
+
+// The code for a launch's threads, with its labels turned into positions.
+internal data AssembledBlock {
+  instructions: List<Instruction>,
+  // Whether any of them is an add_thread. If none is, a launch can't put more units to work than it
+  // has threads left, and so it can set a later deadline.
+  adds_threads: Bool,
+}
 
 pub type Mistake =
   | unknown_label(Text)
@@ -88,10 +93,11 @@ pub fn Program.new(master: Code) -> Program fails BuildError {
 
   Program {
     master: assemble(master, none),
-    blocks: master.blocks.map(block => assemble(block.code, block.spawn_position)),
-    adds_threads: master.blocks.map(
-      block => block.code.instructions.any(each => each.opcode is :add_thread)
-    ),
+    blocks: master.blocks.map(block => {
+      instructions = assemble(block.code, block.spawn_position)
+      adds_threads = instructions.any(each => each.opcode is :add_thread)
+      AssembledBlock { instructions, adds_threads }
+    }),
   }
 }
 

@@ -18,7 +18,7 @@ pub data Broadcast {
   // Counts the run's launches from 0.
   launch: Int,
   block: [Instruction],
-  // Whether the block has an add_thread.
+  // Whether the block has an add_thread, which the launch's deadlines have to allow for.
   adds_threads: Bool,
   registers: Registers,
   number_register: Register,
