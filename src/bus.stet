@@ -1,20 +1,17 @@
 // The path from the cores to memory, and the clock that they share. A store stays on the bus, where
 // no other thread can see it, until it lands.
-import ./faults { Limit }
 import ./machine { Machine }
 
 pub data Store { address: Int, value: Int, lands_at: Int }
 
-// The clock has reached its deadline. The launch or the master turns this into an Unfinished, which
-// has a place.
+// The clock has stopped at its deadline. src/stopping.stet turns this into an Unfinished.
 pub data TimeUp {}
 
 pub type Bus {
   pub readonly machine: Machine,
   pub readonly now: Int = 0,
-  // The clock stops here, and no instruction begins in this cycle or a later one. It's max_cycles,
-  // or an earlier cycle by which the work might have reached max_work. Cores run ahead of the
-  // clock, so it's only at the deadline that their counts add up to the work that has begun.
+  // The clock stops here, and no instruction begins in this cycle or a later one. It's chosen by
+  // src/stopping.stet.
   pub readonly deadline: Int = 0,
   stores: Deque<Store> = Deque(),
   // Memory, as this bus last left it.
@@ -30,8 +27,8 @@ pub type Bus {
       @stores.items()[earlier].lands_at <= @stores.items()[later].lands_at
     }
   }
-  // A store only leaves the bus by the methods that write it to memory.
-  claim every method except [advance, drain] { (old self).in_flight().is_prefix_of(@in_flight()) }
+  // A store only leaves the bus by the method that writes it to memory.
+  claim every method except [advance] { (old self).in_flight().is_prefix_of(@in_flight()) }
 
 pub fn Bus.new(machine: Machine, memory: [Int]) -> Bus {
   Bus { machine, contents: proof_only(memory) }
@@ -41,15 +38,6 @@ pub fn Bus.new(machine: Machine, memory: [Int]) -> Bus {
 pub spec fn Bus.in_flight(self) -> [Store] { @stores.items() }
 
 pub spec fn Bus.is_empty(self) -> Bool { @in_flight().is_empty() }
-
-// Whether the clock has stopped, and the limit that it gives has really been reached, in a run that
-// has executed this many instructions.
-pub spec fn Bus.is_at_limit(self, work: Int) -> Bool {
-  @now == @deadline and match @limit() {
-    :max_cycles(most) => @now == most == @machine.max_cycles
-    :max_work(most) => work >= most == @machine.max_work and @now < @machine.max_cycles
-  }
-}
 
 // Nothing but the bus has changed memory, and each store on its way has a word to land in.
 pub spec fn Bus.agrees_with(self, memory: [Int]) -> Bool {
@@ -96,24 +84,17 @@ pub fn Bus.write(edit self, address: Int, value: Int, edit memory: [Int]) {
   @contents = proof_only(memory)
 }
 
-// Puts the deadline just after the first cycle that could use up the spare work, if nothing begins
-// before start, and then this many cores each begin an instruction in every cycle. With none to
-// spare, it stays where it is, since the work ran out in the cycle just before it.
-pub inline fn Bus.set_deadline(edit self, start: Int, spare_work: Int, cores: Int) {
-  proved require start >= @now and cores > 0
+// The first cycle, from now on, by which every store has landed.
+pub fn Bus.empty_at(self) -> Int {
+  claim result >= @now and every store in @in_flight() { store.lands_at <= result }
 
-  if spare_work > 0 {
-    @deadline = start + min((spare_work - 1) / cores + 1, @machine.max_cycles - start)
-  }
+  @stores.last()?.lands_at else @now
 }
 
-// The limit that has stopped the clock.
-pub fn Bus.limit(self) -> Limit {
-  if @now == @machine.max_cycles {
-    :max_cycles(@machine.max_cycles)
-  } else {
-    :max_work(@machine.max_work)
-  }
+pub fn Bus.move_deadline(edit self, cycle: Int) {
+  proved require @now <= cycle <= @machine.max_cycles
+
+  @deadline = cycle
 }
 
 // Moves the clock to the start of a cycle, and lands the stores that are due by then.
@@ -149,19 +130,4 @@ pub inline fn Bus.advance(edit self, cycle: Int, edit memory: [Int]) fails TimeU
 
   @contents = proof_only(memory)
   if cycle >= @deadline { fail TimeUp {} }
-}
-
-// Moves the clock on until every store has landed. That takes no work, so only max_cycles can stop
-// it. Whoever runs next has to set a new deadline.
-pub fn Bus.drain(edit self, edit memory: [Int]) fails TimeUp {
-  proved require @agrees_with(memory)
-
-  claim @agrees_with(memory)
-  claim @deadline == @now
-  claim if succeeds { @is_empty() and @now >= old @now } else { @now == @machine.max_cycles }
-  claim if succeeds { memory == with_stores(old memory, (old self).in_flight()) }
-
-  @deadline = @machine.max_cycles
-  if @stores.last() is some(store) { @advance(store.lands_at, edit memory) }
-  @deadline = @now
 }

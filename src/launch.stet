@@ -8,6 +8,7 @@ import ./faults { Fault, ThreadId, Unfinished }
 import ./finder { RaceFinder }
 import ./instructions { add_threads_in, is_block }
 import ./machine { clock_range }
+import ./stopping { is_at, is_at_limit, limit_reached, deadline_suits_master, work_so_far }
 import ./tally { Tally }
 import ./unit { Broadcast, Unit, are_tallied }
 
@@ -27,7 +28,7 @@ pub inline fn run(
   proved require units.size > 0 and is_block(broadcast.block)
   proved require counter.next == 0 and counter.ready == counter.end and counter.room == tally.room()
   proved require are_tallied(units, tally) and every unit in units { unit.is_idle(bus.now) }
-  proved require master_work >= 0 and tally.max_work == bus.machine.max_work
+  proved require master_work >= 0
   proved require keeps_up(finder, finds_races, counter)
   proved require every unit in units { unit.suits(bus.machine) }
 
@@ -57,20 +58,19 @@ pub inline fn run(
     every unit in units { unit.is_idle(bus.now) and unit.suits(bus.machine) }
   }
 
-  claim if succeeds {
-    are_tallied(units, tally) and bus.deadline == bus.now > old bus.now
-  }
+  claim if succeeds { are_tallied(units, tally) and bus.now > old bus.now }
+  claim if succeeds { deadline_suits_master(bus, bus.now, master_work, tally) }
 
   claim if fails Fault(fault) { fault.thread is some(id) and id.launch == broadcast.launch }
   claim if fails Fault(fault) { Unit.take_turn failed fault } else { Unit.take_turn never failed _ }
   claim if fails Unfinished(_) or fails TimeUp(_) {
-    bus.is_at_limit(master_work + work_so_far(units, tally))
+    is_at_limit(bus, master_work + work_so_far(units, tally))
   }
 
   // When time runs out, the lowest thread that hasn't ended is named, and it has nothing left to do
   // before the clock stopped. The master is only left to take the blame if every thread has ended.
   claim if fails Unfinished(stop) {
-    stop.limit == bus.limit()
+    stop.limit == limit_reached(bus)
       and stop.thread is some(id)
       and id.launch == broadcast.launch
       and 0 <= id.number < counter.end
@@ -93,7 +93,7 @@ pub inline fn run(
   }
 
   var next = bus.now + 1
-  bus.set_deadline(next, tally.spare_work - master_work, units.size)
+  stopping.set_deadline(edit bus, next, master_work, tally, cores: units.size)
   loop {
     decreases clock_range - bus.now
     invariant next > bus.now >= old bus.now and bus.agrees_with(memory)
@@ -111,18 +111,13 @@ pub inline fn run(
     invariant every unit in units { unit.was_dealt(counter) and unit.suits(bus.machine) }
     invariant are_unused(units, counter, bus.now)
 
-    // Allowing for units that can't get a thread would bring the deadlines closer together, and
-    // slow a run that's near max_work on a wide machine.
     if next >= bus.deadline {
-      used = units[..min(counter.next, units.size)]
-      cores = if broadcast.adds_threads { units.size } else { unfinished_count(counter, used) }
-      bus.set_deadline(next, spare_work(master_work, used, tally), cores.clamp(1, units.size))
+      stopping.renew_deadline(edit bus, next, master_work, tally, broadcast, counter, units)
     }
 
     bus.advance(next, edit memory) catch time_up {
-      (number, position) = first_unfinished(counter, units) else fail time_up
-      thread = ThreadId { launch: broadcast.launch, number }
-      fail Unfinished { limit: bus.limit(), thread, position }
+      stop = stopping.in_launch(bus, broadcast.launch, counter, units) else fail time_up
+      fail stop
     }
 
     next = run_cycle(
@@ -139,38 +134,16 @@ pub inline fn run(
 
   // No unit has a thread, so every add_thread is in the tally.
   prove units.sum(unit => unit.add_threads()) == 0
-  bus.drain(edit memory)
-}
 
-// What's left of max_work, if anything, after the master and every thread so far.
-fn spare_work(master_work: Int, units: [Unit], tally: Tally) -> Int {
-  proved require master_work >= 0
-
-  claim result == max(tally.max_work - master_work - work_so_far(units, tally), 0)
-
-  var spare = max(tally.spare_work - master_work, 0)
-  for unit in units {
-    if unit.thread is not none { spare = max(spare - unit.core.work, 0) }
-  }
-
-  spare
-}
-
-// The instructions that have been executed, by threads that have ended or are running.
-pub spec fn work_so_far(units: [Unit], tally: Tally) -> Int {
-  tally.executed.size + units.sum(unit => if unit.has_thread() { unit.core.work } else { 0 })
+  // The master is the next to begin an instruction, once the last store has landed.
+  resumes_at = bus.empty_at()
+  stopping.set_deadline(edit bus, resumes_at, master_work, tally, cores: 1)
+  if resumes_at > bus.now { bus.advance(resumes_at, edit memory) }
 }
 
 // The lowest idle unit takes each number, so a launch only uses as many as it has dealt numbers.
 spec fn are_unused(units: [Unit], counter: Counter, now: Int) -> Bool {
   every i in counter.next..units.size { units[i].is_idle(now) }
-}
-
-// How many threads are running or waiting.
-fn unfinished_count(counter: Counter, units: [Unit]) -> Int {
-  proved require units.size <= counter.next
-
-  counter.end - counter.next + units.count(unit => unit.thread is not none)
 }
 
 // Whether each of the launch's threads below this number has run to its end.
@@ -180,36 +153,6 @@ spec fn have_ended(below: Int, broadcast: Broadcast, before: Tally, after: Tally
       after.times_ended(id) == before.times_ended(id) + 1
     }
   }
-}
-
-// Whether the thread with this number would begin the instruction at this position next.
-spec fn is_at(number: Int, position: Int, counter: Counter, units: [Unit]) -> Bool {
-  if number >= counter.next { return position == 0 }
-  any unit in units { unit.thread == number and unit.core.position == position }
-}
-
-// The number of the lowest thread that hasn't ended, and the position of its next instruction.
-// Numbers are dealt in order, so any that's running is lower than any that's waiting.
-fn first_unfinished(counter: Counter, units: [Unit]) -> (Int, Int)? {
-  claim {
-    lowest = if result is some(found) { found.0 } else { counter.end }
-    lowest <= counter.next and every lower: Int {
-      if lower < lowest { units.count(unit => unit.thread == lower) == 0 }
-    }
-  }
-
-  claim if result is some((number, position)) {
-    number < counter.end and is_at(number, position, counter, units)
-  }
-
-  var number = counter.next, position = 0
-  for unit in units {
-    if unit.thread is some(running) and running < number {
-      (number, position) = (running, unit.core.position)
-    }
-  }
-
-  if number < counter.end { (number, position) } else { none }
 }
 
 // How many times a thread has ended or is now running, less one if its number has been dealt. No
@@ -322,7 +265,6 @@ inline fn run_cycle(
   for at, edit unit in units {
     invariant bus.now == now and next_due > now and bus.agrees_with(memory)
     invariant bus.deadline == old bus.deadline and bus.machine == old bus.machine
-    invariant tally.max_work == old tally.max_work
     invariant every i in 0..units.size { units[i].follows(broadcast) }
     invariant every i in at..units.size { not units[i].is_overdue(now) }
     invariant every i in 0..at { not units[i].is_overdue(next_due) }

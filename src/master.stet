@@ -5,11 +5,12 @@ import ./counter { Counter }
 import ./faults { Cause, Fault, ThreadId, Unfinished }
 import ./finder { RaceFinder }
 import ./instructions { spawns_in }
-import ./launch { work_so_far }
+import ./launch
 import ./machine { Machine, clock_range }
 import ./program { Program }
 import ./races { Race, RaceGroup }
 import ./report { Report, UnitReport }
+import ./stopping { is_at_limit, limit_reached, deadline_suits_master, work_so_far }
 import ./tally { Tally }
 import ./unit { Broadcast, Unit, are_tallied }
 
@@ -37,13 +38,12 @@ spec fn Processor.is_between_launches(self) -> Bool {
     and @bus.now <= @master.due
     and (@tally.limits_threads or not @bus.machine.finds_races)
     and @master.overlaps_loads == @bus.machine.overlaps_loads
-    and @tally.max_work == @bus.machine.max_work
     and every unit in @units { unit.is_idle(@bus.now) and unit.suits(@bus.machine) }
 }
 
 // Whether the run has really reached the limit that has stopped it.
 spec fn Processor.is_at_limit(self) -> Bool {
-  @bus.is_at_limit(@master.work + work_so_far(@units, @tally))
+  is_at_limit(@bus, @master.work + work_so_far(@units, @tally))
 }
 
 pub fn run(program: Program, edit memory: [Int], machine: Machine) -> Report {
@@ -65,7 +65,7 @@ pub fn run(program: Program, edit memory: [Int], machine: Machine) -> Report {
     Processor.run failed Unfinished(stop)
       or any Processor.run(stopped, _, _) failed TimeUp(_) {
         stop == Unfinished {
-          limit: stopped.bus.limit(),
+          limit: limit_reached(stopped.bus),
           thread: none,
           position: stopped.master.position,
         }
@@ -84,8 +84,7 @@ pub fn run(program: Program, edit memory: [Int], machine: Machine) -> Report {
   }
 
   processor.run(program, edit memory) catch TimeUp(_) {
-    position = processor.master.position
-    fail Unfinished { limit: processor.bus.limit(), thread: none, position }
+    fail stopping.in_master(processor.bus, processor.master)
   }
 
   processor.report()
@@ -117,7 +116,7 @@ fn Processor.run(edit self, program: Program, edit memory: [Int]) {
   // The run only gives up when the clock has reached max_cycles, or the work has reached max_work
   // with the master's end still to come.
   claim if fails Unfinished(_) or fails TimeUp(_) { @is_at_limit() }
-  claim if fails Unfinished(stop) { stop.limit == @bus.limit() }
+  claim if fails Unfinished(stop) { stop.limit == limit_reached(@bus) }
 
   // A thread's place is passed on unchanged. If the master is named, it has nothing left to do
   // before the clock stopped.
@@ -143,18 +142,15 @@ fn Processor.run(edit self, program: Program, edit memory: [Int]) {
     invariant @bus.agrees_with(memory)
     invariant 0 <= @master.position < program.master.size
     invariant @is_between_launches() and @master.owns_every_store(@bus)
-
-    // There's work to spare for an instruction in each cycle before the deadline.
-    invariant @master.due >= @bus.deadline
-      or @bus.deadline - @master.due <= @tally.spare_work - @master.work
+    invariant deadline_suits_master(@bus, @master.due, @master.work, @tally)
 
     if @master.due >= @bus.deadline {
-      @bus.set_deadline(@master.due, @tally.spare_work - @master.work, cores: 1)
+      stopping.set_deadline(edit @bus, @master.due, @master.work, @tally, cores: 1)
     }
 
     @bus.advance(@master.due, edit memory)
     spec now = @bus.now
-    prove @bus.deadline - now <= @tally.spare_work - @master.work
+    prove deadline_suits_master(@bus, now, @master.work, @tally)
     prove @is_between_launches()
     match @master.run(program.master, edit memory, edit @bus) {
       :pause => {}
@@ -229,7 +225,7 @@ inline fn Processor.spawn(edit self, program: Program, edit memory: [Int], finds
   }
 
   claim if fails Unfinished(_) or fails TimeUp(_) { @is_at_limit() }
-  claim if fails Unfinished(stop) { stop.limit == @bus.limit() }
+  claim if fails Unfinished(stop) { stop.limit == limit_reached(@bus) }
   claim if fails Unfinished(stop) {
     launch.run failed Unfinished(stop)
   } else {
@@ -245,7 +241,10 @@ inline fn Processor.spawn(edit self, program: Program, edit memory: [Int], finds
     every unit in @units { unit.is_idle(@master.due) }
   }
 
-  claim if succeeds { @bus.is_empty() and @bus.deadline == @bus.now <= @master.due }
+  claim if succeeds { @bus.is_empty() and @bus.now <= @master.due }
+  claim if succeeds {
+    deadline_suits_master(@bus, @master.due, @master.work, @tally)
+  }
 
   // The numbers that the instruction asked for each ran once. launch.run covers added ones too.
   claim if succeeds {

@@ -18,9 +18,9 @@ pub type Tally {
   pub readonly limits_threads: Bool,
   pub readonly max_traced_threads: Size,
   counted: Int = 0,
-  // The machine's max_work, and what the threads that have ended leave of it, if anything.
-  pub readonly max_work: ProofOnly<Int>,
-  pub readonly spare_work: Int,
+  // The instructions that the threads which have ended executed. The count stops at the highest
+  // Int, which is far above any max_work.
+  pub readonly work: Int = 0,
   pub readonly units: List<UnitTotals>,
   pub readonly longest: ThreadRun? = none,
   pub readonly trace: List<ThreadRun> = [],
@@ -45,7 +45,7 @@ pub type Tally {
   // Each of their instructions counts once.
   claim @units.sum(unit => unit.work) == @executed.size
   claim @ended.sum(run => run.work) == @executed.size
-  claim @spare_work == max(@max_work - @executed.size, 0)
+  claim @work == min(@executed.size, Int.max_value())
 
 pub spec fn Tally.times_ended(self, id: ThreadId) -> Int { @ended.count(run => run.id == id) }
 
@@ -59,8 +59,6 @@ pub fn Tally.new(machine: Machine) -> Tally {
     keeps_trace: machine.keeps_trace,
     limits_threads: machine.keeps_trace or machine.finds_races,
     max_traced_threads: machine.max_traced_threads,
-    max_work: proof_only(machine.max_work),
-    spare_work: machine.max_work,
     units: List.filled(machine.units, UnitTotals {}),
   }
 }
@@ -95,7 +93,7 @@ pub fn Tally.record(edit self, run: ThreadRun, executed: ProofOnly<List<Instruct
 
   @ended = proof_only(@ended + [run])
   @executed = proof_only(@executed + executed)
-  @spare_work = max(@spare_work - run.work, 0)
+  @work = @work.saturating_add(run.work)
   edit totals = @units[run.unit]
   totals.free_at = proof_only(run.end)
   totals.threads += 1

@@ -163,7 +163,6 @@ pub inline fn Unit.take_turn(
 
   claim bus.now == old bus.now and bus.agrees_with(memory)
   claim bus.deadline == old bus.deadline and bus.machine == old bus.machine
-  claim tally.max_work == old tally.max_work
 
   // The counter only changes by a number for each add_thread that's executed.
   claim counter.next == old counter.next and counter.ready == old counter.ready
