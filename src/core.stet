@@ -9,7 +9,7 @@ import ./faults { Cause }
 import ./instructions {
   Instruction, Register, Registers, add_threads_in, is_closed, register_count, spawns_in,
 }
-import ./machine { clock_range }
+import ./machine { Machine, clock_range }
 import ./races { AccessKind, access_kind }
 import ./store_buffer { StoreBuffer, on_its_way }
 
@@ -18,14 +18,13 @@ import ./store_buffer { StoreBuffer, on_its_way }
 const max_lead = 1024
 
 pub type Core {
-  pub readonly overlaps_loads: Bool,
   pub readonly registers: Registers = [0; register_count],
   pub readonly position: Int = 0,
   // The cycle in which its next instruction starts.
   pub readonly due: Int = 0,
   // The cycle in which its latest store lands.
   stores_land_at: Int = 0,
-  // This stays empty without overlaps_loads.
+  // This stays empty unless the machine has overlaps_loads.
   buffer: StoreBuffer = StoreBuffer.new(),
   // The instructions that it has executed.
   pub readonly work: Int = 0,
@@ -43,9 +42,13 @@ pub type Core {
   claim @work == @executed.size
   claim 0 <= @work <= @due and @stores_land_at <= 2 * clock_range
   claim every store in @sent { store.lands_at <= @stores_land_at }
-  claim not @overlaps_loads or @buffer.covers(@sent, @due)
 
-pub fn Core.new(overlaps_loads: Bool) -> Core { Core { overlaps_loads } }
+pub fn Core.new() -> Core { Core {} }
+
+// If the machine's loads overlap, the buffer has each of the core's stores that's on its way.
+pub spec fn Core.suits(self, machine: Machine) -> Bool {
+  not machine.overlaps_loads or @buffer.covers(@sent, @due)
+}
 
 pub spec fn Core.has_no_stores(self) -> Bool { @sent.is_empty() }
 
@@ -86,13 +89,7 @@ pub fn Core.reset(
 ) {
   proved require due >= 0 and @has_no_stores()
 
-  claim self == Core {
-    overlaps_loads: old @overlaps_loads,
-    buffer: @buffer,
-    registers: @registers,
-    due,
-    started_with: @registers,
-  }
+  claim self == Core { buffer: @buffer, registers: @registers, due, started_with: @registers }
 
   claim @registers == registers.with_item_at(Int(number_register), number)
 
@@ -108,7 +105,7 @@ pub fn Core.reset(
 
 // Leaves an ended thread's stores to the bus.
 pub fn Core.forget_stores(edit self) {
-  if @overlaps_loads { @buffer.clear() }
+  @buffer.clear()
   @sent = proof_only([])
 }
 
@@ -116,11 +113,11 @@ pub fn Core.forget_stores(edit self) {
 pub fn Core.run(edit self, code: [Instruction], edit memory: [Int], edit bus: Bus) -> Stop {
   proved require is_closed(code) and 0 <= @position < code.size
   proved require @due == bus.now < bus.deadline and bus.agrees_with(memory)
-  proved require @overlaps_loads == bus.machine.overlaps_loads
+  proved require @suits(bus.machine)
 
   // Testing the setting at each load and store slows a short thread by a tenth, so the loop is
   // compiled for each value.
-  if @overlaps_loads { return @run_overlapping(code, edit memory, edit bus) }
+  if bus.machine.overlaps_loads { return @run_overlapping(code, edit memory, edit bus) }
 
   // Testing the deadline at each instruction slows a loop by a quarter. So most turns use a copy of
   // the loop that's compiled without that test.
@@ -133,7 +130,7 @@ pub fn Core.run(edit self, code: [Instruction], edit memory: [Int], edit bus: Bu
 
 fn Core.run_overlapping(edit self, code: [Instruction], edit memory: [Int], edit bus: Bus) -> Stop {
   proved require is_closed(code) and 0 <= @position < code.size
-  proved require @overlaps_loads and bus.machine.overlaps_loads
+  proved require @suits(bus.machine) and bus.machine.overlaps_loads
   proved require @due == bus.now < bus.deadline and bus.agrees_with(memory)
 
   @buffer.drop_landed(bus.now)
@@ -165,7 +162,7 @@ inline fn Core.run_ahead(
   proved require is_closed(code) and 0 <= @position < code.size
   proved require @due == bus.now < bus.deadline and bus.agrees_with(memory)
   proved require tests_deadline or not @could_reach_deadline(code, bus)
-  proved require overlaps_loads == @overlaps_loads and overlaps_loads == bus.machine.overlaps_loads
+  proved require overlaps_loads == bus.machine.overlaps_loads and @suits(bus.machine)
 
   // It stops in its code, for the reason that it gives.
   claim 0 <= @position < code.size
@@ -181,23 +178,23 @@ inline fn Core.run_ahead(
   claim spawns_in(@executed) == spawns_in(old @executed)
   claim add_threads_in(@executed) == add_threads_in(old @executed)
   claim if result is :add_thread { @stores_have_landed(bus) }
-  claim (result is :add_thread) == ((old self).next_access(code) is some(:add_thread))
+  claim (result is :add_thread) == ((old self).next_access(code, bus.machine) is some(:add_thread))
 
   // Each instruction takes a cycle or more, and the time stays far from overflow.
   claim @due - old @due >= @work - old @work >= 0 and @due <= 3 * clock_range
 
-  claim @started_with == old @started_with and bus.agrees_with(memory)
+  claim @started_with == old @started_with and bus.agrees_with(memory) and @suits(bus.machine)
   claim if (old self).owns_every_store(old bus) { @owns_every_store(bus) }
 
   loop {
     decreases 3 * clock_range - @due
     invariant @due <= 2 * clock_range + max_lead + @position and bus.agrees_with(memory)
-    invariant 0 <= @position < code.size
+    invariant 0 <= @position < code.size and @suits(bus.machine)
     invariant @due > bus.now or @position == old @position
     invariant if @due == bus.now {
-      @next_access(code) == (old self).next_access(code)
+      @next_access(code, bus.machine) == (old self).next_access(code, bus.machine)
     } else {
-      (old self).next_access(code) is not some(:add_thread)
+      (old self).next_access(code, bus.machine) is not some(:add_thread)
     }
 
     invariant tests_deadline or @due < bus.deadline - code.size + @position + 1
@@ -220,7 +217,7 @@ inline fn Core.execute(
   overlaps_loads: Bool,
 ) -> Stop? {
   proved require 0 <= @position < code.size and bus.agrees_with(memory)
-  proved require overlaps_loads == @overlaps_loads and overlaps_loads == bus.machine.overlaps_loads
+  proved require overlaps_loads == bus.machine.overlaps_loads and @suits(bus.machine)
 
   // No instruction begins at the deadline or after it, however far ahead of the clock the core is.
   proved require bus.now <= @due < bus.deadline
@@ -229,6 +226,7 @@ inline fn Core.execute(
   spec operand = (old @registers)[Int(next.right)]
   spec overlaps = next.opcode is :load and (old bus).machine.overlaps_loads
 
+  claim @suits(bus.machine)
   claim @executed == if result is none { old @executed + [next] } else { old @executed }
 
   // No instruction is skipped, except by a jump to its own target.
@@ -369,11 +367,11 @@ inline fn Core.execute(
 }
 
 // How it will use memory in the cycle in which it's due, if it will.
-pub fn Core.next_access(self, code: [Instruction]) -> AccessKind? {
+pub fn Core.next_access(self, code: [Instruction], machine: Machine) -> AccessKind? {
   proved require 0 <= @position < code.size
 
   kind = try access_kind(code[@position].opcode)
-  never_waits = kind is :store or (kind is :load and @overlaps_loads)
+  never_waits = kind is :store or (kind is :load and machine.overlaps_loads)
   if never_waits or @stores_land_at <= @due { kind } else { none }
 }
 

@@ -303,7 +303,7 @@ inline fn run_cycle(
       }
 
       if finds_races and edit finder is some(watching) {
-        unit.announce_access(broadcast, counter, edit watching)
+        unit.announce_access(broadcast, counter, bus.machine, edit watching)
       }
 
       unit.take_turn(broadcast, edit counter, edit memory, edit bus, edit tally)

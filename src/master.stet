@@ -37,7 +37,7 @@ spec fn Processor.is_between_launches(self) -> Bool {
     and 0 <= @launch_cycles <= @master.due - @master.work
     and @bus.now <= @master.due
     and (@tally.limits_threads or not @bus.machine.finds_races)
-    and @master.overlaps_loads == @bus.machine.overlaps_loads
+    and @master.suits(@bus.machine)
     and every unit in @units { unit.is_idle(@bus.now) and unit.suits(@bus.machine) }
 }
 
@@ -77,8 +77,8 @@ pub fn run(program: Program, edit memory: [Int], machine: Machine) -> Report {
   }
 
   var processor = Processor {
-    master: Core.new(machine.overlaps_loads),
-    units: List.filled_by(machine.units, index => Unit.new(index, machine.overlaps_loads)),
+    master: Core.new(),
+    units: List.filled_by(machine.units, index => Unit.new(index)),
     bus: Bus.new(machine, memory),
     tally: Tally.new(machine),
   }

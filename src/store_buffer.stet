@@ -68,6 +68,7 @@ pub fn StoreBuffer.drop_landed(edit self, now: Int) {
 }
 
 pub fn StoreBuffer.clear(edit self) {
+  if @stores.is_empty() { return }
   @stores.clear()
   @give_back_room()
 }

@@ -37,9 +37,7 @@ pub type Unit {
   started_at: Int = 0,
 }
 
-pub fn Unit.new(index: Int, overlaps_loads: Bool) -> Unit {
-  Unit { index, core: Core.new(overlaps_loads) }
-}
+pub fn Unit.new(index: Int) -> Unit { Unit { index, core: Core.new() } }
 
 pub spec fn Unit.has_thread(self) -> Bool { @thread is not none }
 
@@ -53,9 +51,9 @@ pub spec fn Unit.follows(self, broadcast: Broadcast) -> Bool {
   }
 }
 
-// Its core is set up for this machine, and keeps no stores of a thread that has ended.
+// Its core suits this machine, and keeps no stores of a thread that has ended.
 pub spec fn Unit.suits(self, machine: Machine) -> Bool {
-  @core.overlaps_loads == machine.overlaps_loads and (@has_thread() or @core.has_no_stores())
+  @core.suits(machine) and (@has_thread() or @core.has_no_stores())
 }
 
 // The tally agrees on when its last thread ended. Any that it's running began after that, and has
@@ -110,14 +108,20 @@ pub fn Unit.start(edit self, number: Int, broadcast: Broadcast, now: Int) {
 // Tells the finder of the access that this turn will make, if any. Only a turn's first instruction
 // can use memory, since the core is ahead of the clock after that. If the access is a fault, the
 // run fails and nobody reads the races.
-pub fn Unit.announce_access(self, broadcast: Broadcast, counter: Counter, edit finder: RaceFinder) {
+pub fn Unit.announce_access(
+  self,
+  broadcast: Broadcast,
+  counter: Counter,
+  machine: Machine,
+  edit finder: RaceFinder,
+) {
   proved require @has_thread() and @follows(broadcast)
   proved require @was_dealt(counter) and finder.family.size() == counter.end
 
   claim finder.family.size()
-    == counter.end + Int(@core.next_access(broadcast.block) is some(:add_thread))
+    == counter.end + Int(@core.next_access(broadcast.block, machine) is some(:add_thread))
 
-  kind = @core.next_access(broadcast.block) else return
+  kind = @core.next_access(broadcast.block, machine) else return
   instruction = broadcast.block[@core.position]
   thread = @thread else never
   address = @core.registers[Int(instruction.left)] +% instruction.constant
@@ -169,7 +173,7 @@ pub inline fn Unit.take_turn(
   claim counter.end >= old counter.end and counter.room == old counter.room
   claim if succeeds {
     counter.end - old counter.end
-      == Int((old @core).next_access(broadcast.block) is some(:add_thread))
+      == Int((old @core).next_access(broadcast.block, bus.machine) is some(:add_thread))
   }
 
   claim if succeeds {
