@@ -115,29 +115,34 @@ pub fn Core.run(edit self, code: [Instruction], edit memory: [Int], edit bus: Bu
   proved require @due == bus.now < bus.deadline and bus.agrees_with(memory)
   proved require @suits(bus.machine)
 
-  // Testing the setting at each load and store slows a short thread by a tenth, so the loop is
-  // compiled for each value.
-  if bus.machine.overlaps_loads { return @run_overlapping(code, edit memory, edit bus) }
+  // Testing the setting at each load and store slows a short thread by a tenth. So it's passed on
+  // as a constant, to inline functions, and the loop is compiled for each value.
+  if bus.machine.overlaps_loads {
+    @choose_loop(code, edit memory, edit bus, overlaps_loads: true)
+  } else {
+    @choose_loop(code, edit memory, edit bus, overlaps_loads: false)
+  }
+}
+
+inline fn Core.choose_loop(
+  edit self,
+  code: [Instruction],
+  edit memory: [Int],
+  edit bus: Bus,
+  overlaps_loads: Bool,
+) -> Stop {
+  proved require is_closed(code) and 0 <= @position < code.size
+  proved require @due == bus.now < bus.deadline and bus.agrees_with(memory)
+  proved require overlaps_loads == bus.machine.overlaps_loads and @suits(bus.machine)
+
+  if overlaps_loads { @buffer.drop_landed(bus.now) }
 
   // Testing the deadline at each instruction slows a loop by a quarter. So most turns use a copy of
   // the loop that's compiled without that test.
   if @could_reach_deadline(code, bus) {
-    @run_ahead(code, edit memory, edit bus, tests_deadline: true, overlaps_loads: false)
+    @run_ahead(code, edit memory, edit bus, overlaps_loads, tests_deadline: true)
   } else {
-    @run_ahead(code, edit memory, edit bus, tests_deadline: false, overlaps_loads: false)
-  }
-}
-
-fn Core.run_overlapping(edit self, code: [Instruction], edit memory: [Int], edit bus: Bus) -> Stop {
-  proved require is_closed(code) and 0 <= @position < code.size
-  proved require @suits(bus.machine) and bus.machine.overlaps_loads
-  proved require @due == bus.now < bus.deadline and bus.agrees_with(memory)
-
-  @buffer.drop_landed(bus.now)
-  if @could_reach_deadline(code, bus) {
-    @run_ahead(code, edit memory, edit bus, tests_deadline: true, overlaps_loads: true)
-  } else {
-    @run_ahead(code, edit memory, edit bus, tests_deadline: false, overlaps_loads: true)
+    @run_ahead(code, edit memory, edit bus, overlaps_loads, tests_deadline: false)
   }
 }
 
@@ -156,8 +161,8 @@ inline fn Core.run_ahead(
   code: [Instruction],
   edit memory: [Int],
   edit bus: Bus,
-  tests_deadline: Bool,
   overlaps_loads: Bool,
+  tests_deadline: Bool,
 ) -> Stop {
   proved require is_closed(code) and 0 <= @position < code.size
   proved require @due == bus.now < bus.deadline and bus.agrees_with(memory)
