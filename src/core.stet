@@ -330,7 +330,7 @@ inline fn Core.execute(
     :load => {
       if not overlaps_loads { @wait_until(@stores_land_at) }
       if @due > now { return :pause }
-      address = @registers[left] +% instruction.constant
+      address = @address(instruction)
       in_memory = memory.get(address) else return :fault(:outside_memory(address))
       @registers[to] = if overlaps_loads {
         @buffer.pending_value(address, now) else in_memory
@@ -342,7 +342,7 @@ inline fn Core.execute(
     }
     :store => {
       if @due > now { return :pause }
-      address = @registers[left] +% instruction.constant
+      address = @address(instruction)
       if not 0 <= address < memory.size { return :fault(:outside_memory(address)) }
       if bus.is_full() { return :fault(:bus_full(bus.machine.max_pending_stores)) }
       store = bus.send(address, @registers[right])
@@ -352,7 +352,7 @@ inline fn Core.execute(
     }
     :fetch_add => {
       if @waits_for_stores(now) { return :pause }
-      address = @registers[left] +% instruction.constant
+      address = @address(instruction)
       before = memory.get(address) else return :fault(:outside_memory(address))
       bus.write(address, before +% @registers[right], edit memory)
       @registers[to] = before
@@ -369,6 +369,16 @@ inline fn Core.execute(
   @due += cycles
   @work += 1
   none
+}
+
+// The word that a load, a store or a fetch_add uses.
+pub fn Core.address(self, instruction: Instruction) -> Int {
+  @registers[Int(instruction.left)] +% instruction.constant
+}
+
+// The word where an add_thread leaves the item for the thread with this number.
+pub fn Core.item_address(self, instruction: Instruction, number: Int) -> Int {
+  @address(instruction) +% number
 }
 
 // How it will use memory in the cycle in which it's due, if it will.

@@ -124,8 +124,12 @@ pub fn Unit.announce_access(
   kind = @core.next_access(broadcast.block, machine) else return
   instruction = broadcast.block[@core.position]
   thread = @thread else never
-  address = @core.registers[Int(instruction.left)] +% instruction.constant
-  word = if kind is :add_thread { address +% counter.end } else { address }
+  word = if kind is :add_thread {
+    @core.item_address(instruction, counter.end)
+  } else {
+    @core.address(instruction)
+  }
+
   access = Access { thread, kind, position: @core.position, cycle: @core.due }
   finder.record(word, access, @core.registers[Int(instruction.right)])
 }
@@ -257,7 +261,7 @@ inline fn Unit.add_thread(
 
   instruction = broadcast.block[@core.position]
   number = counter.add() else fail @fault(tally.lack_of_room(), broadcast)
-  address = @core.registers[Int(instruction.left)] +% instruction.constant +% number
+  address = @core.item_address(instruction, number)
   if not 0 <= address < memory.size { fail @fault(:outside_memory(address), broadcast) }
   bus.write(address, @core.registers[Int(instruction.right)], edit memory)
   @core.step(broadcast.block, bus.machine.memory_cycles)
