@@ -295,27 +295,14 @@ inline fn Core.execute(
     :add => @registers[to] = @registers[left] +% @registers[right]
     :subtract => @registers[to] = @registers[left] -% @registers[right]
     :multiply => @registers[to] = @registers[left] *% @registers[right]
+    // One arm for both of these would test the opcode again, which slows every instruction.
     :divide => {
-      if @registers[right] == 0 {
-        return if @due > now { :pause } else { :fault(:division_by_zero) }
-      }
-
-      @registers[to] = if @registers[right] == -1 {
-        0 -% @registers[left]
-      } else {
-        @registers[left] / @registers[right]
-      }
+      division = divide(@registers[left], @registers[right]) else return @zero_divisor(now)
+      @registers[to] = division.quotient
     }
     :remainder => {
-      if @registers[right] == 0 {
-        return if @due > now { :pause } else { :fault(:division_by_zero) }
-      }
-
-      @registers[to] = if @registers[right] == -1 {
-        0
-      } else {
-        @registers[left] % @registers[right]
-      }
+      division = divide(@registers[left], @registers[right]) else return @zero_divisor(now)
+      @registers[to] = division.remainder
     }
     :bit_and => @registers[to] = @registers[left] & @registers[right]
     :bit_or => @registers[to] = @registers[left] | @registers[right]
@@ -369,6 +356,22 @@ inline fn Core.execute(
   @due += cycles
   @work += 1
   none
+}
+
+type Division { quotient: Int, remainder: Int }
+
+// Rounds toward zero, and returns none if the divisor is zero.
+inline fn divide(dividend: Int, divisor: Int) -> Division? {
+  if divisor == 0 { return none }
+
+  // The lowest Int divided by -1 doesn't fit. The machine wraps around there, where / would panic.
+  if divisor == -1 { return Division { quotient: 0 -% dividend, remainder: 0 } }
+  Division { quotient: dividend / divisor, remainder: dividend % divisor }
+}
+
+// A division by zero is only a fault once the clock has caught up, since another may come first.
+inline fn Core.zero_divisor(self, now: Int) -> Stop {
+  if @due > now { :pause } else { :fault(:division_by_zero) }
 }
 
 // The word that a load, a store or a fetch_add uses.
