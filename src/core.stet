@@ -109,8 +109,9 @@ pub fn Core.forget_stores(edit self) {
   @sent = proof_only([])
 }
 
-// Runs a core that's due, as far as it can go without the clock moving.
-pub fn Core.run(edit self, code: [Instruction], edit memory: [Int], edit bus: Bus) -> Stop {
+// Runs a core that's due, as far as it can go without the clock moving. Most turns are only an
+// instruction or two, so a call here would add a tenth to a short thread.
+pub inline fn Core.run(edit self, code: [Instruction], edit memory: [Int], edit bus: Bus) -> Stop {
   proved require is_closed(code) and 0 <= @position < code.size
   proved require @due == bus.now < bus.deadline and bus.agrees_with(memory)
   proved require @suits(bus.machine)

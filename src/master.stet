@@ -5,14 +5,15 @@ import ./counter { Counter }
 import ./faults { Cause, Fault, ThreadId, Unfinished }
 import ./finder { RaceFinder }
 import ./instructions { spawns_in }
-import ./launch
+import ./launch { Broadcast, Launch }
 import ./machine { Machine, clock_range }
 import ./program { Program }
 import ./races { Race, RaceGroup }
 import ./report { Report, UnitReport }
+import ./scheduler
 import ./stopping { is_at_limit, limit_reached, deadline_suits_master, work_so_far }
 import ./tally { Tally }
-import ./unit { Broadcast, Unit, are_tallied }
+import ./unit { Unit, are_tallied }
 
 type Processor {
   master: Core,
@@ -121,12 +122,12 @@ fn Processor.run(edit self, program: Program, edit memory: [Int]) {
   // A thread's place is passed on unchanged. If the master is named, it has nothing left to do
   // before the clock stopped.
   claim if fails Unfinished(stop) {
-    launch.run failed Unfinished(stop)
+    scheduler.run failed Unfinished(stop)
   } else {
-    launch.run never failed Unfinished(_)
+    scheduler.run never failed Unfinished(_)
   }
 
-  claim if fails TimeUp(_) { @master.due >= @bus.now or launch.run failed TimeUp(_) }
+  claim if fails TimeUp(_) { @master.due >= @bus.now or scheduler.run failed TimeUp(_) }
 
   // Memory only changes through the bus, and only an instruction can write to that.
   claim @bus.agrees_with(memory)
@@ -154,15 +155,7 @@ fn Processor.run(edit self, program: Program, edit memory: [Int]) {
     prove @is_between_launches()
     match @master.run(program.master, edit memory, edit @bus) {
       :pause => {}
-      :spawn => if not @master_waits() {
-        // Testing the setting at each turn adds 5% to a short thread. So a launch is compiled
-        // twice, which is why the functions that it goes through are inline.
-        if @bus.machine.finds_races {
-          @spawn(program, edit memory, finds_races: true)
-        } else {
-          @spawn(program, edit memory, finds_races: false)
-        }
-      }
+      :spawn => if not @master_waits() { @spawn(program, edit memory) }
       :end => if not @master_waits() { break }
       :add_thread => never  // Program.new refuses one in the master's code.
       :fault(cause) => fail @fault(cause)
@@ -187,11 +180,10 @@ fn Processor.master_waits(edit self) -> Bool {
   @master.waits_for_stores(@bus.now)
 }
 
-inline fn Processor.spawn(edit self, program: Program, edit memory: [Int], finds_races: Bool) {
+inline fn Processor.spawn(edit self, program: Program, edit memory: [Int]) {
   proved require @master.due == @bus.now and @bus.is_empty() and @bus.agrees_with(memory)
   proved require @is_between_launches() and 0 <= @master.position < program.master.size
   proved require program.master[@master.position].opcode is :spawn
-  proved require finds_races == @bus.machine.finds_races
 
   claim if succeeds { @is_between_launches() and @master.due > old @master.due }
   claim if succeeds { @master.position == old @master.position + 1 }
@@ -202,17 +194,17 @@ inline fn Processor.spawn(edit self, program: Program, edit memory: [Int], finds
   claim if succeeds { @launches == old @launches + 1 }
 
   // The launch gets the master's registers, and the block and count that the instruction names.
-  claim before launch.run(sent, numbers, _, _, _, _, _, _, _) {
+  claim before scheduler.run(launch) {
     asked = program.master[old @master.position]
-    sent.registers == old @master.registers
-      and sent.number_register == asked.to
-      and sent.block == program.blocks[asked.constant].instructions
-      and numbers.end == (old @master.registers)[Int(asked.left)]
-      and numbers.room == (old @tally).room()
+    launch.broadcast.registers == old @master.registers
+      and launch.broadcast.number_register == asked.to
+      and launch.broadcast.block == program.blocks[asked.constant].instructions
+      and launch.counter.end == (old @master.registers)[Int(asked.left)]
+      and launch.counter.room == (old @tally).room()
   }
 
   // No unit is kept idle at the start: the launch gets the clock in the spawn's own cycle.
-  claim before launch.run(_, _, _, _, clock, _, _, _, _) { clock.now == old @master.due }
+  claim before scheduler.run(bus: clock) { clock.now == old @master.due }
 
   claim if fails Fault(fault) and fault.thread is none {
     @reports_mistake(fault, program, memory.size)
@@ -227,13 +219,13 @@ inline fn Processor.spawn(edit self, program: Program, edit memory: [Int], finds
   claim if fails Unfinished(_) or fails TimeUp(_) { @is_at_limit() }
   claim if fails Unfinished(stop) { stop.limit == limit_reached(@bus) }
   claim if fails Unfinished(stop) {
-    launch.run failed Unfinished(stop)
+    scheduler.run failed Unfinished(stop)
   } else {
-    launch.run never failed Unfinished(_)
+    scheduler.run never failed Unfinished(_)
   }
 
   claim if fails TimeUp(_) {
-    launch.run failed TimeUp(_) and @master.position == old @master.position + 1
+    scheduler.run failed TimeUp(_) and @master.position == old @master.position + 1
   }
 
   // By the master's next instruction, every thread has ended and no store is still on its way.
@@ -246,7 +238,7 @@ inline fn Processor.spawn(edit self, program: Program, edit memory: [Int], finds
     deadline_suits_master(@bus, @master.due, @master.work, @tally)
   }
 
-  // The numbers that the instruction asked for each ran once. launch.run covers added ones too.
+  // The numbers that the instruction asked for each ran once. scheduler.run covers added ones too.
   claim if succeeds {
     every number in 0..(old @master.registers)[Int(program.master[old @master.position].left)] {
       id = ThreadId { launch: old @launches, number }
@@ -261,29 +253,22 @@ inline fn Processor.spawn(edit self, program: Program, edit memory: [Int], finds
   if count > @tally.room() { fail @fault(@tally.lack_of_room()) }
 
   block = program.blocks[instruction.constant]
-  broadcast = Broadcast {
-    launch: @launches,
-    block: block.instructions,
+  @master.step(program.master, 1)
+  var launch = Launch {
+    number: @launches,
+    broadcast: Broadcast {
+      block: block.instructions,
+      registers: @master.registers,
+      number_register: instruction.to,
+    },
     adds_threads: block.adds_threads,
-    registers: @master.registers,
-    number_register: instruction.to,
+    counter: Counter.new(count, @tally.room()),
+    finder: if @bus.machine.finds_races { some(RaceFinder.new(@launches, count)) } else { none },
+    master_work: @master.work,
   }
 
-  @master.step(program.master, 1)
-  var counter = Counter.new(count, @tally.room())
-  var finder = if finds_races { some(RaceFinder.new(@launches, count)) } else { none }
-  launch.run(
-    broadcast,
-    edit counter,
-    edit @units,
-    edit memory,
-    edit @bus,
-    edit @tally,
-    edit finder,
-    finds_races,
-    @master.work,
-  )
-  if finder is some(finished) {
+  scheduler.run(edit launch, edit @units, edit memory, edit @bus, edit @tally)
+  if launch.finder is some(finished) {
     for race in finished.races { add_to_group(race, position, edit @race_groups) }
   }
 

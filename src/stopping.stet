@@ -17,9 +17,10 @@ import ./bus { Bus }
 import ./core { Core }
 import ./counter { Counter }
 import ./faults { Limit, ThreadId, Unfinished }
+import ./launch { Launch }
 import ./machine { Work }
 import ./tally { Tally }
-import ./unit { Broadcast, Unit }
+import ./unit { Unit }
 
 // Sets the deadline while no thread is running, for this many cores that begin in cycle start.
 pub inline fn set_deadline(edit bus: Bus, start: Int, master_work: Int, tally: Tally, cores: Int) {
@@ -35,21 +36,20 @@ pub inline fn set_deadline(edit bus: Bus, start: Int, master_work: Int, tally: T
 pub inline fn renew_deadline(
   edit bus: Bus,
   start: Int,
-  master_work: Int,
-  tally: Tally,
-  broadcast: Broadcast,
-  counter: Counter,
+  launch: Launch,
   units: [Unit],
+  tally: Tally,
 ) {
-  proved require start >= bus.now and master_work >= 0 and units.size > 0
+  proved require start >= bus.now and launch.master_work >= 0 and units.size > 0
 
   // The lowest idle unit takes each number, so no others have had a thread.
-  used = units[..min(counter.next, units.size)]
-  spare = spare_work(bus.machine.max_work, master_work, tally, used)
+  used = units[..min(launch.counter.next, units.size)]
+  spare = spare_work(bus.machine.max_work, launch.master_work, tally, used)
 
   // Allowing for units that can't get a thread would bring the deadlines closer together, and slow
   // a run that's near max_work on a wide machine.
-  cores = if broadcast.adds_threads { units.size } else { unfinished_count(counter, used) }
+  cores = if launch.adds_threads { units.size } else { unfinished_count(launch.counter, used) }
+
   bus.move_deadline(deadline_for(bus, start, spare, cores.clamp(1, units.size)))
 }
 
@@ -101,9 +101,10 @@ pub fn in_master(bus: Bus, master: Core) -> Unfinished {
 
 // The failure of a run whose clock has stopped in this launch, or none if all its threads have
 // ended.
-pub inline fn in_launch(bus: Bus, launch: Int, counter: Counter, units: [Unit]) -> Unfinished? {
-  (number, position) = try first_unfinished(counter, units)
-  Unfinished { limit: limit_reached(bus), thread: ThreadId { launch, number }, position }
+pub inline fn in_launch(bus: Bus, launch: Launch, units: [Unit]) -> Unfinished? {
+  (number, position) = try first_unfinished(launch.counter, units)
+  thread = ThreadId { launch: launch.number, number }
+  Unfinished { limit: limit_reached(bus), thread, position }
 }
 
 // The number of the lowest thread that hasn't ended, and the position of its next instruction.

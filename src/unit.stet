@@ -2,32 +2,18 @@
 
 must not panic
 
+import hint
 import ./bus { Bus }
 import ./core { Core }
 import ./counter { Counter }
 import ./faults { Cause, Fault, ThreadId }
 import ./finder { RaceFinder }
-import ./instructions { Instruction, Register, Registers, add_threads_in, is_block }
+import ./instructions { Instruction, Register, add_threads_in, is_block }
+import ./launch { Broadcast, Launch }
 import ./machine { Machine, clock_range }
 import ./races { Access }
 import ./report { ThreadRun }
 import ./tally { Tally }
-
-// What the master sends to every unit.
-pub data Broadcast {
-  // Counts the run's launches from 0.
-  launch: Int,
-  block: [Instruction],
-  // Whether the block has an add_thread, which the launch's deadlines have to allow for.
-  adds_threads: Bool,
-  registers: Registers,
-  number_register: Register,
-}
-
-// The registers that the thread with this number starts with.
-spec fn Broadcast.registers_for(self, number: Int) -> [Int] {
-  @registers.with_item_at(Int(@number_register), number)
-}
 
 pub type Unit {
   index: Int,
@@ -121,6 +107,8 @@ pub fn Unit.announce_access(
   claim finder.family.size()
     == counter.end + Int(@core.next_access(broadcast.block, machine) is some(:add_thread))
 
+  // In the scheduler's loop, the finder's code would slow a wide machine that has no finder.
+  hint.no_inline()
   kind = @core.next_access(broadcast.block, machine) else return
   instruction = broadcast.block[@core.position]
   thread = @thread else never
@@ -136,19 +124,18 @@ pub fn Unit.announce_access(
 
 pub inline fn Unit.take_turn(
   edit self,
-  broadcast: Broadcast,
-  edit counter: Counter,
+  edit launch: Launch,
   edit memory: [Int],
   edit bus: Bus,
   edit tally: Tally,
 ) {
-  proved require @has_thread() and @follows(broadcast) and is_block(broadcast.block)
+  proved require @has_thread() and @follows(launch.broadcast) and is_block(launch.broadcast.block)
   proved require @core.due == bus.now and @is_tallied(@index, tally) and bus.agrees_with(memory)
   proved require tally.room() > 0 and bus.now < bus.deadline and @suits(bus.machine)
 
   // The thread never has a register but those that it was sent or wrote itself.
   claim @core.started_with == old @core.started_with
-  claim if succeeds { @follows(broadcast) and @suits(bus.machine) }
+  claim if succeeds { @follows(launch.broadcast) and @suits(bus.machine) }
 
   // The unit is counted as busy from the thread's start to its end, and no longer.
   claim @started_at == old @started_at
@@ -173,15 +160,17 @@ pub inline fn Unit.take_turn(
   claim bus.deadline == old bus.deadline and bus.machine == old bus.machine
 
   // The counter only changes by a number for each add_thread that's executed.
-  claim counter.next == old counter.next and counter.ready == old counter.ready
-  claim counter.end >= old counter.end and counter.room == old counter.room
+  claim launch.counter.next == old launch.counter.next
+    and launch.counter.ready == old launch.counter.ready
+  claim launch.counter.end >= old launch.counter.end
+    and launch.counter.room == old launch.counter.room
   claim if succeeds {
-    counter.end - old counter.end
-      == Int((old @core).next_access(broadcast.block, bus.machine) is some(:add_thread))
+    launch.counter.end - old launch.counter.end
+      == Int((old @core).next_access(launch.broadcast.block, bus.machine) is some(:add_thread))
   }
 
   claim if succeeds {
-    counter.end - old counter.end
+    launch.counter.end - old launch.counter.end
       == @add_threads()
         + add_threads_in(tally.executed)
         - (old self).add_threads()
@@ -197,16 +186,16 @@ pub inline fn Unit.take_turn(
   claim if succeeds {
     every id: ThreadId {
       tally.times_ended(id) - (old tally).times_ended(id)
-        == Int(not @has_thread() and id.launch == broadcast.launch and old @thread == id.number)
+        == Int(not @has_thread() and id.launch == launch.number and old @thread == id.number)
     }
   }
 
   // An added thread can't miss a store of its parent's, and its item is in the queue.
-  claim if counter.end > old counter.end { @core.stores_have_landed(bus) }
-  claim if succeeds and counter.end > old counter.end {
+  claim if launch.counter.end > old launch.counter.end { @core.stores_have_landed(bus) }
+  claim if succeeds and launch.counter.end > old launch.counter.end {
     @core.executed.last() is some(adding)
       and adding.opcode is :add_thread
-      and memory.get(@core.registers[Int(adding.left)] +% adding.constant +% old counter.end)
+      and memory.get(@core.registers[Int(adding.left)] +% adding.constant +% old launch.counter.end)
         == @core.registers[Int(adding.right)]
   }
 
@@ -214,66 +203,71 @@ pub inline fn Unit.take_turn(
   // program's.
   claim if fails Fault(fault) {
     fault.thread is some(id)
-      and id.launch == broadcast.launch
+      and id.launch == launch.number
       and old @thread == id.number
       and fault.position == @core.position
       and fault.cycle == bus.now
-      and fault.cause
-        == @mistake(broadcast.block[fault.position], old counter, memory.size, bus, tally)
+      and fault.cause == @mistake(
+        launch.broadcast.block[fault.position],
+        old launch.counter,
+        memory.size,
+        bus,
+        tally,
+      )
   }
 
-  match @core.run(broadcast.block, edit memory, edit bus) {
+  match @core.run(launch.broadcast.block, edit memory, edit bus) {
     :pause => {}
-    :add_thread => @add_thread(broadcast, edit counter, edit memory, edit bus, tally)
+    :add_thread => @add_thread(edit launch, edit memory, edit bus, tally)
     :end => {
-      ended = @finish(broadcast)
+      ended = @finish(launch)
       tally.record(ended, @core.executed)
     }
     :spawn => never  // Program.new refuses one in a block.
-    :fault(cause) => fail @fault(cause, broadcast)
+    :fault(cause) => fail @fault(cause, launch)
   }
 }
 
 // Executes the add_thread that its thread has stopped at.
 inline fn Unit.add_thread(
   edit self,
-  broadcast: Broadcast,
-  edit counter: Counter,
+  edit launch: Launch,
   edit memory: [Int],
   edit bus: Bus,
   tally: Tally,
 ) {
-  proved require @has_thread() and @follows(broadcast) and @core.due == bus.now
-  proved require broadcast.block[@core.position].opcode is :add_thread and bus.agrees_with(memory)
-  spec adding = broadcast.block[old @core.position]
+  proved require @has_thread() and @follows(launch.broadcast) and @core.due == bus.now
+  proved require launch.broadcast.block[@core.position].opcode is :add_thread
+    and bus.agrees_with(memory)
+  spec adding = (old launch).broadcast.block[old @core.position]
   spec registers = old @core.registers
 
   // The item is all that it writes.
   claim memory
     == if succeeds {
       (old memory).with_item_at(
-        registers[Int(adding.left)] +% adding.constant +% old counter.end,
+        registers[Int(adding.left)] +% adding.constant +% old launch.counter.end,
         registers[Int(adding.right)],
       )
     } else {
       old memory
     }
 
-  instruction = broadcast.block[@core.position]
-  number = counter.add() else fail @fault(tally.lack_of_room(), broadcast)
+  instruction = launch.broadcast.block[@core.position]
+  number = launch.counter.add() else fail @fault(tally.lack_of_room(), launch)
   address = @core.item_address(instruction, number)
-  if not 0 <= address < memory.size { fail @fault(:outside_memory(address), broadcast) }
+  if not 0 <= address < memory.size { fail @fault(:outside_memory(address), launch) }
   bus.write(address, @core.registers[Int(instruction.right)], edit memory)
-  @core.step(broadcast.block, bus.machine.memory_cycles)
+  @core.step(launch.broadcast.block, bus.machine.memory_cycles)
 }
 
 // Executes a thread's end. Its stores may still be on the bus when the unit starts another.
-fn Unit.finish(edit self, broadcast: Broadcast) -> ThreadRun {
-  proved require @has_thread() and @follows(broadcast) and @core.due <= 3 * clock_range
-  proved require broadcast.block[@core.position].opcode is :end
+fn Unit.finish(edit self, launch: Launch) -> ThreadRun {
+  proved require @has_thread() and @follows(launch.broadcast) and @core.due <= 3 * clock_range
+  proved require launch.broadcast.block[@core.position].opcode is :end
 
-  id = @thread_id(broadcast)
-  @core.step(broadcast.block, 1)
+  id = @thread_id(launch)
+  @core.step(launch.broadcast.block, 1)
   @core.forget_stores()
   @thread = none
   ThreadRun { id, unit: @index, start: @started_at, end: @core.due, work: @core.work }
@@ -297,15 +291,15 @@ spec fn Unit.mistake(
   if 0 <= address < words { none } else { some(Cause.outside_memory(address)) }
 }
 
-fn Unit.fault(self, cause: Cause, broadcast: Broadcast) -> Fault {
+fn Unit.fault(self, cause: Cause, launch: Launch) -> Fault {
   proved require @has_thread()
 
-  Fault { cause, thread: @thread_id(broadcast), position: @core.position, cycle: @core.due }
+  Fault { cause, thread: @thread_id(launch), position: @core.position, cycle: @core.due }
 }
 
-fn Unit.thread_id(self, broadcast: Broadcast) -> ThreadId {
+fn Unit.thread_id(self, launch: Launch) -> ThreadId {
   proved require @has_thread()
 
   number = @thread else never
-  ThreadId { launch: broadcast.launch, number }
+  ThreadId { launch: launch.number, number }
 }
