@@ -116,6 +116,10 @@ pub inline fn Core.run(edit self, code: [Instruction], edit memory: [Int], edit 
   proved require @due == bus.now < bus.deadline and bus.agrees_with(memory)
   proved require @suits(bus.machine)
 
+  // These follow from run_ahead's claims. They spare the master's proof a search of each copy.
+  claim 0 <= @position < code.size and (result is not :end or code[@position].opcode is :end)
+  claim if (old self).owns_every_store(old bus) { @owns_every_store(bus) }
+
   // Testing the setting at each load and store slows a short thread by a tenth. So it's passed on
   // as a constant, to inline functions, and the loop is compiled for each value.
   if bus.machine.overlaps_loads {

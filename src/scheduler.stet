@@ -126,8 +126,9 @@ pub inline fn run(
     next = run_cycle(edit launch, edit units, edit memory, edit bus, edit tally) else break
   }
 
-  // No unit has a thread, so every add_thread is in the tally.
+  // No unit has a thread, so every instruction is in the tally.
   prove units.sum(unit => unit.add_threads()) == 0
+  prove work_so_far(units, tally) == tally.executed.size
 
   // The master is the next to begin an instruction, once the last store has landed.
   resumes_at = bus.empty_at()

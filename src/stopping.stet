@@ -26,6 +26,7 @@ import ./unit { Unit }
 pub inline fn set_deadline(edit bus: Bus, start: Int, master_work: Int, tally: Tally, cores: Int) {
   proved require start >= bus.now and master_work >= 0 and cores > 0
 
+  claim only_stops_at_limit(bus, start, master_work + tally.executed.size)
   claim if cores == 1 { deadline_suits_master(bus, start, master_work, tally) }
 
   spare = spare_work(bus.machine.max_work, master_work, tally, [])
@@ -41,6 +42,9 @@ pub inline fn renew_deadline(
   tally: Tally,
 ) {
   proved require start >= bus.now and launch.master_work >= 0 and units.size > 0
+  proved require every i in launch.counter.next..units.size { not units[i].has_thread() }
+
+  claim only_stops_at_limit(bus, start, launch.master_work + work_so_far(units, tally))
 
   // The lowest idle unit takes each number, so no others have had a thread.
   used = units[..min(launch.counter.next, units.size)]
@@ -141,6 +145,11 @@ pub spec fn work_so_far(units: [Unit], tally: Tally) -> Int {
 pub spec fn deadline_suits_master(bus: Bus, start: Int, master_work: Int, tally: Tally) -> Bool {
   start >= bus.deadline
     or bus.deadline - start <= bus.machine.max_work - master_work - tally.executed.size
+}
+
+// Whether the clock may move to start, unless that's past max_cycles or this much work is too much.
+spec fn only_stops_at_limit(bus: Bus, start: Int, work: Int) -> Bool {
+  start < bus.deadline or bus.deadline == bus.machine.max_cycles or work >= bus.machine.max_work
 }
 
 // Whether the clock has stopped, and the limit that's named has really been reached, in a run that

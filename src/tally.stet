@@ -81,7 +81,7 @@ pub fn Tally.record(edit self, run: ThreadRun, executed: ProofOnly<List<Instruct
   proved require run.work == executed.size and 1 <= run.work <= run.end - run.start
   proved require @room() > 0
 
-  claim @executed == old @executed + executed
+  claim @executed == old @executed + executed and @ended.size == old @ended.size + 1
   claim every id: ThreadId {
     @times_ended(id) == (old self).times_ended(id) + Int(id == run.id)
   }
