@@ -1,7 +1,9 @@
 // Times the simulator on a million threads of each of three kinds, and checks their answers.
-import spawn { Code, Machine, Program }
+import spawn { Code, Machine, Program, Register }
+import /tests/support/programs { launching }
 
 const size = 1_000_000
+const constants: List<(Register, Int)> = [(:r11, size), (:r12, 1)]
 
 // The word at answer_at should be answer when the program has run.
 type Load { name: Text, master: Code, memory: List<Int>, answer_at: Int, answer: Int }
@@ -25,15 +27,6 @@ fn main() {
   }
 }
 
-fn launching(count: Int, thread: Code) -> Code {
-  var master = Code.new()
-  master.set(:r10, count)
-  master.set(:r11, size)
-  master.set(:r12, 1)
-  master.spawn(:r1, :r10, thread)
-  master
-}
-
 // Five-instruction threads, which mostly use memory.
 fn vector_sum() -> Load {
   var thread = Code.new()
@@ -42,7 +35,7 @@ fn vector_sum() -> Load {
   thread.add(:r2, :r2, :r3)
   thread.store(:r2, :r1, 2 * size)
   memory = List.filled_by(3 * size, i => i)
-  master = launching(size, thread)
+  master = launching(size, thread, constants)
   Load { name: "vector sum", master, memory, answer_at: 3 * size - 1, answer: 3 * size - 2 }
 }
 
@@ -60,7 +53,8 @@ fn tree_search() -> Load {
 
   thread.label("done")
   memory = List.filled(size + 1, 0)
-  Load { name: "tree search", master: launching(1, thread), memory, answer_at: size, answer: size }
+  master = launching(1, thread, constants)
+  Load { name: "tree search", master, memory, answer_at: size, answer: size }
 }
 
 // Threads of uneven length, which mostly use registers. Each counts the ones in its own number.
@@ -73,5 +67,6 @@ fn private_loops() -> Load {
   thread.jump_if_not_equal(:r1, :r0, "again")
   thread.fetch_add(:r2, :r3, :r0)
   answer = List.filled_by(size, n => n.count_ones()).sum()
-  Load { name: "private loops", master: launching(size, thread), memory: [0], answer_at: 0, answer }
+  master = launching(size, thread, constants)
+  Load { name: "private loops", master, memory: [0], answer_at: 0, answer }
 }

@@ -1,19 +1,11 @@
 // With the default limits, a barrier for more threads than units has to fail within a minute. That
 // takes an optimized build: `stet build slow/deadlock.stet -o tmp/deadlock && tmp/deadlock`.
-import spawn { Code, Machine, Program }
+import spawn { Machine, Program }
 import tasks
+import /tests/support/programs { barrier }
 
 fn main() -> u8 {
-  var block = Code.new(), master = Code.new()
-  block.fetch_add(:r4, :r3, :r0)
-  block.label("w")
-  block.fetch_add(:r4, :r0, :r0)
-  block.jump_if_less(:r4, :r2, "w")
-  master.set(:r2, 65)
-  master.set(:r3, 1)
-  master.spawn(:r1, :r2, block)
-  program = Program.new(master)
-
+  program = Program.new(barrier(65))
   message = tasks.isolated(limits: tasks.Limits { cpu: :total(60s) }, () => ending(program))
   Console.print(message)
   expected = "the program didn't end within max_work, which is 4000000000: "

@@ -1,6 +1,7 @@
 // Looking for races has to stay quick, and small, on the largest lessons.
 import spawn { Code, Machine, Program, Unfinished }
 import tasks
+import /tests/support/programs { launching }
 
 // The run's report or failure should end with the text in ending.
 type Lesson { name: Text, master: Code, words: Size, megabytes: Size, ending: Text }
@@ -36,14 +37,6 @@ fn run(lesson: Lesson) -> Text {
   "{report}"
 }
 
-fn launching(r2: Int, r3: Int, block: Code) -> Code {
-  var master = Code.new()
-  master.set(:r2, r2)
-  master.set(:r3, r3)
-  master.spawn(:r1, :r2, block)
-  master
-}
-
 // Each of a million threads loads what the first one stored, and adds the next.
 fn long_chain() -> Lesson {
   var block = Code.new()
@@ -54,7 +47,7 @@ fn long_chain() -> Lesson {
   block.jump_if_at_least(:r1, :r3, "e")
   block.add_thread(:r4, :r0, 1)
   block.label("e")
-  master = launching(1, 999_999, block)
+  master = launching(1, block, [(:r3, 999_999)])
   Lesson { name: "long chain", master, words: 1_000_001, megabytes: 512, ending: "\n\nno races" }
 }
 
@@ -68,7 +61,7 @@ fn distant_ancestor() -> Lesson {
   block.add_thread(:r4, :r0, 1)
   block.label("e")
   block.load(:r4, :r0)
-  master = launching(1, 999_999, block)
+  master = launching(1, block, [(:r3, 999_999)])
   Lesson {
     name: "distant ancestor",
     master,
@@ -106,7 +99,7 @@ fn shared_table() -> Lesson {
   block.load(:r4, :r5)
   block.add_constant(:r5, :r5, 1)
   block.jump_if_less(:r5, :r3, "a")
-  master = launching(3000, 3000, block)
+  master = launching(3000, block, [(:r3, 3000)])
   Lesson { name: "shared table", master, words: 3000, megabytes: 8, ending: "\n\nno races" }
 }
 
@@ -116,5 +109,11 @@ fn endless_load() -> Lesson {
   block.load(:r4, :r0)
   block.jump("a")
   ending = "which is 20000000: thread 0 of launch 0 was at instruction 1"
-  Lesson { name: "endless load", master: launching(1, 0, block), words: 1, megabytes: 8, ending }
+  Lesson {
+    name: "endless load",
+    master: launching(1, block, [(:r3, 0)]),
+    words: 1,
+    megabytes: 8,
+    ending,
+  }
 }

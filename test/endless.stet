@@ -1,18 +1,10 @@
 // An endless program has to fail by itself on the default machine, and say where it was.
-import spawn { Code, Program, Unfinished }
+import spawn { Program, Unfinished }
 import tasks
+import /tests/support/programs { one_stuck_thread }
 
 fn main() -> u8 {
-  var block = Code.new(), master = Code.new()
-  block.set(:r4, 1)
-  block.label("a")
-  block.add(:r5, :r5, :r4)
-  block.jump_if_equal(:r1, :r3, "a")
-  master.set(:r2, 1000)
-  master.set(:r3, 637)
-  master.spawn(:r1, :r2, block)
-  program = Program.new(master)
-
+  program = Program.new(one_stuck_thread())
   message = tasks.isolated(limits: tasks.Limits { cpu: :total(60s) }, () => ending(program))
   Console.print(message)
   expected = "the program didn't end within max_cycles, which is 1000000000: "

@@ -1,6 +1,7 @@
 // A wide machine has to stop a deadlock soon, and not slow a run that's within max_work.
 import spawn { Code, Machine, Program }
 import tasks
+import /tests/support/programs { barrier, launching }
 
 // The run's report or failure should start with the text in start.
 type Lesson { name: Text, master: Code, machine: Machine, start: Text }
@@ -29,14 +30,6 @@ fn run(lesson: Lesson) -> Text {
   "{report}"
 }
 
-fn launching(r2: Int, r3: Int, block: Code) -> Code {
-  var master = Code.new()
-  master.set(:r2, r2)
-  master.set(:r3, r3)
-  master.spawn(:r1, :r2, block)
-  master
-}
-
 // Takes two instructions for each that r3 counts down.
 fn count_down(edit code: Code) {
   code.label("a")
@@ -46,15 +39,10 @@ fn count_down(edit code: Code) {
 
 // A barrier for more threads than there are units. slow/deadlock.stet has the default max_work.
 fn deadlock() -> Lesson {
-  var block = Code.new()
-  block.fetch_add(:r4, :r3, :r0)
-  block.label("w")
-  block.fetch_add(:r4, :r0, :r0)
-  block.jump_if_less(:r4, :r2, "w")
   start = "the program didn't end within max_work, which is 40000000: "
     + "thread 0 of launch 0 was at instruction 2"
   machine = Machine { units: 64, max_work: 40_000_000 }
-  Lesson { name: "deadlock", master: launching(65, 1, block), machine, start }
+  Lesson { name: "deadlock", master: barrier(65), machine, start }
 }
 
 fn unit_for_each() -> Lesson {
@@ -62,7 +50,7 @@ fn unit_for_each() -> Lesson {
   block.jump_if_less(:r1, :r3, "e")
   block.set(:r4, 1)
   block.label("e")
-  var master = launching(1001, 1000, block)
+  var master = launching(1001, block, [(:r3, 1000)])
   count_down(edit master)
   machine = Machine { units: most_units }
   Lesson { name: "a unit for each", master, machine, start: "time            2,007 cycles" }
@@ -70,7 +58,7 @@ fn unit_for_each() -> Lesson {
 
 // In this and the rest, max_work is just what the run needs, and one core does nearly all of it.
 fn long_master() -> Lesson {
-  var master = launching(100_000, 50_000_000, Code.new())
+  var master = launching(100_000, Code.new(), [(:r3, 50_000_000)])
   count_down(edit master)
   machine = Machine { units: most_units, max_work: 100_100_004 }
   Lesson { name: "long master", master, machine, start: "time            100,000,005 cycles" }
@@ -83,7 +71,7 @@ fn straggler() -> Lesson {
   block.jump_if_less(:r1, :r2, "e")
   count_down(edit block)
   block.label("e")
-  master = launching(100_000, 100_000, block)
+  master = launching(100_000, block, [(:r3, 100_000)])
   machine = Machine { units: 100_000, max_work: 500_004 }
   Lesson { name: "straggler", master, machine, start: "time            200,007 cycles" }
 }
@@ -95,7 +83,7 @@ fn late_child() -> Lesson {
   count_down(edit block)
   block.add_thread(:r0, :r0)
   block.label("e")
-  master = launching(1, 5_000_000, block)
+  master = launching(1, block, [(:r3, 5_000_000)])
   machine = Machine { units: most_units, max_work: 10_000_009 }
   Lesson { name: "late child", master, machine, start: "time            10,000,008 cycles" }
 }

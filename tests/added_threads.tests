@@ -1,5 +1,6 @@
 import spawn { BuildError, Code, Fault, Machine, Program }
-import ./helpers { each_machine, launching }
+import ./helpers { each_machine }
+import ./support/programs { launching }
 
 // Each thread counts its own run, at size + its number. Then it loads a height from the queue at 0,
 // and unless that's zero, adds some children that are one lower.
@@ -36,14 +37,14 @@ test "a launch goes on when its only running thread adds another and ends" {
 test "an added thread sees its parent's stores, but not its registers" {
   var block = Code.new(), memory = [0, 0, 0, -1, -1]
   block.jump_if_not_equal(:r1, :r0, "child")
-  block.set(:r2, 42)
-  block.store(:r2, :r0, 2)
-  block.add_thread(:r2, :r0)
+  block.set(:r4, 42)
+  block.store(:r4, :r0, 2)
+  block.add_thread(:r4, :r0)
   block.end()
   block.label("child")
   block.load(:r3, :r0, 2)
   block.store(:r3, :r0, 3)
-  block.store(:r2, :r0, 4)
+  block.store(:r4, :r0, 4)
   _ = spawn.run(Program.new(launching(1, block)), edit memory, each_machine())
   expect memory == [0, 42, 42, 42, 0]
 }

@@ -1,17 +1,9 @@
-import spawn { Code, Machine, Program, Report }
+import spawn { Machine, Program, Report }
 
 // Runs a program that needs no memory.
 pub fn run_alone(program: Program, machine: Machine = Machine {}) -> Report {
   var memory = List<Int>()
   spawn.run(program, edit memory, machine)
-}
-
-// A master that launches count threads, each with its number in r1. They start in cycle 2.
-pub fn launching(count: Int, block: Code) -> Code {
-  var master = Code.new()
-  master.set(:r31, count)
-  master.spawn(:r1, :r31, block)
-  master
 }
 
 pub fn each_machine() -> Machine {

@@ -1,5 +1,6 @@
 import spawn { BuildError, Code, Fault, Machine, Program, ThreadId, Unfinished }
-import ./helpers { each_machine, launching, run_alone }
+import ./helpers { each_machine, run_alone }
+import ./support/programs { launching }
 
 test "every number runs exactly once" {
   count = each(0, 1, 2, 3, 4, 5000)
@@ -37,9 +38,9 @@ test "the master waits for a slow thread, though later ones have ended" {
   block.jump_if_not_equal(:r1, :r0, "done")
   block.set(:r3, 2000)
   block.label("again")
-  block.add_constant(:r2, :r2, 1)
-  block.jump_if_less(:r2, :r3, "again")
-  block.store(:r2, :r0)
+  block.add_constant(:r5, :r5, 1)
+  block.jump_if_less(:r5, :r3, "again")
+  block.store(:r5, :r0)
   block.label("done")
   var master = launching(10, block)
   master.load(:r4, :r0)
@@ -103,12 +104,12 @@ test "a store can't be seen by another thread until it lands" {
   // In cycle 3, thread 0 stores and thread 1 loads. Thread 1 loads again in cycle 8.
   var block = Code.new(), memory = [0, -1, -1]
   block.jump_if_not_equal(:r1, :r0, "watch")
-  block.store(:r31, :r0)
+  block.store(:r2, :r0)
   block.end()
   block.label("watch")
-  block.load(:r2, :r0)
+  block.load(:r4, :r0)
   block.load(:r3, :r0)
-  block.store(:r2, :r0, 1)
+  block.store(:r4, :r0, 1)
   block.store(:r3, :r0, 2)
   _ = spawn.run(Program.new(launching(2, block)), edit memory, Machine { memory_cycles: 5 })
   expect memory == [2, 0, 2]

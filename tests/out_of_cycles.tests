@@ -1,5 +1,6 @@
 // A run that reaches max_cycles has to say where it had got to.
 import spawn { Code, Machine, Program, Unfinished }
+import ./support/programs { launching, one_stuck_thread }
 
 // What the failure's message says after the limit, which has to be the same with a trace.
 fn place(master: Code, machine: Machine) -> Text {
@@ -13,24 +14,9 @@ fn place(master: Code, machine: Machine) -> Text {
   "ended"
 }
 
-fn spawning(count: Int, block: Code) -> Code {
-  var master = Code.new()
-  master.set(:r2, count)
-  master.spawn(:r1, :r2, block)
-  master
-}
-
 test "the one thread of a thousand that's stuck is named" {
-  var block = Code.new(), master = Code.new()
-  block.set(:r4, 1)
-  block.label("a")
-  block.add(:r5, :r5, :r4)
-  block.jump_if_equal(:r1, :r3, "a")
-  master.set(:r2, 1000)
-  master.set(:r3, 637)
-  master.spawn(:r1, :r2, block)
   (max_cycles, position) = each((10_000, 1), (10_001, 2))
-  expect place(master, Machine { max_cycles })
+  expect place(one_stuck_thread(), Machine { max_cycles })
     == "thread 637 of launch 0 was at instruction {position}"
 }
 
@@ -38,7 +24,7 @@ test "the one thread of a thousand that's stuck is named" {
 fn two_short_threads(max_cycles: Int) -> Text {
   var block = Code.new()
   for _ in 0..4 { block.set(:r3, 1) }
-  place(spawning(2, block), Machine { units: 1, max_cycles })
+  place(launching(2, block), Machine { units: 1, max_cycles })
 }
 
 test two_short_threads {
@@ -54,7 +40,7 @@ test two_short_threads {
 test "the master is named when only a store is left of its launch" {
   var block = Code.new()
   block.store(:r1, :r0)
-  expect place(spawning(1, block), Machine { memory_cycles: 50, max_cycles: 20 })
+  expect place(launching(1, block), Machine { memory_cycles: 50, max_cycles: 20 })
     == "the master was at instruction 2"
 }
 
@@ -63,7 +49,7 @@ fn store_and_load(max_cycles: Int) -> Text {
   var block = Code.new()
   block.store(:r1, :r0)
   block.load(:r3, :r0)
-  place(spawning(1, block), Machine { memory_cycles: 50, max_cycles })
+  place(launching(1, block), Machine { memory_cycles: 50, max_cycles })
 }
 
 test store_and_load {
@@ -91,7 +77,7 @@ test "a core that's far ahead of the clock is stopped at the limit" {
 
   for _ in 0..3000 { block.set(:r3, 1) }
   sets_done = each(0, 1, 1500, 2999, 3000)
-  expect place(spawning(1, block), Machine { memory_cycles: 1000, max_cycles: 1002 + sets_done })
+  expect place(launching(1, block), Machine { memory_cycles: 1000, max_cycles: 1002 + sets_done })
     == "thread 0 of launch 0 was at instruction {first_set + sets_done}"
 }
 

@@ -1,6 +1,6 @@
 // A run that reaches max_work stops at the end of that cycle, and says where it had got to.
 import spawn { Code, Machine, Program, ThreadId, Unfinished, Work }
-import ./helpers { launching }
+import ./support/programs { barrier, launching }
 
 // How the run ended, without the words that a failure at max_work starts with, and its one word of
 // memory. Neither depends on a trace, or on looking for races.
@@ -13,19 +13,6 @@ fn ending(master: Code, machine: Machine) -> (Text, Int) {
   }
 
   ("{report.work} instructions in {report.cycles} cycles", memory[0])
-}
-
-// Each thread counts itself in, and waits for all the others.
-fn barrier(threads: Int) -> Code {
-  var block = Code.new(), master = Code.new()
-  block.fetch_add(:r4, :r3, :r0)
-  block.label("w")
-  block.fetch_add(:r4, :r0, :r0)
-  block.jump_if_less(:r4, :r2, "w")
-  master.set(:r2, threads)
-  master.set(:r3, 1)
-  master.spawn(:r1, :r2, block)
-  master
 }
 
 fn barrier_on_64_units(threads: Int, max_work: Work) -> (Text, Int) {
@@ -99,11 +86,9 @@ test "a load that overlaps uses up the work before the store has landed" {
 
 // The thread stores in cycle 2 and ends in cycle 3, but its store doesn't land until cycle 52.
 fn store_that_outlasts_its_thread(max_work: Work) -> (Text, Int) {
-  var block = Code.new(), master = Code.new()
+  var block = Code.new()
   block.store(:r2, :r0)
-  master.set(:r2, 1)
-  master.spawn(:r1, :r2, block)
-  ending(master, Machine { memory_cycles: 50, max_work })
+  ending(launching(1, block), Machine { memory_cycles: 50, max_work })
 }
 
 test store_that_outlasts_its_thread {

@@ -1,6 +1,6 @@
 // With overlaps_loads, a load doesn't wait for the stores that are on their way.
 import spawn { Code, Machine, Program, Report }
-import ./helpers { launching }
+import ./support/programs { launching }
 
 const on = Machine { memory_cycles: 10, overlaps_loads: true }
 const off = Machine { memory_cycles: 10 }
@@ -19,14 +19,12 @@ fn outcome(master: Code, take memory: List<Int>, machine: Machine) -> Outcome {
 fn Outcome.cycles(self) -> Int? { @report?.cycles }
 
 fn copying_two_words_each() -> Code {
-  var block = Code.new(), master = Code.new()
+  var block = Code.new()
   block.load(:r4, :r1)
   block.store(:r4, :r1, 4)
   block.load(:r4, :r1, 2)
   block.store(:r4, :r1, 6)
-  master.set(:r2, 2)
-  master.spawn(:r1, :r2, block)
-  master
+  launching(2, block)
 }
 
 test "a thread's load overlaps the store before it" {
@@ -83,15 +81,12 @@ test "a load has begun by max_cycles, where it would have been waiting" {
 
 // Each of two threads raises its own flag, looks at the other's, and stores what it saw.
 fn raising_flags(looks_by_fetch_add: Bool) -> Code {
-  var block = Code.new(), master = Code.new()
+  var block = Code.new()
   block.subtract(:r5, :r3, :r1)
   block.store(:r3, :r1)
   if looks_by_fetch_add { block.fetch_add(:r4, :r0, :r5) } else { block.load(:r4, :r5) }
   block.store(:r4, :r1, 2)
-  master.set(:r2, 2)
-  master.set(:r3, 1)
-  master.spawn(:r1, :r2, block)
-  master
+  launching(2, block, [(:r3, 1)])
 }
 
 test "two threads can each miss the other's flag, and the race has the load's earlier cycle" {
@@ -133,7 +128,7 @@ test "of several stores on their way, a load gets the latest to its own word" {
 test "a thread doesn't see what the one before it on its unit still has on the way" {
   var block = Code.new()
   block.jump_if_not_equal(:r1, :r0, "second")
-  block.store(:r31, :r0)
+  block.store(:r2, :r0)
   block.end()
   block.label("second")
   block.store(:r1, :r0, 1)
@@ -155,7 +150,7 @@ test "a thread sees its own store until that lands, and from then on what memory
 
 test "a load that gets its own thread's store still races with another's" {
   var block = Code.new()
-  block.store(:r31, :r0)
+  block.store(:r2, :r0)
   block.load(:r4, :r0)
   expect outcome(launching(2, block), [0], Machine { ..on, finds_races: true }).text.ends_with("""
     1 race in the block that instruction 1 spawns, first on word 0 in launch 0:

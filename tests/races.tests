@@ -1,17 +1,10 @@
 import spawn {
   Access, AccessKind, Code, Fault, Machine, Program, Race, RaceGroup, Report, UnitCount,
 }
+import ./support/programs { launching }
 
 const checking = Machine { finds_races: true }
 const one_unit = Machine { finds_races: true, units: 1 }
-
-// A master that sets r2, and then spawns that many threads of each block, numbered in r1.
-fn spawning(count: Int, blocks: [Code]) -> Program {
-  var master = Code.new()
-  master.set(:r2, count)
-  for block in blocks { master.spawn(:r1, :r2, block) }
-  Program.new(master)
-}
 
 // Thread n copies word n + from to word n + to.
 fn copying(from: Int, to: Int) -> Code {
@@ -26,7 +19,7 @@ fn findings(report: Report) -> Text { "{report}".split_text("\n\n").list()[2..].
 
 test "a shift in place goes wrong on one unit, and the report says why" {
   var memory = [1, 2, 3, 4, 5]
-  report = spawn.run(spawning(4, [copying(0, 1)]), edit memory, one_unit)
+  report = spawn.run(Program.new(launching(4, copying(0, 1))), edit memory, one_unit)
   expect memory == [1, 1, 1, 1, 1] and report.trace.is_empty()
   expect "{report}" == """
     time            15 cycles (3 in the master)
@@ -46,7 +39,7 @@ test "a shift in place goes wrong on one unit, and the report says why" {
 test "it has races even where it's lucky, with or without a trace" {
   var memory = [1, 2, 3, 4, 5]
   machine = Machine { ..checking, units: each(2, 4), keeps_trace: each(false, true) }
-  report = spawn.run(spawning(4, [copying(0, 1)]), edit memory, machine)
+  report = spawn.run(Program.new(launching(4, copying(0, 1))), edit memory, machine)
   if machine.units == 4 { expect memory == [1, 1, 2, 3, 4] }
   expect findings(report) == """
     3 races in the block that instruction 1 spawns, first on word 1 in launch 0:
@@ -58,7 +51,7 @@ test "it has races even where it's lucky, with or without a trace" {
 test "its four threads are too many if max_traced_threads is 3" {
   var memory = [1, 2, 3, 4, 5]
   machine = Machine { ..checking, max_traced_threads: 3 }
-  expect spawn.run(spawning(4, [copying(0, 1)]), edit memory, machine) fails Fault {
+  expect spawn.run(Program.new(launching(4, copying(0, 1))), edit memory, machine) fails Fault {
     cause: :trace_full(3),
     thread: none,
     position: 1,
@@ -75,16 +68,19 @@ test "an importer reads races as values, and can tell none found from none looke
     later: Access { thread: 0, kind: :store, position: 1, cycle: 3 },
   }
 
-  racy = spawning(4, [copying(0, 1)])
+  racy = Program.new(launching(4, copying(0, 1)))
   expect spawn.run(racy, edit memory, checking).races is some([group])
     and group == RaceGroup { spawn_position: 1, count: 3, first }
-  expect spawn.run(spawning(4, [copying(0, 0)]), edit memory, checking).races is some([])
+  expect spawn.run(Program.new(launching(4, copying(0, 0))), edit memory, checking).races
+    is some([])
   expect spawn.run(racy, edit memory).races is none
 }
 
 test "each spawn instruction has groups of its own" {
   var memory = [1, 2, 3, 4, 5]
-  report = spawn.run(spawning(4, [copying(0, 1), copying(0, 1)]), edit memory, checking)
+  var master = launching(4, copying(0, 1))
+  master.spawn(:r1, :r2, copying(0, 1))
+  report = spawn.run(Program.new(master), edit memory, checking)
   expect findings(report) == """
     3 races in the block that instruction 1 spawns, first on word 1 in launch 0:
       thread 1: load at instruction 0 in cycle 2
@@ -134,7 +130,9 @@ test "groups are listed in the order that they raced, and not that of their spaw
 
 test "threads of different launches don't race" {
   var memory = [1, 2, 3, 4, 5, 0, 0, 0, 0]
-  report = spawn.run(spawning(4, [copying(0, 5), copying(5, 1)]), edit memory, checking)
+  var master = launching(4, copying(0, 5))
+  master.spawn(:r1, :r2, copying(5, 1))
+  report = spawn.run(Program.new(master), edit memory, checking)
   expect memory == [1, 1, 2, 3, 4, 1, 2, 3, 4] and findings(report) == "no races"
 }
 
@@ -146,14 +144,14 @@ test "loads don't race with each other, nor do equal stores, nor do fetch_adds" 
     else => block.fetch_add(:r4, :r2, :r0)
   }
 
-  expect findings(spawn.run(spawning(3, [block]), edit memory, checking)) == "no races"
+  expect findings(spawn.run(Program.new(launching(3, block)), edit memory, checking)) == "no races"
 }
 
 test "a load races with the latest fetch_add of another thread" {
   var block = Code.new(), memory = [0]
   block.fetch_add(:r4, :r2, :r0)
   block.load(:r4, :r0)
-  expect findings(spawn.run(spawning(3, [block]), edit memory, checking)) == """
+  expect findings(spawn.run(Program.new(launching(3, block)), edit memory, checking)) == """
     1 race in the block that instruction 1 spawns, first on word 0 in launch 0:
       thread 2: fetch_add at instruction 0 in cycle 2
       thread 0: load at instruction 1 in cycle 3
@@ -162,7 +160,7 @@ test "a load races with the latest fetch_add of another thread" {
 
 // A chain of three threads, each of which adds one to word 0.
 fn counting_chain(stores_first: Bool) -> Program {
-  var block = Code.new(), master = Code.new()
+  var block = Code.new()
   block.load(:r4, :r0)
   block.add_constant(:r4, :r4, 1)
   if stores_first { block.store(:r4, :r0) }
@@ -170,10 +168,7 @@ fn counting_chain(stores_first: Bool) -> Program {
   block.add_thread(:r4, :r0, 1)
   block.label("e")
   if not stores_first { block.store(:r4, :r0) }
-  master.set(:r2, 1)
-  master.set(:r3, 2)
-  master.spawn(:r1, :r2, block)
-  Program.new(master)
+  Program.new(launching(1, block, [(:r3, 2)]))
 }
 
 test "what a thread does before an add_thread comes before the added threads" {
@@ -203,7 +198,11 @@ test "stores between two add_threads race with just the first child" {
   block.end()
   block.label("child")
   block.load(:r4, :r1)
-  report = spawn.run(spawning(1, [block]), edit memory, Machine { ..one_unit, memory_cycles: 10 })
+  report = spawn.run(Program.new(launching(1, block)), edit memory, Machine {
+    ..one_unit,
+    memory_cycles: 10,
+  })
+
   expect findings(report) == """
     1 race in the block that instruction 1 spawns, first on word 1 in launch 0:
       thread 0: store at instruction 2 in cycle 13
@@ -217,7 +216,7 @@ test "an add_thread's item races with a thread that it didn't add" {
   block.add_thread(:r2, :r0)
   block.label("others")
   block.load(:r4, :r2)
-  expect findings(spawn.run(spawning(2, [block]), edit memory, checking)) == """
+  expect findings(spawn.run(Program.new(launching(2, block)), edit memory, checking)) == """
     1 race in the block that instruction 1 spawns, first on word 2 in launch 0:
       thread 0: add_thread at instruction 1 in cycle 3
       thread 1: load at instruction 2 in cycle 3
@@ -240,7 +239,11 @@ test "an access that waits for its thread's stores begins when they've landed" {
   }
 
   block.label("done")
-  report = spawn.run(spawning(2, [block]), edit memory, Machine { ..checking, memory_cycles: 10 })
+  report = spawn.run(Program.new(launching(2, block)), edit memory, Machine {
+    ..checking,
+    memory_cycles: 10,
+  })
+
   expect findings(report) == """
     1 race in the block that instruction 1 spawns, first on word 2 in launch 0:
       thread 1: store at instruction 2 in cycle 4
@@ -260,10 +263,8 @@ test "only the count has commas" {
 
 // What a program leaves in a memory of zeros, and what its report finds. r3 is 1.
 fn ending(count: Int, block: Code, words: Size, units: UnitCount) -> (List<Int>, Text) {
-  var master = Code.new(), memory = List.filled(words, 0)
-  master.set(:r2, count)
-  master.set(:r3, 1)
-  master.spawn(:r1, :r2, block)
+  var memory = List.filled(words, 0)
+  master = launching(count, block, [(:r3, 1)])
   report = spawn.run(Program.new(master), edit memory, Machine { ..checking, units })
   (memory, findings(report))
 }
@@ -307,7 +308,7 @@ test "so it can with add_thread" {
   block.add_constant(:r4, :r1, 10)
   block.add_thread(:r4, :r0)
   block.label("e")
-  program = spawning(2, [block])
+  program = Program.new(launching(2, block))
   expect findings(spawn.run(program, edit first, one_unit)) == "no races"
   expect findings(spawn.run(program, edit second, Machine { ..checking, units: 2 })) == "no races"
   expect first == [0, 0, 10, 11] and second == [0, 0, 11, 10]

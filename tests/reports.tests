@@ -1,5 +1,6 @@
 import spawn { Code, Machine, Program, Report, ThreadId, ThreadRun, UnitReport }
-import ./helpers { launching, run_alone }
+import ./helpers { run_alone }
+import ./support/programs { launching }
 
 // Runs a thread for each entry, which executes 3 + 2 * entry instructions, or 3 for a zero.
 fn run_loops(passes: [Int], machine: Machine) -> Report {
@@ -57,13 +58,11 @@ test "the printed report tells work from time, when they differ" {
 
 // Thread 1000 is the longest of 1,001, and the master then counts down from 1,000.
 fn thousands() -> Program {
-  var block = Code.new(), master = Code.new()
+  var block = Code.new()
   block.jump_if_less(:r1, :r3, "e")
   block.set(:r4, 1)
   block.label("e")
-  master.set(:r2, 1001)
-  master.set(:r3, 1000)
-  master.spawn(:r1, :r2, block)
+  var master = launching(1001, block, [(:r3, 1000)])
   master.label("a")
   master.add_constant(:r3, :r3, -1)
   master.jump_if_less(:r0, :r3, "a")

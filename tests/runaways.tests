@@ -1,7 +1,8 @@
 // A program that never ends has to fail before it uses up its importer's memory.
 import spawn { Code, Fault, Machine, Program, ThreadId, UnitCount }
 import tasks
-import ./helpers { launching, run_alone }
+import ./helpers { run_alone }
+import ./support/programs { launching }
 
 const half_a_gigabyte = tasks.Limits { memory: 512 << 20 }
 
@@ -60,12 +61,10 @@ test "storing forever to a very slow memory is a fault, and not a crash" {
 }
 
 test "the default limits are met at 4,000,000, and the message says so" {
-  var traced = Code.new(), storing = Code.new()
-  traced.set(:r2, 4_000_001)
-  traced.spawn(:r1, :r2, Code.new())
-  expect fault_message(traced, Machine { keeps_trace: true })
+  expect fault_message(launching(4_000_001, Code.new()), Machine { keeps_trace: true })
     == "the master went past max_traced_threads, which is 4000000, at instruction 1 in cycle 1"
 
+  var storing = Code.new()
   storing.label("again")
   storing.store(:r0, :r0)
   storing.jump("again")

@@ -1,7 +1,7 @@
 // Nobody misses an earlier store, even if it's still on its way when its core pauses in a long
 // loop.
 import spawn { Code, Machine, Program }
-import ./helpers { launching }
+import ./support/programs { launching }
 
 fn each_slow() -> Machine {
   Machine { memory_cycles: 5000, overlaps_loads: each(false, true) }
