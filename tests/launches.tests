@@ -1,5 +1,6 @@
 import spawn { BuildError, Code, Fault, Machine, Program, ThreadId, Unfinished }
 import ./helpers { each_machine, run_alone }
+import ./support/outcome { outcome }
 import ./support/programs { launching }
 
 test "every number runs exactly once" {
@@ -135,8 +136,8 @@ test "a launch of no threads still takes a number" {
   master.spawn(:r1, :r2, Code.new())
   master.set(:r2, 1)
   master.spawn(:r1, :r2, block)
-  message = "{run_alone(Program.new(master))}" catch failure { "{failure}" }
-  expect message == "thread 0 of launch 1 divided by zero, at instruction 0 in cycle 3"
+  expect outcome(master, []).failure
+    == "thread 0 of launch 1 divided by zero, at instruction 0 in cycle 3"
 }
 
 test "a count can't be negative, and a huge one takes no memory" {

@@ -1,22 +1,11 @@
 // A run that reaches max_cycles has to say where it had got to.
-import spawn { Code, Machine, Program, Unfinished }
+import spawn { Code, Machine }
+import ./helpers { ending }
 import ./support/programs { launching, one_stuck_thread }
-
-// What the failure's message says after the limit, which has to be the same with a trace.
-fn place(master: Code, machine: Machine) -> Text {
-  var memory = [0]
-  either = Machine { ..machine, keeps_trace: each(false, true) }
-  _ = spawn.run(Program.new(master), edit memory, either) catch Unfinished(stop) {
-    start = "the program didn't end within max_cycles, which is {machine.max_cycles}: "
-    return "{stop}".strip_prefix(start) else "{stop}"
-  }
-
-  "ended"
-}
 
 test "the one thread of a thousand that's stuck is named" {
   (max_cycles, position) = each((10_000, 1), (10_001, 2))
-  expect place(one_stuck_thread(), Machine { max_cycles })
+  expect ending(one_stuck_thread(), Machine { max_cycles }, :max_cycles).0
     == "thread 637 of launch 0 was at instruction {position}"
 }
 
@@ -24,7 +13,7 @@ test "the one thread of a thousand that's stuck is named" {
 fn two_short_threads(max_cycles: Int) -> Text {
   var block = Code.new()
   for _ in 0..4 { block.set(:r3, 1) }
-  place(launching(2, block), Machine { units: 1, max_cycles })
+  ending(launching(2, block), Machine { units: 1, max_cycles }, :max_cycles).0
 }
 
 test two_short_threads {
@@ -34,13 +23,13 @@ test two_short_threads {
   6  => "thread 0 of launch 0 was at instruction 4"
   7  => "thread 1 of launch 0 was at instruction 0"
   12 => "the master was at instruction 2"
-  13 => "ended"
+  13 => "13 instructions in 13 cycles"
 }
 
 test "the master is named when only a store is left of its launch" {
   var block = Code.new()
   block.store(:r1, :r0)
-  expect place(launching(1, block), Machine { memory_cycles: 50, max_cycles: 20 })
+  expect ending(launching(1, block), Machine { memory_cycles: 50, max_cycles: 20 }, :max_cycles).0
     == "the master was at instruction 2"
 }
 
@@ -49,7 +38,7 @@ fn store_and_load(max_cycles: Int) -> Text {
   var block = Code.new()
   block.store(:r1, :r0)
   block.load(:r3, :r0)
-  place(launching(1, block), Machine { memory_cycles: 50, max_cycles })
+  ending(launching(1, block), Machine { memory_cycles: 50, max_cycles }, :max_cycles).0
 }
 
 test store_and_load {
@@ -77,14 +66,18 @@ test "a core that's far ahead of the clock is stopped at the limit" {
 
   for _ in 0..3000 { block.set(:r3, 1) }
   sets_done = each(0, 1, 1500, 2999, 3000)
-  expect place(launching(1, block), Machine { memory_cycles: 1000, max_cycles: 1002 + sets_done })
-    == "thread 0 of launch 0 was at instruction {first_set + sets_done}"
+  expect ending(
+    launching(1, block),
+    Machine { memory_cycles: 1000, max_cycles: 1002 + sets_done },
+    :max_cycles,
+  ).0 == "thread 0 of launch 0 was at instruction {first_set + sets_done}"
 }
 
 test "a run can still be allowed far more cycles than the default" {
   var master = Code.new()
   master.load(:r3, :r0)
   slow = Machine { memory_cycles: (1 << 60) - 1 }
-  expect place(master, slow) == "the master was at instruction 1"
-  expect place(master, Machine { ..slow, max_cycles: 1 << 60 }) == "ended"
+  expect ending(master, slow, :max_cycles).0 == "the master was at instruction 1"
+  expect ending(master, Machine { ..slow, max_cycles: 1 << 60 }, :max_cycles).0
+    == "2 instructions in {1 << 60} cycles"
 }

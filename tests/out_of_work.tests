@@ -1,22 +1,10 @@
 // A run that reaches max_work stops at the end of that cycle, and says where it had got to.
 import spawn { Code, Machine, Program, ThreadId, Unfinished, Work }
+import ./helpers { ending }
 import ./support/programs { barrier, launching }
 
-// How the run ended, without the words that a failure at max_work starts with, and its one word of
-// memory. Neither depends on a trace, or on looking for races.
-fn ending(master: Code, machine: Machine) -> (Text, Int) {
-  var memory = [0]
-  either = Machine { ..machine, keeps_trace: each(false, true), finds_races: each(false, true) }
-  report = spawn.run(Program.new(master), edit memory, either) catch failure {
-    start = "the program didn't end within max_work, which is {machine.max_work}: "
-    return ("{failure}".trim_prefix(start), memory[0])
-  }
-
-  ("{report.work} instructions in {report.cycles} cycles", memory[0])
-}
-
 fn barrier_on_64_units(threads: Int, max_work: Work) -> (Text, Int) {
-  ending(barrier(threads), Machine { units: 64, max_work })
+  ending(barrier(threads), Machine { units: 64, max_work }, :max_work)
 }
 
 test barrier_on_64_units {
@@ -51,7 +39,7 @@ fn endless_master(max_work: Work) -> Text {
   var master = Code.new()
   master.label("a")
   master.jump("a")
-  ending(master, Machine { max_cycles: 100, max_work }).0
+  ending(master, Machine { max_cycles: 100, max_work }, :max_work).0
 }
 
 test endless_master {
@@ -65,7 +53,7 @@ fn store_and_load(max_work: Work) -> (Text, Int) {
   master.set(:r3, 5)
   master.store(:r3, :r0)
   master.load(:r4, :r0)
-  ending(master, Machine { memory_cycles: 10, max_work })
+  ending(master, Machine { memory_cycles: 10, max_work }, :max_work)
 }
 
 test store_and_load {
@@ -80,7 +68,7 @@ test "a load that overlaps uses up the work before the store has landed" {
   master.store(:r3, :r0)
   master.load(:r4, :r0)
   (overlaps_loads, word) = each((true, 0), (false, 5))
-  expect ending(master, Machine { memory_cycles: 10, overlaps_loads, max_work: 3 })
+  expect ending(master, Machine { memory_cycles: 10, overlaps_loads, max_work: 3 }, :max_work)
     == ("the master was at instruction 3", word)
 }
 
@@ -88,7 +76,7 @@ test "a load that overlaps uses up the work before the store has landed" {
 fn store_that_outlasts_its_thread(max_work: Work) -> (Text, Int) {
   var block = Code.new()
   block.store(:r2, :r0)
-  ending(launching(1, block), Machine { memory_cycles: 50, max_work })
+  ending(launching(1, block), Machine { memory_cycles: 50, max_work }, :max_work)
 }
 
 test store_that_outlasts_its_thread {
@@ -105,7 +93,7 @@ fn endless_launches(max_work: Work) -> (Text, Int) {
   master.label("a")
   master.spawn(:r1, :r2, block)
   master.jump("a")
-  ending(master, Machine { max_work })
+  ending(master, Machine { max_work }, :max_work)
 }
 
 test endless_launches {
@@ -123,7 +111,7 @@ fn loop_and_fault(max_work: Work) -> Text {
   block.divide(:r4, :r4, :r0)
   block.label("a")
   block.jump("a")
-  ending(launching(2, block), Machine { max_work }).0
+  ending(launching(2, block), Machine { max_work }, :max_work).0
 }
 
 test loop_and_fault {

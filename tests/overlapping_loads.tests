@@ -1,22 +1,10 @@
 // With overlaps_loads, a load doesn't wait for the stores that are on their way.
-import spawn { Code, Machine, Program, Report }
+import spawn { Code, Machine, Program }
+import ./support/outcome { outcome }
 import ./support/programs { launching }
 
 const on = Machine { memory_cycles: 10, overlaps_loads: true }
 const off = Machine { memory_cycles: 10 }
-
-// The text is the report or the failure, as it prints.
-type Outcome { report: Report?, text: Text, memory: List<Int> }
-
-fn outcome(master: Code, take memory: List<Int>, machine: Machine) -> Outcome {
-  report = spawn.run(Program.new(master), edit memory, machine) catch failure {
-    return Outcome { report: none, text: "{failure}", memory }
-  }
-
-  Outcome { report, text: "{report}", memory }
-}
-
-fn Outcome.cycles(self) -> Int? { @report?.cycles }
 
 fn copying_two_words_each() -> Code {
   var block = Code.new()
@@ -32,7 +20,7 @@ test "a thread's load overlaps the store before it" {
   memory: List<Int> = [1, 2, 3, 4, 0, 0, 0, 0]
   copied = outcome(master, memory, on)
   expect copied.memory == [1, 2, 3, 4, 1, 2, 3, 4]
-  expect copied.text == """
+  expect copied.text() == """
     time            34 cycles (3 in the master)
     work            13 instructions (3 in the master)
     threads         2 in 1 launch
@@ -68,14 +56,14 @@ test "so does the master's" {
 test "a load's fault comes in its earlier cycle, before the store has landed" {
   message = "the master used address 2, which is outside memory, at instruction 2 in cycle"
   early = outcome(storing_and_loading(2), [0, 7], on)
-  expect early.text == "{message} 2" and early.memory == [0, 7]
+  expect early.text() == "{message} 2" and early.memory == [0, 7]
   late = outcome(storing_and_loading(2), [0, 7], off)
-  expect late.text == "{message} 11" and late.memory == [5, 7]
+  expect late.text() == "{message} 11" and late.memory == [5, 7]
 }
 
 test "a load has begun by max_cycles, where it would have been waiting" {
   (machine, position) = each((on, 3), (off, 2))
-  expect outcome(storing_and_loading(1), [0, 7], Machine { ..machine, max_cycles: 5 }).text
+  expect outcome(storing_and_loading(1), [0, 7], Machine { ..machine, max_cycles: 5 }).text()
     == "the program didn't end within max_cycles, which is 5: the master was at instruction {position}"
 }
 
@@ -94,7 +82,7 @@ test "two threads can each miss the other's flag, and the race has the load's ea
   checking = Machine { ..machine, finds_races: true, keeps_trace: each(false, true) }
   flags = outcome(raising_flags(looks_by_fetch_add: false), [0, 0, 9, 9], checking)
   expect flags.memory == [1, 1, seen, seen] and flags.cycles() == cycles
-  expect flags.text.ends_with("""
+  expect flags.text().ends_with("""
     2 races in the block that instruction 2 spawns, first on word 1 in launch 0:
       thread 1: store at instruction 1 in cycle 4
       thread 0: load at instruction 2 in cycle {load_cycle}
@@ -152,7 +140,7 @@ test "a load that gets its own thread's store still races with another's" {
   var block = Code.new()
   block.store(:r2, :r0)
   block.load(:r4, :r0)
-  expect outcome(launching(2, block), [0], Machine { ..on, finds_races: true }).text.ends_with("""
+  expect outcome(launching(2, block), [0], Machine { ..on, finds_races: true }).text().ends_with("""
     1 race in the block that instruction 1 spawns, first on word 0 in launch 0:
       thread 1: store at instruction 0 in cycle 2
       thread 0: load at instruction 1 in cycle 3

@@ -1,6 +1,7 @@
 import spawn {
   Access, AccessKind, Code, Fault, Machine, Program, Race, RaceGroup, Report, UnitCount,
 }
+import ./support/outcome { outcome }
 import ./support/programs { launching }
 
 const checking = Machine { finds_races: true }
@@ -261,12 +262,11 @@ test "only the count has commas" {
     """
 }
 
-// What a program leaves in a memory of zeros, and what its report finds. r3 is 1.
-fn ending(count: Int, block: Code, words: Size, units: UnitCount) -> (List<Int>, Text) {
-  var memory = List.filled(words, 0)
+// What a launch leaves in a memory of zeros, and what its report finds. r3 is 1.
+fn answer_and_races(count: Int, block: Code, words: Size, units: UnitCount) -> (List<Int>, Text) {
   master = launching(count, block, [(:r3, 1)])
-  report = spawn.run(Program.new(master), edit memory, Machine { ..checking, units })
-  (memory, findings(report))
+  ran = outcome(master, List.filled(words, 0), Machine { ..checking, units })
+  (ran.memory, ran.report.map(findings) else ran.failure)
 }
 
 test "a lock that looks and then takes only races where two threads get in" {
@@ -276,9 +276,9 @@ test "a lock that looks and then takes only races where two threads get in" {
   block.fetch_add(:r4, :r3, :r0)
   block.store(:r1, :r0, 1)
   block.label("e")
-  expect ending(2, block, words: 2, units: 1) == ([1, 0], "no races")
+  expect answer_and_races(2, block, words: 2, units: 1) == ([1, 0], "no races")
 
-  (memory, found) = ending(2, block, words: 2, units: 2)
+  (memory, found) = answer_and_races(2, block, words: 2, units: 2)
   expect memory == [2, 1]
   expect found == """
     1 race in the block that instruction 2 spawns, first on word 1 in launch 0:
@@ -295,8 +295,8 @@ test "with fetch_add, the answer can depend on the machine without a race" {
   block.jump_if_less(:r0, :r5, "a")
   block.fetch_add(:r4, :r3, :r0)
   block.store(:r1, :r4, 1)
-  expect ending(8, block, words: 9, units: 1) == ([8, 0, 1, 2, 3, 4, 5, 6, 7], "no races")
-  expect ending(8, block, words: 9, units: 8) == ([8, 7, 6, 5, 4, 3, 2, 1, 0], "no races")
+  expect answer_and_races(8, block, words: 9, units: 1) == ([8, 0, 1, 2, 3, 4, 5, 6, 7], "no races")
+  expect answer_and_races(8, block, words: 9, units: 8) == ([8, 7, 6, 5, 4, 3, 2, 1, 0], "no races")
 }
 
 test "so it can with add_thread" {

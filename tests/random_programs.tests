@@ -1,8 +1,9 @@
 // Runs random programs on the processor and on the model, and compares all that they report.
 import random { Rng }
-import spawn { Code, Fault, Machine, Program, Register, Report, Unfinished }
+import spawn { Code, Fault, Machine, Program, Register, Unfinished }
 import ./model { Condition, Model, Operator, Step }
 import ./printing { expect_printed_in_place }
+import ./support/outcome { Outcome, outcome }
 
 test "random programs run exactly as they do on the model" (seed: u32) {
   var rng = random.new(seed)
@@ -75,8 +76,8 @@ test "looking for races changes nothing else in a report, or in memory" (seed: u
     trial = random_trial(edit rng, :small)
     for overlaps_loads in [false, true] {
       machine = Machine { ..trial.machine, overlaps_loads }
-      plain = outcome(trial, Machine { ..machine, finds_races: false })
-      var checked = outcome(trial, Machine { ..machine, finds_races: true })
+      plain = trial.run_on(Machine { ..machine, finds_races: false })
+      var checked = trial.run_on(Machine { ..machine, finds_races: true })
       if edit checked.report is some(report) { report.races = none }
       expect plain == checked
     }
@@ -88,8 +89,8 @@ test "with memory_cycles 1, overlapping loads changes nothing" (seed: u32) {
   for _ in 0..10 {
     trial = random_trial(edit rng, :small)
     fast = Machine { ..trial.machine, memory_cycles: 1 }
-    expect outcome(trial, Machine { ..fast, overlaps_loads: true })
-      == outcome(trial, Machine { ..fast, overlaps_loads: false })
+    expect trial.run_on(Machine { ..fast, overlaps_loads: true })
+      == trial.run_on(Machine { ..fast, overlaps_loads: false })
   }
 }
 
@@ -100,7 +101,7 @@ test "with just loads and stores, a program that has no races ends the same anyw
     var trial = random_trial(edit rng, :small)
     trial.steps = trial.steps.map(with_just_loads_and_stores)
     first =
-      outcome(trial, Machine { ..trial.machine, overlaps_loads: first_overlaps, finds_races: true })
+      trial.run_on(Machine { ..trial.machine, overlaps_loads: first_overlaps, finds_races: true })
     report = first.report else continue
     if report.races is not some([]) {
       racy += 1
@@ -110,7 +111,7 @@ test "with just loads and stores, a program that has no races ends the same anyw
     if report.threads > report.launches and first.memory != trial.memory { race_free += 1 }
     for _ in 0..4 {
       machine = Machine { ..random_machine(edit rng, :small), overlaps_loads: others_overlap }
-      other = outcome(trial, machine)
+      other = trial.run_on(machine)
       expect other.report is none or other.memory == first.memory
     }
   }
@@ -127,14 +128,7 @@ fn with_just_loads_and_stores(step: Step) -> Step {
   }
 }
 
-// The report is none if the run failed.
-type Outcome { report: Report?, memory: List<Int> }
-
-fn outcome(trial: Trial, machine: Machine) -> Outcome {
-  var memory = copy trial.memory
-  report = some(spawn.run(Program.new(build(trial.steps)), edit memory, machine)) catch _ { none }
-  Outcome { report, memory }
-}
+fn Trial.run_on(self, machine: Machine) -> Outcome { outcome(build(@steps), @memory, machine) }
 
 type Ending = ended | ended_with_added_threads | faulted | ran_out
 

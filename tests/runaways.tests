@@ -2,6 +2,7 @@
 import spawn { Code, Fault, Machine, Program, ThreadId, UnitCount }
 import tasks
 import ./helpers { run_alone }
+import ./support/outcome { outcome }
 import ./support/programs { launching }
 
 const half_a_gigabyte = tasks.Limits { memory: 512 << 20 }
@@ -61,21 +62,15 @@ test "storing forever to a very slow memory is a fault, and not a crash" {
 }
 
 test "the default limits are met at 4,000,000, and the message says so" {
-  expect fault_message(launching(4_000_001, Code.new()), Machine { keeps_trace: true })
+  expect outcome(launching(4_000_001, Code.new()), [0], Machine { keeps_trace: true }).failure
     == "the master went past max_traced_threads, which is 4000000, at instruction 1 in cycle 1"
 
   var storing = Code.new()
   storing.label("again")
   storing.store(:r0, :r0)
   storing.jump("again")
-  expect fault_message(storing, Machine { memory_cycles: 1 << 40 })
+  expect outcome(storing, [0], Machine { memory_cycles: 1 << 40 }).failure
     == "the master went past max_pending_stores, which is 4000000, at instruction 0 in cycle 8000000"
-}
-
-fn fault_message(master: Code, machine: Machine) -> Text {
-  var memory = [0]
-  _ = spawn.run(Program.new(master), edit memory, machine) catch Fault(fault) { return "{fault}" }
-  "no fault"
 }
 
 test "a trace can fill up exactly, counting every launch and added thread" {
@@ -115,7 +110,7 @@ fn tracing(max_traced_threads: Size) -> Machine {
 test "looking for races limits the threads, as a trace does" {
   machine = Machine { finds_races: true, max_traced_threads: 3 }
   expect run_alone(Program.new(launching(3, Code.new())), machine).trace.is_empty()
-  expect fault_message(launching(4, Code.new()), machine)
+  expect outcome(launching(4, Code.new()), [0], machine).failure
     == "the master went past max_traced_threads, which is 3, at instruction 1 in cycle 1"
 }
 
