@@ -1,40 +1,13 @@
 // Looking for races has to stay quick, and small, on the largest lessons.
-import spawn { Code, Machine, Program, Unfinished }
-import tasks
+import spawn { Code, Machine }
+import /tests/support/lesson { Expected, Lesson, run_lessons }
 import /tests/support/programs { launching }
 
-// The run's report or failure should end with the text in ending.
-type Lesson { name: Text, master: Code, words: Size, megabytes: Size, ending: Text }
+const machine = Machine { finds_races: true, max_cycles: 20_000_000 }
+const no_races = Expected.report_ends_with("\n\nno races")
 
 fn main() -> u8 {
-  for lesson in [
-    long_chain(),
-    distant_ancestor(),
-    many_launches(),
-    shared_table(),
-    endless_load(),
-  ] {
-    start = Clock.monotonic()
-    limits = tasks.Limits { cpu: :total(10s), memory: lesson.megabytes << 20 }
-    printed = tasks.isolated(limits: limits, () => run(lesson))
-    Console.print("{lesson.name}: {(Clock.monotonic() - start).ms()} ms")
-    if not printed.ends_with(lesson.ending) {
-      Console.print(printed)
-      return 1
-    }
-  }
-
-  0
-}
-
-fn run(lesson: Lesson) -> Text {
-  var memory = List.filled(lesson.words, 0)
-  machine = Machine { finds_races: true, max_cycles: 20_000_000 }
-  report = spawn.run(Program.new(lesson.master), edit memory, machine) catch Unfinished(stop) {
-    return "{stop}"
-  }
-
-  "{report}"
+  run_lessons([long_chain(), distant_ancestor(), many_launches(), shared_table(), endless_load()])
 }
 
 // Each of a million threads loads what the first one stored, and adds the next.
@@ -48,7 +21,14 @@ fn long_chain() -> Lesson {
   block.add_thread(:r4, :r0, 1)
   block.label("e")
   master = launching(1, block, [(:r3, 999_999)])
-  Lesson { name: "long chain", master, words: 1_000_001, megabytes: 512, ending: "\n\nno races" }
+  Lesson {
+    name: "long chain",
+    master,
+    words: 1_000_001,
+    machine,
+    megabytes: 512,
+    expected: no_races,
+  }
 }
 
 // The same, but each loads after it has added the next, so no load vouches for the one after it.
@@ -66,8 +46,9 @@ fn distant_ancestor() -> Lesson {
     name: "distant ancestor",
     master,
     words: 1_000_001,
+    machine,
     megabytes: 512,
-    ending: "\n\nno races",
+    expected: no_races,
   }
 }
 
@@ -89,7 +70,14 @@ fn many_launches() -> Lesson {
       thread 1: store at instruction 0 in cycle 3
     """
 
-  Lesson { name: "many launches", master, words: 1_000_000, megabytes: 32, ending }
+  Lesson {
+    name: "many launches",
+    master,
+    words: 1_000_000,
+    machine,
+    megabytes: 32,
+    expected: :report_ends_with(ending),
+  }
 }
 
 // Each of 3,000 threads loads each of 3,000 words.
@@ -100,7 +88,7 @@ fn shared_table() -> Lesson {
   block.add_constant(:r5, :r5, 1)
   block.jump_if_less(:r5, :r3, "a")
   master = launching(3000, block, [(:r3, 3000)])
-  Lesson { name: "shared table", master, words: 3000, megabytes: 8, ending: "\n\nno races" }
+  Lesson { name: "shared table", master, words: 3000, machine, megabytes: 8, expected: no_races }
 }
 
 fn endless_load() -> Lesson {
@@ -108,12 +96,14 @@ fn endless_load() -> Lesson {
   block.label("a")
   block.load(:r4, :r0)
   block.jump("a")
-  ending = "which is 20000000: thread 0 of launch 0 was at instruction 1"
+  message = "the program didn't end within max_cycles, which is 20000000: "
+    + "thread 0 of launch 0 was at instruction 1"
   Lesson {
     name: "endless load",
     master: launching(1, block, [(:r3, 0)]),
     words: 1,
+    machine,
     megabytes: 8,
-    ending,
+    expected: :failure(message),
   }
 }

@@ -1,33 +1,20 @@
 // A wide machine has to stop a deadlock soon, and not slow a run that's within max_work.
-import spawn { Code, Machine, Program }
-import tasks
-import /tests/support/programs { barrier, launching }
-
-// The run's report or failure should start with the text in start.
-type Lesson { name: Text, master: Code, machine: Machine, start: Text }
+import spawn { Code, Machine }
+import /tests/support/lesson { Expected, Lesson, deadlock, run_lessons }
+import /tests/support/programs { launching }
 
 const most_units = 1_048_576
 
 fn main() -> u8 {
-  for lesson in [deadlock(), unit_for_each(), long_master(), straggler(), late_child()] {
-    start = Clock.monotonic()
-    limits = tasks.Limits { cpu: :total(30s), memory: 1 << 30 }
-    printed = tasks.isolated(limits: limits, () => run(lesson))
-    Console.print("{lesson.name}: {(Clock.monotonic() - start).ms()} ms")
-    if not printed.starts_with(lesson.start) {
-      Console.print(printed.first_bytes(1000))
-      return 1
-    }
-  }
-
-  0
+  // slow/deadlock.stet has the default max_work.
+  stuck = deadlock(40_000_000, cpu: 30s)
+  run_lessons([stuck, unit_for_each(), long_master(), straggler(), late_child()])
 }
 
-fn run(lesson: Lesson) -> Text {
-  var memory = [0, 0]
-  program = Program.new(lesson.master)
-  report = spawn.run(program, edit memory, lesson.machine) catch failure { return "{failure}" }
-  "{report}"
+// A lesson that should end in this many cycles.
+fn lasting(cycles: Int, name: Str, master: Code, machine: Machine) -> Lesson {
+  expected = Expected.report_starts_with("time            {cycles.with_commas()} cycles")
+  Lesson { name, master, words: 2, machine, cpu: 30s, megabytes: 1024, expected }
 }
 
 // Takes two instructions for each that r3 counts down.
@@ -35,14 +22,6 @@ fn count_down(edit code: Code) {
   code.label("a")
   code.add_constant(:r3, :r3, -1)
   code.jump_if_less(:r0, :r3, "a")
-}
-
-// A barrier for more threads than there are units. slow/deadlock.stet has the default max_work.
-fn deadlock() -> Lesson {
-  start = "the program didn't end within max_work, which is 40000000: "
-    + "thread 0 of launch 0 was at instruction 2"
-  machine = Machine { units: 64, max_work: 40_000_000 }
-  Lesson { name: "deadlock", master: barrier(65), machine, start }
 }
 
 fn unit_for_each() -> Lesson {
@@ -53,7 +32,7 @@ fn unit_for_each() -> Lesson {
   var master = launching(1001, block, [(:r3, 1000)])
   count_down(edit master)
   machine = Machine { units: most_units }
-  Lesson { name: "a unit for each", master, machine, start: "time            2,007 cycles" }
+  lasting(2007, "a unit for each", master, machine)
 }
 
 // In this and the rest, max_work is just what the run needs, and one core does nearly all of it.
@@ -61,7 +40,7 @@ fn long_master() -> Lesson {
   var master = launching(100_000, Code.new(), [(:r3, 50_000_000)])
   count_down(edit master)
   machine = Machine { units: most_units, max_work: 100_100_004 }
-  Lesson { name: "long master", master, machine, start: "time            100,000,005 cycles" }
+  lasting(100_000_005, "long master", master, machine)
 }
 
 // The last of 100,000 threads runs long after the others have ended.
@@ -73,7 +52,7 @@ fn straggler() -> Lesson {
   block.label("e")
   master = launching(100_000, block, [(:r3, 100_000)])
   machine = Machine { units: 100_000, max_work: 500_004 }
-  Lesson { name: "straggler", master, machine, start: "time            200,007 cycles" }
+  lasting(200_007, "straggler", master, machine)
 }
 
 // A thread that could fill the machine with others at any time adds just one, at its end.
@@ -85,5 +64,5 @@ fn late_child() -> Lesson {
   block.label("e")
   master = launching(1, block, [(:r3, 5_000_000)])
   machine = Machine { units: most_units, max_work: 10_000_009 }
-  Lesson { name: "late child", master, machine, start: "time            10,000,008 cycles" }
+  lasting(10_000_008, "late child", master, machine)
 }
