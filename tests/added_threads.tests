@@ -1,4 +1,4 @@
-import spawn { BuildError, Code, Fault, Machine, Program }
+import spawn { Code, Fault, Machine, Program }
 import ./helpers { each_machine }
 import ./support/programs { launching }
 
@@ -77,15 +77,5 @@ test "the counter doesn't wrap around" {
   expect spawn.run(Program.new(launching(Int.max_value() - 1, block)), edit memory) fails Fault {
     cause: :counter_full,
     ..,
-  }
-}
-
-test "the master can't add a thread" {
-  var master = Code.new()
-  master.add_thread(:r0, :r0)
-  expect Program.new(master) fails BuildError {
-    mistake: :add_thread_in_master,
-    spawn_position: none,
-    position: 0,
   }
 }

@@ -1,4 +1,4 @@
-import spawn { BuildError, Code, Fault, Machine, Program, ThreadId, Unfinished }
+import spawn { Code, Fault, Machine, Program, ThreadId, Unfinished }
 import ./helpers { each_machine, run_alone }
 import ./support/outcome { outcome }
 import ./support/programs { launching }
@@ -145,22 +145,4 @@ test "a count can't be negative, and a huge one takes no memory" {
   expect run_alone(negative) fails Fault { cause: :negative_count(-1), thread: none, .. }
   huge = Program.new(launching(Int.max_value(), Code.new()))
   expect run_alone(huge, Machine { max_cycles: 100 }) fails Unfinished { .. }
-}
-
-test "a thread can't spawn, or jump out of its block" {
-  expect Program.new(launching(1, launching(1, Code.new()))) fails BuildError {
-    mistake: :spawn_in_thread,
-    spawn_position: some(1),
-    position: 1,
-  }
-
-  var block = Code.new()
-  block.jump("outside")
-  var master = launching(1, block)
-  master.label("outside")
-  expect Program.new(master) fails BuildError {
-    mistake: :unknown_label("outside"),
-    spawn_position: some(1),
-    position: 0,
-  }
 }

@@ -1,7 +1,24 @@
 // A run that reaches max_cycles has to say where it had got to.
-import spawn { Code, Machine }
-import ./helpers { ending }
-import ./support/programs { launching, one_stuck_thread }
+import spawn { Code, Machine, Program, Unfinished }
+import ./helpers { ending, run_alone }
+import ./support/programs { launching, one_stuck_thread, triangle }
+
+test "a run may take max_cycles, and no more" {
+  program = Program.new(triangle(10))
+  expect run_alone(program, Machine { max_cycles: 43 }).cycles == 43
+  expect run_alone(program, Machine { max_cycles: 42 }) fails Unfinished {
+    limit: :max_cycles(42),
+    thread: none,
+    position: 5,
+  }
+}
+
+test "max_cycles stops an endless loop" {
+  var code = Code.new()
+  code.label("forever")
+  code.jump("forever")
+  expect run_alone(Program.new(code), Machine { max_cycles: 5000 }) fails Unfinished { .. }
+}
 
 test "the one thread of a thousand that's stuck is named" {
   (max_cycles, position) = each((10_000, 1), (10_001, 2))

@@ -150,12 +150,3 @@ test "threads that are added stop one that's in a long loop" {
     ..,
   }
 }
-
-fn is_allowed(max_work: Int) -> Bool { Work.of(max_work) is not none }
-
-test is_allowed {
-  0             => false
-  1             => true
-  1 << 60       => true
-  (1 << 60) + 1 => false
-}

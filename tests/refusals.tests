@@ -1,10 +1,58 @@
 // A program that's refused has to say where its mistake is.
 import random { Rng }
 import spawn { BuildError, Code, Program }
+import ./support/programs { launching }
 
 fn refusal(master: Code) -> Text {
   _ = Program.new(master) catch error { return "{error}" }
   "accepted"
+}
+
+test "a label has to be placed exactly once" {
+  var code = Code.new()
+  code.jump("there")
+  expect Program.new(code) fails BuildError {
+    mistake: :unknown_label("there"),
+    spawn_position: none,
+    position: 0,
+  }
+
+  code.label("there")
+  expect Program.new(code) succeeds
+  code.label("there")
+  expect Program.new(code) fails BuildError {
+    mistake: :repeated_label("there"),
+    spawn_position: none,
+    position: 1,
+  }
+}
+
+test "a thread can't spawn, or jump out of its block" {
+  expect Program.new(launching(1, launching(1, Code.new()))) fails BuildError {
+    mistake: :spawn_in_thread,
+    spawn_position: some(1),
+    position: 1,
+  }
+
+  var block = Code.new()
+  block.jump("outside")
+  var master = launching(1, block)
+  master.label("outside")
+  expect Program.new(master) fails BuildError {
+    mistake: :unknown_label("outside"),
+    spawn_position: some(1),
+    position: 0,
+  }
+}
+
+test "the master can't add a thread" {
+  var master = Code.new()
+  master.add_thread(:r0, :r0)
+  expect Program.new(master) fails BuildError {
+    mistake: :add_thread_in_master,
+    spawn_position: none,
+    position: 0,
+  }
 }
 
 test "of two blocks that jump to a label, the one that lacks it is named" {

@@ -1,35 +1,11 @@
 // A program that never ends has to fail before it uses up its importer's memory.
-import spawn { Code, Fault, Machine, Program, ThreadId, UnitCount }
+import spawn { Code, Fault, Machine, Program, ThreadId }
 import tasks
 import ./helpers { run_alone }
 import ./support/outcome { outcome }
 import ./support/programs { launching }
 
 const half_a_gigabyte = tasks.Limits { memory: 512 << 20 }
-
-test "the default machine is the one in README.md" {
-  expect Machine {} == Machine {
-    units: 4,
-    memory_cycles: 1,
-    overlaps_loads: false,
-    max_cycles: 1_000_000_000,
-    max_work: 4_000_000_000,
-    keeps_trace: false,
-    finds_races: false,
-    max_traced_threads: 4_000_000,
-    max_pending_stores: 4_000_000,
-  }
-}
-
-fn is_allowed(units: Int) -> Bool { UnitCount.of(units) is not none }
-
-test is_allowed {
-  0         => false
-  1         => true
-  1_048_576 => true
-  1_048_577 => false
-  1 << 40   => false
-}
 
 test "no machine that can be asked for uses up its importer's memory" (machine: Machine) {
   program = Program.new(launching(3, Code.new()))

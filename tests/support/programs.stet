@@ -31,3 +31,16 @@ pub fn one_stuck_thread() -> Code {
   block.jump_if_equal(:r1, :r3, "a")
   launching(1000, block, [(:r3, 637)])
 }
+
+// Adds up the numbers from 1 to n, in r2. It takes 4n + 3 cycles.
+pub fn triangle(n: Int) -> Code {
+  var code = Code.new()
+  code.set(:r1, n)
+  code.label("again")
+  code.jump_if_equal(:r1, :r0, "done")
+  code.add(:r2, :r2, :r1)
+  code.add_constant(:r1, :r1, -1)
+  code.jump("again")
+  code.label("done")
+  code
+}
