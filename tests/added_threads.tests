@@ -1,5 +1,5 @@
 import spawn { Code, Fault, Machine, Program }
-import ./helpers { each_machine }
+import ./support/helpers { each_machine }
 import ./support/programs { launching }
 
 // Each thread counts its own run, at size + its number. Then it loads a height from the queue at 0,

@@ -1,5 +1,5 @@
 import spawn { Code, Fault, Program }
-import ./helpers { run_alone }
+import ./support/helpers { run_alone }
 
 const lowest = Int.min_value()
 const highest = Int.max_value()

@@ -2,7 +2,7 @@
 import random { Rng }
 import ../src/finder { RaceFinder }
 import ../src/races { Access, AccessKind, Race }
-import ./plain_races { Event, plain_races }
+import ./support/plain_races { Event, plain_races }
 
 fn found_races(spawned: Int, events: [Event]) -> List<Race> {
   var finder = RaceFinder.new(7, spawned)

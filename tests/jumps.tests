@@ -1,5 +1,5 @@
 import spawn { Code, Program }
-import ./helpers { run_alone }
+import ./support/helpers { run_alone }
 import ./support/programs { triangle }
 
 fn does_jump(left: Int, comparison: Str, right: Int) -> Bool {

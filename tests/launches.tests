@@ -1,5 +1,5 @@
 import spawn { Code, Fault, Machine, Program, ThreadId, Unfinished }
-import ./helpers { each_machine, run_alone }
+import ./support/helpers { each_machine, run_alone }
 import ./support/outcome { outcome }
 import ./support/programs { launching }
 

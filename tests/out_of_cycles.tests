@@ -1,6 +1,6 @@
 // A run that reaches max_cycles has to say where it had got to.
 import spawn { Code, Machine, Program, Unfinished }
-import ./helpers { ending, run_alone }
+import ./support/helpers { ending, run_alone }
 import ./support/programs { launching, one_stuck_thread, triangle }
 
 test "a run may take max_cycles, and no more" {

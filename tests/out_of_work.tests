@@ -1,6 +1,6 @@
 // A run that reaches max_work stops at the end of that cycle, and says where it had got to.
 import spawn { Code, Machine, Program, ThreadId, Unfinished, Work }
-import ./helpers { ending }
+import ./support/helpers { ending }
 import ./support/programs { barrier, launching }
 
 fn barrier_on_64_units(threads: Int, max_work: Work) -> (Text, Int) {

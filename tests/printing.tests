@@ -1,7 +1,7 @@
 // In a printed report, a count has commas, and a number that names something has none.
 import random { Rng }
 import spawn { Access, Code, Program, Race, RaceGroup, Report, ThreadId, ThreadRun, UnitReport }
-import ./helpers { run_alone }
+import ./support/helpers { run_alone }
 
 test "figures of any size are printed by that rule" (seed: u32) {
   var rng = random.new(seed), report = run_alone(Program.new(Code.new()))

@@ -1,5 +1,5 @@
 import spawn { Code, Machine, Program, Report, ThreadId, ThreadRun, UnitReport }
-import ./helpers { run_alone }
+import ./support/helpers { run_alone }
 import ./support/programs { launching }
 
 // Runs a thread for each entry, which executes 3 + 2 * entry instructions, or 3 for a zero.

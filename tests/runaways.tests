@@ -1,7 +1,7 @@
 // A program that never ends has to fail before it uses up its importer's memory.
 import spawn { Code, Fault, Machine, Program, ThreadId }
 import tasks
-import ./helpers { run_alone }
+import ./support/helpers { run_alone }
 import ./support/outcome { outcome }
 import ./support/programs { launching }
 

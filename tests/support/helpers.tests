@@ -1,5 +1,5 @@
 import spawn { Code, Machine, Program, Report }
-import ./support/outcome { outcome }
+import ./outcome { outcome }
 
 // Runs a program that needs no memory.
 pub fn run_alone(program: Program, machine: Machine = Machine {}) -> Report {
