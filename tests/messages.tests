@@ -1,8 +1,8 @@
 import spawn { BuildError, Cause, Fault, Mistake, Unfinished }
 
-fn describe(cause: Cause) -> Text { "{Fault { cause, thread: none, position: 2, cycle: 7 }}" }
+fn describe_fault(cause: Cause) -> Text { "{Fault { cause, thread: none, position: 2, cycle: 7 }}" }
 
-test describe {
+test describe_fault {
   :outside_memory(-3) => "the master used address -3, which is outside memory, at instruction 2 in cycle 7"
   :negative_count(-1) => "the master tried to spawn -1 threads, at instruction 2 in cycle 7"
   :counter_full       => "the master added a thread when no numbers were left, at instruction 2 in cycle 7"

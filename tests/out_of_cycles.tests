@@ -51,14 +51,14 @@ test "the master is named when only a store is left of its launch" {
 }
 
 // The store is in cycle 2, so the load begins in cycle 52. The end is in cycle 102.
-fn store_and_load(max_cycles: Int) -> Text {
+fn store_and_load_within_cycles(max_cycles: Int) -> Text {
   var block = Code.new()
   block.store(:r1, :r0)
   block.load(:r3, :r0)
   ending(launching(1, block), Machine { memory_cycles: 50, max_cycles }, :max_cycles).0
 }
 
-test store_and_load {
+test store_and_load_within_cycles {
   3   => "thread 0 of launch 0 was at instruction 1"
   52  => "thread 0 of launch 0 was at instruction 1"
   53  => "thread 0 of launch 0 was at instruction 2"

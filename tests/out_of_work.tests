@@ -16,7 +16,7 @@ test barrier_on_64_units {
   64, 3      => ("thread 0 of launch 0 was at instruction 0", 0)
 }
 
-test "the failure has the limit and the place, as values and in its message" {
+test "a stop at max_work has the limit and the place, as values and in its message" {
   var memory = [0]
   stop = Unfinished {
     limit: :max_work(9987),
@@ -48,7 +48,7 @@ test endless_master {
 }
 
 // The store is in cycle 1, so the load begins in cycle 11.
-fn store_and_load(max_work: Work) -> (Text, Int) {
+fn store_and_load_within_work(max_work: Work) -> (Text, Int) {
   var master = Code.new()
   master.set(:r3, 5)
   master.store(:r3, :r0)
@@ -56,7 +56,7 @@ fn store_and_load(max_work: Work) -> (Text, Int) {
   ending(master, Machine { memory_cycles: 10, max_work }, :max_work)
 }
 
-test store_and_load {
+test store_and_load_within_work {
   2 => ("the master was at instruction 2", 0)
   3 => ("the master was at instruction 3", 5)
   4 => ("4 instructions in 22 cycles", 5)

@@ -46,7 +46,7 @@ fn storing_and_loading(word: Int) -> Code {
   code
 }
 
-test "so does the master's" {
+test "the master's load overlaps the store before it" {
   (machine, cycles) = each((on, 13), (off, 22))
   var memory = [0, 7]
   report = spawn.run(Program.new(storing_and_loading(1)), edit memory, machine)
@@ -89,7 +89,7 @@ test "two threads can each miss the other's flag, and the race has the load's ea
     """)
 }
 
-test "a fetch_add still waits, and so sees the other's flag" {
+test "with overlaps_loads a fetch_add still waits, and so sees another thread's flag" {
   checking = Machine { ..each(on, off), finds_races: true }
   flags = outcome(raising_flags(looks_by_fetch_add: true), [0, 0, 9, 9], checking)
   expect flags.memory == [1, 1, 1, 1] and flags.cycles() == 35

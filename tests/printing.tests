@@ -3,7 +3,7 @@ import random { Rng }
 import spawn { Access, Code, Program, Race, RaceGroup, Report, ThreadId, ThreadRun, UnitReport }
 import ./support/helpers { run_alone }
 
-test "figures of any size are printed by that rule" (seed: u32) {
+test "at any size, a count is printed with commas and a name without" (seed: u32) {
   var rng = random.new(seed), report = run_alone(Program.new(Code.new()))
   (report.cycles, report.master_cycles) = (figure(edit rng), figure(edit rng))
   (report.work, report.master_work) = (figure(edit rng), figure(edit rng))

@@ -37,7 +37,7 @@ test "a shift in place goes wrong on one unit, and the report says why" {
     """
 }
 
-test "it has races even where it's lucky, with or without a trace" {
+test "a shift in place has races even where it's lucky, with or without a trace" {
   var memory = [1, 2, 3, 4, 5]
   machine = Machine { ..checking, units: each(2, 4), keeps_trace: each(false, true) }
   report = spawn.run(Program.new(launching(4, copying(0, 1))), edit memory, machine)
@@ -49,7 +49,7 @@ test "it has races even where it's lucky, with or without a trace" {
     """
 }
 
-test "its four threads are too many if max_traced_threads is 3" {
+test "four threads are too many to look for races in if max_traced_threads is 3" {
   var memory = [1, 2, 3, 4, 5]
   machine = Machine { ..checking, max_traced_threads: 3 }
   expect spawn.run(Program.new(launching(4, copying(0, 1))), edit memory, machine) fails Fault {
@@ -178,7 +178,7 @@ test "what a thread does before an add_thread comes before the added threads" {
   expect memory == [3, 0, 1, 2] and findings(report) == "no races"
 }
 
-test "what it does afterward doesn't" {
+test "what a thread does after an add_thread can race with the added thread" {
   var memory = [0, 0, 0, 0]
   report = spawn.run(counting_chain(stores_first: false), edit memory, one_unit)
   expect memory == [3, 0, 1, 2]
@@ -252,7 +252,7 @@ test "an access that waits for its thread's stores begins when they've landed" {
     """
 }
 
-test "only the count has commas" {
+test "in a printed group of races, only the count has commas" {
   access = Access { thread: 1001, kind: :store, position: 1002, cycle: 1003 }
   first = Race { launch: 1004, word: 1005, earlier: access, later: access }
   expect "{RaceGroup { spawn_position: 1006, count: 1007, first }}" == """
@@ -299,7 +299,7 @@ test "with fetch_add, the answer can depend on the machine without a race" {
   expect answer_and_races(8, block, words: 9, units: 8) == ([8, 7, 6, 5, 4, 3, 2, 1, 0], "no races")
 }
 
-test "so it can with add_thread" {
+test "with add_thread, the answer can depend on the machine without a race" {
   var block = Code.new(), first = [0, 0, 0, 0], second = [0, 0, 0, 0]
   block.jump_if_at_least(:r1, :r2, "e")
   block.jump_if_not_equal(:r1, :r0, "a")

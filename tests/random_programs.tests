@@ -12,17 +12,21 @@ test "random programs run exactly as they do on the model" (seed: u32) {
   for _ in 0..10 { _ = compare_one(edit rng, :small) }
 }
 
-test "so do programs with hundreds of threads, and with long waits" (seed: u32) {
+test "programs with hundreds of threads, or with long waits, run as they do on the model" (
+  seed: u32,
+) {
   var rng = random.new(seed)
   for scale in [Scale.many_threads, :long_waits] { _ = compare_one(edit rng, scale) }
 }
 
-test "so do programs on machines with little room for a trace or for stores" (seed: u32) {
+test "programs with little room for a trace or for stores run as they do on the model" (seed: u32) {
   var rng = random.new(seed)
   for _ in 0..10 { _ = compare_one(edit rng, :cramped) }
 }
 
-test "a program that's stopped in any of its first cycles is where the model is" (seed: u32) {
+test "a program that max_cycles stops in any of its first cycles is where the model is" (
+  seed: u32,
+) {
   var rng = random.new(seed)
   trial = random_trial(edit rng, :small)
   for max_cycles in 1..=100 {
@@ -30,7 +34,7 @@ test "a program that's stopped in any of its first cycles is where the model is"
   }
 }
 
-test "so is a larger one that's stopped anywhere" (seed: u32) {
+test "a large program that max_cycles stops anywhere is where the model is" (seed: u32) {
   var rng = random.new(seed)
   for (scale, cycles) in [(Scale.many_threads, 300), (:long_waits, 5000)] {
     trial = random_trial(edit rng, scale)
@@ -38,7 +42,7 @@ test "so is a larger one that's stopped anywhere" (seed: u32) {
   }
 }
 
-test "so is one that's stopped after any of its first instructions" (seed: u32) {
+test "a program that max_work stops after any early instruction is where the model is" (seed: u32) {
   var rng = random.new(seed)
   trial = random_trial(edit rng, pick(edit rng, [Scale.small, :cramped]))
   for max_work in 1..=100 {
@@ -46,7 +50,7 @@ test "so is one that's stopped after any of its first instructions" (seed: u32) 
   }
 }
 
-test "and one whose max_work is just enough, or anywhere short of that" (seed: u32) {
+test "a program with just enough max_work, or any less, ends as it does on the model" (seed: u32) {
   var rng = random.new(seed)
   trial = random_trial(edit rng, pick(edit rng, Scale.all))
   var model = Model { memory: trial.memory }
@@ -57,13 +61,13 @@ test "and one whose max_work is just enough, or anywhere short of that" (seed: u
 }
 
 // The comparison would show little if nearly every random program crashed at once.
-test "random programs often add threads and end, and fail in both ways too" {
+test "random programs often end, add threads, fault and reach a limit" {
   var rng = random.new(1), endings = Map<Ending, Int>()
   for _ in 0..300 { endings.increment(compare_one(edit rng, :small)) }
   for ending in Ending.all { expect (endings.get(ending) else 0) >= 20 }
 }
 
-test "larger random programs often end too, with and without added threads" {
+test "large random programs often end, with and without added threads" {
   scale = each(Scale.many_threads, :long_waits)
   var rng = random.new(1), endings = Map<Ending, Int>()
   for _ in 0..100 { endings.increment(compare_one(edit rng, scale)) }

@@ -88,7 +88,7 @@ test "a missing label is escaped in the message, and not in the failure's value"
   expect Program.new(master) fails BuildError { mistake: :unknown_label("done\r"), .. }
 }
 
-test "so is a repeated label" {
+test "a repeated label is escaped in the message, and not in the failure's value" {
   var master = Code.new()
   for _ in 0..2 { master.label("é\n\"\\b") }
   expect refusal(master)
