@@ -26,18 +26,14 @@
     comes first.
 
 ## Other rules that a user would notice
-- A unit is idle while the master runs. The report gives the master's share of the cycles too, so
-  that a reader can take it out.
 - Every count in a printed report has commas. A number that names a unit, thread, launch, word,
   instruction or cycle has none, and nor does any number in a failure's message.
-- The longest thread is the one with the most instructions, or the first to start if several tie.
 - Claiming a number takes no time. A launch's first threads start in the cycle after the `spawn`,
   and an added thread can start in the cycle after its `add_thread` begins.
 - `load`, `fetch_add` and `add_thread` use memory in their first cycle.
 - With `overlaps_loads`, a `load` that gets its own thread's store races as any `load` does.
 - If several units store to one word in the same cycle, the highest unit's value stays.
 - A unit starts its next thread without waiting for the previous one's stores.
-- A thread's `end` counts as an instruction, so even an empty block does some work.
 - A `spawn` with a count of zero runs no threads, but it's still a launch. The report counts it, and
   it takes a launch number.
 - A negative count is a fault, and so is adding a thread when the launch already has 2^63 - 1.

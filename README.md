@@ -1,11 +1,30 @@
 # spawn
 
-A simulated processor for teaching parallel algorithms, in which one instruction launches thousands
-of tiny numbered threads. A master core broadcasts its registers and a block of code, idle units
-claim thread numbers from a counter, and running threads may add more. You build a program by calls,
-run it, and get its total work, its longest thread and each unit's idle time.
+This package simulates a processor on which one instruction starts thousands of tiny numbered
+threads. It's for teaching parallel algorithms. You build a program by calls in Stet, run it, and
+get a report of its total work, its longest thread and each unit's idle time.
 
-Add it to a Stet project with `stet add PATH/TO/THIS/FOLDER school/spawn`.
+The processor's **master** is the core that runs the main program. Beside it are a few **units**,
+which are cores that each run one **thread** at a time. They all share one memory, which is a list
+of whole numbers called **words**.
+
+When the master executes the instruction `spawn`, it sends the units a **block** of code and a
+count. The block then runs once for each number from 0 up to, but not including, that count. Each of
+those runs is a thread, which starts with its own number and a copy of the master's registers. A
+unit that has nothing to do takes the next number, and a running thread may add more threads, as a
+search does when it finds new neighbors. All of this is one **launch**, and the master goes on when
+it's over.
+
+## Run a first program
+Make a project, and add this package to it:
+
+```sh
+stet new lesson tool empty
+cd lesson
+stet add PATH/TO/THIS/FOLDER school/spawn
+```
+
+Put this in src/main.stet. It squares a thousand numbers, with one thread for each, on three units.
 
 ```stet
 import school/spawn { Code, Machine, Program }
@@ -26,6 +45,9 @@ fn main() {
   Console.print("{memory[..5]}\n{report}")
 }
 ```
+
+Then `stet run src/main.stet` prints the first five words of memory, and the report:
+
 ```text
 [0, 1, 4, 9, 16]
 time            1,339 cycles (3 in the master)
@@ -39,27 +61,40 @@ unit  threads   work   busy  idle
    2      333  1,332  1,332     7
 ```
 
-The demo draws a timeline of the units, and searches a maze with added threads. Run it with
-`stet build demo/main.stet -o tmp/demo && tmp/demo`.
+Time is counted in **cycles** of the processor's clock, and **work** is the number of instructions
+that were executed. Each thread here has four, since all code gets an `end` after its last one. The
+longest thread is the one with the most work, or the first to start if several tie. A unit is busy
+while it has a thread, even one that's waiting for memory. It's idle for the rest of the run, which
+includes the master's cycles, so the report gives the master's share too.
+
+The demo draws a timeline of the units, and searches a maze with added threads. To see it, run
+`stet run demo/main.stet` in this package's folder.
 
 ## Instructions
-Each is a method of `Code`. There are 32 registers, `:r0` to `:r31`, and the master's start at zero.
-Registers and memory hold signed 64-bit words, and arithmetic wraps around. Only `value`, `constant`
-and `offset` are plain numbers, and an offset can be left out.
+Each instruction is a method of `Code`. There are 32 registers, `:r0` to `:r31`, and the master's
+start at zero. Registers and memory hold signed 64-bit words, and arithmetic wraps around. Only
+`value`, `constant` and `offset` are plain numbers, and an offset can be left out.
 
 | Call | What it does |
 |-|-|
 | `set(to, value)`, `move(to, from)`, `add_constant(to, from, constant)` | Sets a register |
-| `add`, `subtract`, `multiply`, `divide`, `remainder`, `bit_and`, `bit_or`, `bit_xor`, `shift_left`, `shift_right`, each `(to, left, right)` | Arithmetic |
+| `add`, `subtract`, `multiply`, `divide`, `remainder`, `bit_and`, `bit_or`, `bit_xor`, `shift_left`, `shift_right`, each `(to, left, right)` | Does arithmetic on two registers |
 | `label(name)` | Names a place in this code. It isn't an instruction |
 | `jump(name)`, and `jump_if_equal`, `jump_if_not_equal`, `jump_if_less`, `jump_if_at_least`, each `(left, right, name)` | Goes to a label |
 | `load(to, address, offset)`, `store(from, address, offset)` | Reads or writes the word at address + offset |
 | `fetch_add(to, amount, address, offset)` | Loads a word and adds to it, with nothing in between |
-| `spawn(number, count, block)` | For the master. Runs threads 0 to count - 1, each with a copy of the master's registers and its own number in the register `number` |
-| `add_thread(item, queue, offset)` | For threads. Adds a thread with the next unused number n, and first writes item at queue + offset + n for it to load |
+| `spawn(number, count, block)` | Runs threads 0 to count - 1, each with a copy of the master's registers and its own number in the register `number`. Only the master can do this |
+| `add_thread(item, queue, offset)` | Adds a thread with the next unused number n, and first writes item at queue + offset + n for it to load. Only a thread can do this |
 | `end()` | Ends the thread or the program. All code gets one after its last instruction |
 
-## Time
+Division rounds toward zero, so -7 divided by 2 is -3, and a remainder has the sign of `left`. A
+shift uses just the low six bits of its count, so 1 shifted left by 64 is 1. `shift_right` keeps the
+sign.
+
+## The machine and its timing
+`spawn.run` takes a `Machine`, whose settings you can leave out. A store takes time to reach memory,
+and it **lands** when it gets there.
+
 | `Machine` setting | Default | Meaning |
 |-|-|-|
 | `units` | 4 | The units that run threads, from 1 to 1,048,576. `UnitCount.of(n)` is none for any other number |
@@ -67,32 +102,34 @@ and `offset` are plain numbers, and an offset can be left out.
 | `overlaps_loads` | false | Whether a `load` begins at once, [without waiting](#overlapping-loads) for earlier stores to land |
 | `max_cycles` | 1,000,000,000 | A longer run fails, so an endless program stops. It can be as high as 2^60 |
 | `max_work` | 4,000,000,000 | A run that needs more instructions fails, so a wide machine stops one sooner. It can be from 1 to 2^60 |
-| `keeps_trace` | false | Whether the report's `trace` lists each thread's unit, start, end and work |
+| `keeps_trace` | false | Whether the report has a `trace`, which lists each thread's unit, start, end and work |
 | `finds_races` | false | Whether the report lists the run's [races](#races) |
 | `max_traced_threads` | 4,000,000 | With a trace or `finds_races`, asking for more threads in one run is a fault. Each takes 48 bytes of a trace |
 | `max_pending_stores` | 4,000,000 | A `store` is a fault if this many are on their way already. Each takes 24 bytes, or 48 with `overlaps_loads` |
 
-Every other instruction takes one cycle. That includes `store`: the core goes on, and nobody else sees
-the word until it lands. `fetch_add`, `add_thread`, `spawn` and the master's `end` first wait for the
-stores of the thread or master that executes them. So does `load`, unless `overlaps_loads` is on.
+Apart from the three that take `memory_cycles`, each instruction takes one cycle. That includes
+`store`: the core goes on, and nobody else sees the word until it lands. `fetch_add`, `add_thread`,
+`spawn` and the master's `end` first wait for the stores of the thread or master that executes them.
+So does `load`, unless `overlaps_loads` is on.
 
 In each cycle, the stores that are due land, then idle units claim numbers, and then the units
 execute. The lowest unit always goes first, so a run repeats exactly.
 
 ### Overlapping loads
-With `overlaps_loads`, a `load` begins as soon as the instruction before it is done, in the master as
-in a thread. It still takes `memory_cycles`, and a race, a fault or `Unfinished` gives its earlier
-cycle or place. If `memory_cycles` is 20, a loop that copies words takes 23 cycles a word instead of
-40. If it's 1, the setting changes nothing.
+With `overlaps_loads`, a `load` begins as soon as the instruction before it is done, in the master
+as in a thread. It still takes `memory_cycles`, and a race, a fault or `Unfinished` gives its
+earlier cycle or place. If `memory_cycles` is 20, a loop that copies words takes 23 cycles a word
+instead of 40. If it's 1, the setting changes nothing.
 
 A thread still sees its own stores: if it has any on their way to the word, the `load` gets the
-latest one's value. Other threads see a store only when it lands, even the next one on the same unit.
-So two threads that each raise a flag and then load the other's can both find it down. Looking with
-`fetch_add` prevents that, since it still waits.
+latest one's value. Other threads see a store only when it lands, even the next one on the same
+unit. So two threads that each raise a flag and then load the other's can both find it down. Looking
+with `fetch_add` prevents that, since it still waits.
 
 ## Races
-A program can be right on one machine and wrong on another. With `Machine { finds_races: true }`,
-a run shows the races of the paths that it took, even where the answer came out right. If four threads
+A program can be right on one machine and wrong on another, if two of its threads use a word and the
+answer depends on which comes first. That's a **race**. With `Machine { finds_races: true }`, a run
+shows the races of the paths that it took, even where the answer came out right. If four threads
 each do `load(:r4, :r1)` and `store(:r4, :r1, 1)`, to shift every word up by one, the report ends:
 
 ```text
@@ -130,13 +167,15 @@ that's handed over that way has to be written and read by `fetch_add`, or it rac
 accesses never race. A program with no `fetch_add` or `add_thread`, and no races on one machine,
 leaves the same memory on every machine where it succeeds.
 
-Accesses are taken by the cycle in which their instruction begins, and then lowest unit first. A word
-has at most one race in each launch: the first access that races with an earlier one, paired with the
-latest of the earlier ones that it races with. A group has the races of one `spawn` instruction, over
-all its launches, between the same two instructions of its block, in either order. Groups are listed
-in the order in which their first races are found, and a run that has none prints `no races`.
+Accesses are taken by the cycle in which their instruction begins, and then lowest unit first. A
+word has at most one race in each launch: the first access that races with an earlier one, paired
+with the latest of the earlier ones that it races with. A group has the races of one `spawn`
+instruction, over all its launches, between the same two instructions of its block, in either order.
+Groups are listed in the order in which their first races are found, and a run that has none prints
+`no races`.
 
-The report's `races` is none if the run wasn't checked, and otherwise a list, which may be empty:
+Without `finds_races`, the report prints nothing about races, and its `races` is none. Otherwise
+that's a list of groups, which may be empty:
 
 | Type | Fields |
 |-|-|
@@ -145,16 +184,14 @@ The report's `races` is none if the run wasn't checked, and otherwise a list, wh
 | `Access` | `thread` (its number), `kind` (`:load`, `:store`, `:fetch_add` or `:add_thread`), `position`, `cycle` |
 
 Looking for races changes no figure, register or word of memory, and doesn't turn on a trace. A run
-that fails gives no races. While a launch runs, it takes about 170 bytes for each word that it has
-used, 80 more if the word races, and 24 for each added thread. A chain of a million added threads
-takes under a second.
+that fails gives no races.
 
 ## Failures
 Every failure gives its place, in its message and in its fields. An instruction's `position` counts
 from 0 in its own code, and labels don't count.
 
-`Program.new` fails with a `BuildError`, whose `mistake` is a missing or repeated label, a `spawn` in
-a thread or an `add_thread` in the master. Its `position` is that of the jump, the misplaced
+`Program.new` fails with a `BuildError`, whose `mistake` is a missing or repeated label, a `spawn`
+in a thread or an `add_thread` in the master. Its `position` is that of the jump, the misplaced
 instruction, or the one that the label marks the second time. Its `spawn_position` says which block
 that's in, by the position of the block's `spawn` in the master, and is none for the master's code.
 The message quotes a label as a JSON string, as in `"done\r"`, and `mistake` has it unchanged.
@@ -162,19 +199,22 @@ The message quotes a label as a JSON string, as in `"done\r"`, and `mistake` has
 `run` fails with a `Fault` that names the thread, instruction and cycle, as for a division by zero,
 an address outside memory, or going past `max_traced_threads` or `max_pending_stores`. Or it fails
 with `Unfinished`, whose `limit` is `:max_cycles(n)` or `:max_work(n)`, and which says how things
-stood when the run stopped. Its `thread` is the lowest-numbered one of the current launch that hadn't
-ended, started or not, and is none for the master if there was no such thread. Its `position` is that
-of the next instruction that this thread or master would have begun.
+stood when the run stopped. Its `thread` is the lowest-numbered one of the current launch that
+hadn't ended, started or not, and is none for the master if there was no such thread. Its `position`
+is that of the next instruction that this thread or master would have begun.
 
 `max_cycles` stops a run after exactly that many cycles. An instruction counts toward `max_work` in
 the cycle in which it begins. If the count reaches the limit before the program has ended, the run
-stops at the end of that cycle, with the place and memory that `max_cycles` would give there. A fault
-in that cycle wins, and so does `max_cycles` if both limits stop the run after the same cycle.
+stops at the end of that cycle, with the place and memory that `max_cycles` would give there. A
+fault in that cycle wins, and so does `max_cycles` if both limits stop the run after the same cycle.
 
-## What's proved, and what's tested
-These rules are proved for every program and machine, apart from the gaps listed after them.
+## What's proved
+Stet's prover checks the rules below for every program and machine. It takes one instruction at a
+time, so nothing is proved about what a whole program computes. It also assumes that your computer
+has [memory enough](#speed-and-memory) for the run. Some rules rely on things that are
+[only tested](#whats-only-tested), which the next section lists.
 
-In a run that succeeds:
+These hold in every run that succeeds:
 - **Exactly once.** Each `spawn` that's executed makes a launch. Each of its numbers runs to its end
   exactly once, and no other number runs. The numbers are those that `spawn` asked for, and one more
   for each `add_thread` that was executed, which also writes its item to the queue.
@@ -199,67 +239,90 @@ In a run that succeeds:
 - **Within the limits.** It took no more than `max_cycles` cycles and `max_work` instructions.
 - **The race finder is exact.** Given a launch's accesses, it counts a word once if two accesses to
   it race, and otherwise not at all. It names the first access that races with an earlier one, and
-  the latest that it races with. It's only tested that the finder is given each access as it really
-  happened, and that its races reach the report, in the right groups.
+  the latest that it races with.
 
-In any run, even one that fails:
+These hold even if the run fails, or the program is refused:
 - **Faults are real.** A division by zero or a bad address in a `load`, `store` or `fetch_add` is
   never passed over. A `Fault` is only raised for a real mistake or at a limit, with its thread,
   instruction and cycle, and it reaches the caller unchanged.
 - **No needless stop.** `Unfinished` only names a limit that was reached. Either the clock is at
-  `max_cycles`, or `max_work` instructions have been executed and the master's `end` is still to come.
-- **`Unfinished` has the true place.** No instruction begins after `max_cycles` cycles, and no running
-  thread has one left that was due before the stop. The thread that it names hasn't ended, every
-  lower one of its launch has, and the position is that thread's next instruction. During a launch,
-  it only names the master if every thread has ended. It's only tested that `max_work` stops every
-  thread at the end of just the right cycle.
+  `max_cycles`, or `max_work` instructions have been executed and the master's `end` is still to
+  come.
+- **`Unfinished` has the true place.** No instruction begins after `max_cycles` cycles, and no
+  running thread has one left that was due before the stop. The thread that it names hasn't ended,
+  every lower one of its launch has, and the position is that thread's next instruction. During a
+  launch, it only names the master if every thread has ended.
 - **Refusals have the true place.** A `BuildError` names the master or one of its blocks, and that
-  code has that mistake at that position. That `Code` notes each label and jump at the right
-  position is only tested.
+  code has that mistake at that position, going by the positions that `Code` noted.
 - **No runaway growth.** The trace and the stores on their way never go past their limits.
 - **No crashes.** `Program.new` and `run` never panic, and `run` always ends, since the clock keeps
   moving and stops at `max_cycles`. The one exception is checked at run time: the report's totals
   would overflow after 2^63 instructions, which would take centuries.
 
-Where the proofs stop:
-- They take one instruction at a time, so nothing is proved about what a whole program computes.
-- It's only tested that, between two instructions, a thread doesn't skip one, lose track of its own
-  stores, or wait before an overlapping `load`. "No missed stores" and "Overlapping loads" rely on
-  that.
-- It's only tested that a run uses the very settings that you passed, such as `overlaps_loads` and
-  the limits at which it fails.
-- They assume that there's memory enough for the machine that you ask for: about 500 bytes a unit
-  (or a kilobyte or two with `overlaps_loads`), a few hundred megabytes at the default limits, and
-  what [finding races](#races) takes. That nothing else grows during a run is only tested.
-- They don't cover how a report or a failure prints.
-
-The rest is only tested: which instruction each call of `Code` builds, what arithmetic and jumps
-do, where labels lead, which programs `Program.new` refuses, exactly how many cycles things take
-(and so `master_cycles`, and when `Unfinished` is due), the order of units and of the trace,
-which of several faults or mistakes is reported, the default settings, and that each printed figure
-is in its place. Besides examples, random programs are compared with a plain cycle-by-cycle model.
-They use all 32 registers, hundreds of threads, and stores and loops that take over a thousand
-cycles, with and without a trace or `overlaps_loads`, and they're also cut short by `max_cycles` or
-`max_work` at every stage. They also test that `overlaps_loads` changes nothing when `memory_cycles`
-is 1. Random code with mistakes is compared with a plain list of them.
-
-The model finds races by comparing every pair of accesses. Random programs also test that looking for
-races changes nothing else, and that one with just loads and stores, and no races, leaves the same
-memory on other machines. test/big_lessons.stet, test/big_overlaps.stet and test/wide_machines.stet
-hold large runs to limits on time and memory, and slow/deadlock.stet, which is run by hand, holds a
-deadlock at the default limits to a minute.
-
-`stet add` still counts one panic, one guard and four loops, because it doesn't use the claims. The
-panic is the overflow above, and the claims rule out the others. Your own `stet prove` or release
+`stet add` still counts one panic, one guard and four loops, because it doesn't use the proofs. The
+panic is the overflow above, and the proofs rule out the others. Your own `stet prove` or release
 checks the package's proofs against panics again, which takes about 30 seconds the first time.
 
-bench/main.stet times it. On one core, a million five-instruction threads take about 30 ms, and
-threads that mostly use registers run at about 500 million instructions a second. It's made for a
-few units. Each cycle in which one has something to do visits all that the launch has used, so
-thousands of idle ones slow it down. They slow it more if the block has an `add_thread`, and the run
-comes within about 1,000 instructions a unit of `max_work`, because the true place of a stop comes
-first. With `overlaps_loads`, those five-instruction threads take about half as long again.
+## What's only tested
+The proved rules rely on these things, which are only tested:
+- Between two instructions, a thread doesn't skip one, lose track of its own stores, or wait before
+  an overlapping `load`. "No missed stores" and "Overlapping loads" rely on that.
+- The race finder is given each access as it really happened, and its races reach the report, in the
+  right groups.
+- `max_work` stops every thread at the end of just the right cycle.
+- `Code` notes each label and jump at the right position.
+- A run uses the very settings that you passed, such as `overlaps_loads` and the limits at which it
+  fails.
+- Nothing grows during a run but the trace, the stores on their way and what finding races takes.
+
+The rest of the package's behavior is only tested too. That covers:
+- which instruction each call of `Code` builds, what arithmetic and jumps do, and where labels lead
+- which programs `Program.new` refuses, and which of several faults or mistakes is reported
+- exactly how many cycles things take, and so `master_cycles`, and when `Unfinished` is due
+- the order of units and of the trace, the default settings, and how a report or a failure prints
+- that looking for races changes nothing else, and nor does `overlaps_loads` if `memory_cycles` is 1
+- that a program with just loads and stores, and no races, leaves the same memory on other machines
+
+Besides trying examples, the tests compare random programs with a plain model, which goes cycle by
+cycle and finds races by comparing every pair of accesses. Those programs use all 32 registers,
+hundreds of threads, and stores and loops that take over a thousand cycles. They run with and
+without a trace or `overlaps_loads`, and they're also cut short by `max_cycles` or `max_work` at
+every stage. Random code with mistakes is compared with a plain list of them. Scripts hold large
+runs to limits on time and memory.
+
+## Speed and memory
+These times were measured on one processor core, with a program that was built by `stet build`.
+With `stet run`, which doesn't optimize, it's several times slower.
+
+A million five-instruction threads take about 30 ms, or about half as long again with
+`overlaps_loads`. Threads that mostly use registers run at about 500 million instructions a second.
+With `finds_races`, a chain of a million added threads takes under a second.
+
+The simulator is made for a few units. Each cycle in which one has something to do visits all that
+the launch has used, so thousands of idle ones slow it down. They slow it more if the block has an
+`add_thread`, and the run comes within about 1,000 instructions a unit of `max_work`. New threads
+could then use up the work at any time, and the true place of a stop comes before speed.
 
 Reaching a default limit takes a few seconds if one thread is stuck, and about a minute if the units
-never stop starting empty threads. If they all keep looking at a flag, it takes about 25 seconds on 4
-to 1,024 units, and nearly two minutes on 1,048,576. Lower `max_work` for a quicker answer.
+never stop starting empty threads. If they all keep looking at a flag, it takes about 25 seconds on
+4 to 1,024 units, and nearly two minutes on 1,048,576. Lower `max_work` for a quicker answer.
+
+Each unit takes about 500 bytes, or a kilobyte or two with `overlaps_loads`. A trace and the stores
+on their way take a few hundred megabytes at the default limits. While a launch runs, finding its
+races takes about 170 bytes for each word that it has used, 80 more if the word races, and 24 for
+each added thread.
+
+## Working on the package
+spawn.stet has the public names. In src/, master.stet runs a program, scheduler.stet runs a launch,
+unit.stet runs a thread, and core.stet executes instructions. stopping.stet stops a run at
+`max_cycles` or `max_work`. tests/ has a file for each subject, and tests/support/ has the model and
+the helpers that the tests and scripts share. NOTES.md has the rules that a change has to keep.
+
+- `stet prove --thorough` checks the proofs.
+- `stet test --thorough --scripts` runs the tests, and the large runs in test/.
+- `stet build bench/main.stet -o tmp/bench && tmp/bench` times the simulator.
+- `stet build slow/deadlock.stet -o tmp/deadlock && tmp/deadlock` holds a deadlock at the default
+  limits to a minute.
+
+An importer doesn't get the saved proofs in proofs/found/, and has to find them again. So after you
+change the code in src/, also add the package to a new project, as [above](#run-a-first-program).
