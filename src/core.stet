@@ -116,9 +116,10 @@ pub inline fn Core.run(edit self, code: [Instruction], edit memory: [Int], edit 
   proved require @due == bus.now < bus.deadline and bus.agrees_with(memory)
   proved require @suits(bus.machine)
 
-  // These follow from run_ahead's claims. They spare the master's proof a search of each copy.
-  claim 0 <= @position < code.size and (result is not :end or code[@position].opcode is :end)
-  claim if (old self).owns_every_store(old bus) { @owns_every_store(bus) }
+  claim @has_run(old self, old bus, result, code, memory, bus)
+  claim bus.now == old bus.now
+    and bus.deadline == old bus.deadline
+    and bus.machine == old bus.machine
 
   // Testing the setting at each load and store slows a short thread by a tenth. So it's passed on
   // as a constant, to inline functions, and the loop is compiled for each value.
@@ -127,6 +128,41 @@ pub inline fn Core.run(edit self, code: [Instruction], edit memory: [Int], edit 
   } else {
     @choose_loop(code, edit memory, edit bus, overlaps_loads: false)
   }
+}
+
+// What holds after a turn, given the core and the bus as they were before it.
+spec fn Core.has_run(
+  self,
+  before: Core,
+  bus_before: Bus,
+  stop: Stop,
+  code: [Instruction],
+  memory: [Int],
+  bus: Bus,
+) -> Bool {
+  // It stops in its code, for the reason that it gives.
+  0 <= @position < code.size
+    and 0 <= before.position < code.size
+    and match stop {
+      :spawn => code[@position].opcode is :spawn
+      :add_thread =>
+        code[@position].opcode is :add_thread and @due == bus.now and @stores_have_landed(bus)
+      :end => code[@position].opcode is :end and @due < bus.deadline
+      :fault(cause) => @mistake(code[@position], memory.size, bus) == cause and @due == bus.now
+      :pause => @due > bus.now
+    }
+    // It never moves past a spawn or an add_thread, which only its owner can carry out.
+    and spawns_in(@executed) == spawns_in(before.executed)
+    and add_threads_in(@executed) == add_threads_in(before.executed)
+    and (stop is :add_thread) == (before.next_access(code, bus.machine) is some(:add_thread))
+    // Each instruction takes a cycle or more, and the time stays far from overflow.
+    and @due - before.due >= @work - before.work >= 0
+    and @due <= 3 * clock_range
+    // It still keeps track of its registers and its stores.
+    and @started_with == before.started_with
+    and bus.agrees_with(memory)
+    and @suits(bus.machine)
+    and (@owns_every_store(bus) or not before.owns_every_store(bus_before))
 }
 
 inline fn Core.choose_loop(
@@ -174,27 +210,7 @@ inline fn Core.run_ahead(
   proved require tests_deadline or not @could_reach_deadline(code, bus)
   proved require overlaps_loads == bus.machine.overlaps_loads and @suits(bus.machine)
 
-  // It stops in its code, for the reason that it gives.
-  claim 0 <= @position < code.size
-  claim match result {
-    :spawn => code[@position].opcode is :spawn
-    :add_thread => code[@position].opcode is :add_thread and @due == bus.now
-    :end => code[@position].opcode is :end and @due < bus.deadline
-    :fault(cause) => @mistake(code[@position], memory.size, bus) == cause and @due == bus.now
-    :pause => @due > bus.now
-  }
-
-  // It never moves past a spawn or an add_thread, which only its owner can carry out.
-  claim spawns_in(@executed) == spawns_in(old @executed)
-  claim add_threads_in(@executed) == add_threads_in(old @executed)
-  claim if result is :add_thread { @stores_have_landed(bus) }
-  claim (result is :add_thread) == ((old self).next_access(code, bus.machine) is some(:add_thread))
-
-  // Each instruction takes a cycle or more, and the time stays far from overflow.
-  claim @due - old @due >= @work - old @work >= 0 and @due <= 3 * clock_range
-
-  claim @started_with == old @started_with and bus.agrees_with(memory) and @suits(bus.machine)
-  claim if (old self).owns_every_store(old bus) { @owns_every_store(bus) }
+  claim @has_run(old self, old bus, result, code, memory, bus)
 
   loop {
     decreases 3 * clock_range - @due

@@ -188,7 +188,10 @@ inline fn Processor.spawn(edit self, program: Program, edit memory: [Int]) {
   claim if succeeds { @is_between_launches() and @master.due > old @master.due }
   claim if succeeds { @master.position == old @master.position + 1 }
 
-  claim @bus.agrees_with(memory)
+  // Saying what a launch leaves alone keeps the proof of Processor.run short.
+  claim @bus.agrees_with(memory) and memory.size == old memory.size
+  claim @bus.machine == old @bus.machine and @units.size == old @units.size
+  claim @tally.has_settings_of(old @tally)
 
   // No two launches share a number.
   claim if succeeds { @launches == old @launches + 1 }

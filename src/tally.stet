@@ -54,6 +54,14 @@ pub spec fn Tally.has_all_of(self, earlier: Tally) -> Bool {
   every id: ThreadId { @times_ended(id) >= earlier.times_ended(id) }
 }
 
+// Whether it still has the settings and the number of units that it had then.
+pub spec fn Tally.has_settings_of(self, earlier: Tally) -> Bool {
+  @keeps_trace == earlier.keeps_trace
+    and @limits_threads == earlier.limits_threads
+    and @max_traced_threads == earlier.max_traced_threads
+    and @units.size == earlier.units.size
+}
+
 pub fn Tally.new(machine: Machine) -> Tally {
   Tally {
     keeps_trace: machine.keeps_trace,
@@ -81,7 +89,7 @@ pub fn Tally.record(edit self, run: ThreadRun, executed: ProofOnly<List<Instruct
   proved require run.work == executed.size and 1 <= run.work <= run.end - run.start
   proved require @room() > 0
 
-  claim @executed == old @executed + executed and @ended.size == old @ended.size + 1
+  claim @executed == old @executed + executed and @ended == old @ended + [run]
   claim every id: ThreadId {
     @times_ended(id) == (old self).times_ended(id) + Int(id == run.id)
   }

@@ -151,11 +151,14 @@ pub inline fn Unit.take_turn(
 
   // The turn takes time, which is tallied for this unit alone.
   claim if succeeds { @core.due > bus.now and @is_tallied(old @index, tally) }
-  claim tally.units.size == old tally.units.size
+  claim tally.has_settings_of(old tally)
   claim every index, other in tally.units {
     index == @index or other.free_at == (old tally.units)[index].free_at
   }
 
+  // Saying what a turn leaves alone keeps run_cycle's proof short enough for an importer.
+  claim identical(launch, Launch { ..old launch, counter: launch.counter })
+  claim @index == old @index and memory.size == old memory.size
   claim bus.now == old bus.now and bus.agrees_with(memory)
   claim bus.deadline == old bus.deadline and bus.machine == old bus.machine
 
@@ -242,6 +245,8 @@ inline fn Unit.add_thread(
   spec adding = (old launch).broadcast.block[old @core.position]
   spec registers = old @core.registers
 
+  claim identical(launch, Launch { ..old launch, counter: launch.counter })
+
   // The item is all that it writes.
   claim memory
     == if succeeds {
@@ -265,6 +270,11 @@ inline fn Unit.add_thread(
 fn Unit.finish(edit self, launch: Launch) -> ThreadRun {
   proved require @has_thread() and @follows(launch.broadcast) and @core.due <= 3 * clock_range
   proved require launch.broadcast.block[@core.position].opcode is :end
+
+  claim result.id.launch == launch.number and result.id.number == old @thread and @thread is none
+  claim result.unit == @index and result.start == @started_at
+  claim result.end == @core.due == old @core.due + 1
+  claim result.work == @core.work == old @core.work + 1
 
   id = @thread_id(launch)
   @core.step(launch.broadcast.block, 1)
