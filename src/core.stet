@@ -47,6 +47,8 @@ pub fn Core.new() -> Core { Core {} }
 
 // If the machine's loads overlap, the buffer has each of the core's stores that's on its way.
 pub spec fn Core.suits(self, machine: Machine) -> Bool {
+  opaque  // Looking inside this for every unit nearly doubles the time that `stet add` takes.
+
   not machine.overlaps_loads or @buffer.covers(@sent, @due)
 }
 
