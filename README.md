@@ -16,7 +16,7 @@ search does when it finds new neighbors. All of this is one **launch**, and the 
 it's over.
 
 ## Run a first program
-Make a project, and add this package to it:
+Make a project, and add this package to it. That takes about a minute, since it checks some proofs.
 
 ```sh
 stet new lesson tool empty
