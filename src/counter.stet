@@ -19,7 +19,7 @@ pub fn Counter.new(count: Int, room: Int) -> Counter {
 
 // Hands out the lowest number that's waiting.
 pub fn Counter.deal(edit self) -> Int? {
-  if @next == @ready { return none }
+  if @next >= @ready { return none }
   @next += 1
   @next - 1
 }

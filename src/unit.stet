@@ -2,7 +2,6 @@
 
 must not panic
 
-import hint
 import ./bus { Bus }
 import ./core { Core }
 import ./counter { Counter }
@@ -107,8 +106,6 @@ pub fn Unit.announce_access(
   claim finder.family.size()
     == counter.end + Int(@core.next_access(broadcast.block, machine) is some(:add_thread))
 
-  // In the scheduler's loop, the finder's code would slow a wide machine that has no finder.
-  hint.no_inline()
   kind = @core.next_access(broadcast.block, machine) else return
   instruction = broadcast.block[@core.position]
   thread = @thread else never
